@@ -1,0 +1,40 @@
+// When each request of a trial is due. Requests are numbered from 1, and times are measured from
+// the start of the trial, which is when the first is due.
+
+// These upper limits keep a rate times a length, in microseconds, within 64 bits.
+pub type Rate = Int where 1 <= it <= 100_000_000
+pub type Length = Duration where 0s < it <= 24h, "has to be above 0s and at most 24h"
+
+const micros_per_second = 1_000_000
+
+// `rate` is in requests a second.
+pub data Timetable { rate: Rate, length: Length }
+
+// How many requests are due before the timetable ends.
+pub fn Timetable.total(self) -> Int {
+  // It's the rate times the length, rounded up.
+  claim (result - 1) * 1_000_000 < @rate * @length.micros() <= result * 1_000_000
+  claim result >= 1
+
+  (@rate * @length.micros()).ceil_div(micros_per_second)
+}
+
+pub fn Timetable.due_at(self, number: Int) -> Duration {
+  require 1 <= number <= @total()
+
+  // Each time is rounded down to a microsecond by itself, so the timetable doesn't drift.
+  claim result.micros() * @rate <= (number - 1) * 1_000_000 < (result.micros() + 1) * @rate
+  claim 0s <= result < @length
+
+  ((number - 1) * micros_per_second / @rate) * 1us
+}
+
+// How many requests are due at `time` or before it.
+pub fn Timetable.due_by(self, time: Duration) -> Int {
+  claim 0 <= result <= @total()
+  claim every number in 1..=@total() { (number <= result) == (@due_at(number) <= time) }
+
+  if time < 0s { return 0 }
+  if time >= @length { return @total() }
+  ((time.micros() + 1) * @rate).ceil_div(micros_per_second)
+}
