@@ -2,7 +2,7 @@
 import ./backlog { LowPoints }
 import ./ledger { Counts }
 
-type Thousandths = Decimal(3)
+pub type Thousandths = Decimal(3)
 pub type Percentile = Thousandths where 0 < it <= 100
 
 // `percentile` percent of the requests have to be answered within `max_delay`.

@@ -1,0 +1,78 @@
+// Takes all of a trial's measurements, from the requests that go out and the lines that come back.
+import ./backlog { Backlog }
+import ./delays { Delays }
+import ./ledger { Ledger }
+import ./timetable { Timetable }
+import ./verdict { Evidence, Percentile, Target, share_of }
+
+pub type Meter {
+  pub readonly target: Target,
+  pub readonly ledger: Ledger,
+  pub readonly on_time: Int = 0,
+  strays: Int = 0,
+  delays: Delays,
+  backlog: Backlog,
+}
+  claim 0 <= @on_time <= @ledger.answered
+
+// The delays are percentiles of all the requests, so each is none if it falls among those that had
+// no reply. `tail` is at the target's percentile. `strays` counts lines that answered nothing.
+pub data Measurements {
+  evidence: Evidence,
+  median: Duration?,
+  tail: Duration?,
+  slowest: Duration?,
+  strays: Int,
+}
+
+pub fn Meter.new(timetable: Timetable, target: Target) -> Meter {
+  claim result.ledger.timetable == timetable and result.target == target and result.ledger.sent == 0
+
+  Meter { target, ledger: Ledger(timetable), delays: Delays(), backlog: Backlog(timetable) }
+}
+
+pub fn Meter.record_sent(edit self) {
+  claim @on_time == old @on_time and @ledger.sent == old @ledger.sent + 1
+
+  @ledger.record_sent()
+}
+
+// Records a line from the worker, given the number that it starts with.
+pub fn Meter.record_line(edit self, number: Int?, now: Duration) {
+  require now >= 0s
+
+  claim @on_time
+    == old @on_time + Int(
+      number is some(n)
+        and (old @ledger).waiting.has(n)
+        and now - @ledger.timetable.due_at(n) <= @target.max_delay
+    )
+
+  if number is some(n) and @ledger.record_reply(n, now) is some(delay) {
+    if delay <= @target.max_delay { @on_time += 1 }
+    @delays.add(delay)
+    @backlog.record_reply(now, @ledger.answered)
+  } else {
+    @strays += 1
+  }
+}
+
+pub fn Meter.measurements(self) -> Measurements {
+  claim result.evidence.counts == @ledger.counts() and result.evidence.on_time == @on_time
+
+  Measurements {
+    evidence: Evidence {
+      counts: @ledger.counts(),
+      on_time: @on_time,
+      backlog: @backlog.low_points(),
+    },
+    median: @delay_at(50),
+    tail: @delay_at(@target.percentile),
+    slowest: @delay_at(100),
+    strays: @strays,
+  }
+}
+
+fn Meter.delay_at(self, percentile: Percentile) -> Duration? {
+  @delays.covering(share_of(@ledger.timetable.total(), percentile))
+}
