@@ -1,0 +1,53 @@
+test "a request counts as written only once its newline is" {
+  var outbox = Outbox("seat 4")
+  outbox.fill(2)
+  expect outbox.bytes == "1 seat 4\n2 seat 4\n"
+  expect outbox.remove_written(0) == 0
+  expect outbox.remove_written(17) == 1
+  outbox.fill(3)
+  expect outbox.bytes == "\n3 seat 4\n"
+  expect outbox.remove_written(10) == 2
+}
+
+test "a write has whole lines, and is atomic unless it's one long line" {
+  message = "x".repeat(each(0, 30, 2045, 4093, 10_000))
+  var outbox = Outbox(message), written = List<u8>(), count = 0
+  while count < 1200 {
+    outbox.fill(1200)
+    size = outbox.bytes.size
+    expect outbox.bytes.ends_with("\n")
+    written.extend(outbox.bytes)
+    completed = outbox.remove_written(size)
+    expect size <= 4096 or completed == 1
+    count += completed
+  }
+
+  expect written == List.filled_by(1200, index => "{index + 1} {message}\n").join("").bytes
+}
+
+fn numbers_in(chunks: [[u8]]) -> List<Int?> {
+  var inbox = Inbox(), numbers = List<Int?>()
+  for chunk in chunks { inbox.add(chunk, number => numbers.push(number)) }
+  numbers
+}
+
+test "a reply's first word is its number, wherever the output is split" {
+  output = "7\n12 Dear Ann, your seat is confirmed\n3\tok\n45\r\nready\n6".bytes
+  at = each(0..=output.size)
+  expect numbers_in([output[..at], output[at..]]) == [7, 12, 3, 45, none]
+}
+
+test "other lines answer nothing" {
+  line =
+    each("", " 7", "+7", "-7", "07", "7.5", "2027-01-07 started", "12:30", "99999999999999999999")
+  expect numbers_in([line.bytes, "\n".bytes]) == [none]
+}
+
+test "a line that never ends takes no memory" {
+  var inbox = Inbox(), count = 0
+  for _ in 0..100 {
+    inbox.add(List.filled(1000, u8('1')), _ => { count += 1 })
+  }
+
+  expect count == 0 and inbox.head.size == 20
+}
