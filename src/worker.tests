@@ -1,0 +1,50 @@
+import exec { FakeExec, FakeStreams, Script, Scripts }
+
+with Exec, Scripts = FakeExec.new(), Net = FakeStreams.new()
+
+fn ending_of(script: Script) -> Ending {
+  Exec.register("worker", script)
+  Worker.start("worker").finish(1s)
+}
+
+test "a worker that ends with its input isn't signaled" {
+  code = each(0, 3)
+  expect ending_of(Script { steps: [:read_to_end, :sleep(500ms)], code })
+    == Ending { status: :exited(code), was_stopped: false }
+  expect Exec.signals.is_empty()
+}
+
+test "a worker can write more than a pipe holds as it ends" {
+  expect ending_of(Script { steps: [:read_to_end, :stdout("bye\n".repeat(50_000))] })
+    == Ending { status: :exited(0), was_stopped: false }
+}
+
+test "a worker that stays gets SIGTERM, and then SIGKILL" {
+  expect ending_of(Script { steps: [:sleep(1h)] })
+    == Ending { status: :killed(15), was_stopped: true }
+  expect ending_of(Script { steps: [:sleep(1h)], ignores_signals: true })
+    == Ending { status: :killed(9), was_stopped: true }
+}
+
+test "output is read as it comes, and then its end" {
+  Exec.register("worker", Script { steps: [:read_until("1\n"), :sleep(1s), :stdout("1 ok\n")] })
+  worker = Worker.start("worker")
+  var chunk = List<u8>(), output = List<u8>()
+  expect worker.write("1\n") == 2
+  expect worker.read(edit chunk) and chunk.is_empty()
+  while worker.read(edit chunk) {
+    output.extend(chunk)
+    worker.wait(1h, wants_room: false)
+  }
+
+  expect output == "1 ok\n"
+
+  // A process's two pipes needn't close at the same instant.
+  expect exec.wait_for_end(worker.child) is :exited(0)
+  expect worker.write("2\n") is none
+}
+
+test "a worker that can't be started says why" {
+  Exec.register("notes.txt", Script { runnable: false })
+  expect Worker.start("notes.txt") fails CannotStart { reason: "it isn't a program" }
+}
