@@ -1,0 +1,100 @@
+// Runs one trial: starts a worker, feeds it at one rate, and stops it.
+import tasks
+import ./lines { Inbox, Message, Outbox }
+import ./meter { Measurements, Meter }
+import ./timetable { Length, Rate, Timetable }
+import ./verdict { Target, Verdict, judge }
+import ./worker { Ending, Worker }
+
+// What all the trials have in common. `startup` comes before the timetable, and `drain` after the
+// last reply would be late. `grace` is for `Worker.finish`.
+pub data Plan {
+  length: Length,
+  target: Target,
+  message: Message?,
+  startup: Duration,
+  drain: Duration,
+  grace: Duration,
+}
+
+// `hung_up` means that the worker closed one of its pipes while it still had requests to answer.
+pub data Trial {
+  rate: Rate,
+  measurements: Measurements,
+  verdict: Verdict,
+  hung_up: Bool,
+  ending: Ending,
+}
+
+pub fn run(command: Command, plan: Plan, rate: Rate) -> Trial {
+  claim if succeeds { result.rate == rate }
+  claim if succeeds {
+    result.verdict == judge(result.measurements.evidence, plan.target.percentile)
+  }
+
+  worker = Worker.start(command)
+  _ = tasks.sleep(plan.startup)
+
+  var feeder = Feeder {
+    meter: Meter(Timetable { rate, length: plan.length }, plan.target),
+    outbox: Outbox(plan.message),
+  }
+
+  feeder.feed(worker, deadline: plan.length + plan.target.max_delay + plan.drain)
+  ending = worker.finish(plan.grace)
+
+  measurements = feeder.meter.measurements()
+  verdict = judge(measurements.evidence, plan.target.percentile)
+  Trial { rate, measurements, verdict, hung_up: feeder.hung_up, ending }
+}
+
+type Feeder { meter: Meter, outbox: Outbox, hung_up: Bool = false }
+
+// Where the sending stands after a write.
+type Sending = behind | pipe_full | next_at(Duration) | over
+
+// Each round reads once and writes once, so neither direction can starve the other. The worker's
+// input stays open throughout, since some workers drop their unfinished work when it ends.
+fn Feeder.feed(edit self, worker: Worker, deadline: Duration) {
+  var inbox = Inbox(), chunk = List<u8>()
+  start = Clock.monotonic()
+  while tasks.yield_now() {
+    is_open = worker.read(edit chunk)
+    now = Clock.monotonic() - start
+    inbox.add(chunk, number => @meter.record_line(number, now))
+    if @meter.ledger.answered == @meter.ledger.timetable.total() { return }
+    if not is_open { @hung_up = true }
+    if not is_open or now >= deadline { return }
+
+    sending = @send_due(worker, now)
+    if not chunk.is_empty() { continue }  // There may be more to read.
+    wake_at = match sending {
+      :behind => continue
+      :next_at(due) => due
+      :pipe_full | :over => deadline
+    }
+
+    limit = start + wake_at - Clock.monotonic()
+    if limit > 0s { worker.wait(limit, wants_room: sending is :pipe_full) }
+  }
+}
+
+fn Feeder.send_due(edit self, worker: Worker, now: Duration) -> Sending {
+  if @hung_up { return :over }
+  timetable = @meter.ledger.timetable
+  due = timetable.due_by(now)
+  @outbox.fill(due)
+  if not @outbox.bytes.is_empty() {
+    written = worker.write(@outbox.bytes) else {
+      @hung_up = true
+      return :over
+    }
+
+    for _ in 0..@outbox.remove_written(written) { @meter.record_sent() }
+    if not @outbox.bytes.is_empty() { return :pipe_full }
+  }
+
+  sent = @meter.ledger.sent
+  if sent < due { return :behind }
+  if sent == timetable.total() { :over } else { :next_at(timetable.due_at(sent + 1)) }
+}

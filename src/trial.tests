@@ -1,0 +1,94 @@
+import exec
+import sim
+import server/scenarios
+import ./fake_workers
+import ./ledger { Counts }
+
+const plain = Plan {
+  length: 2s,
+  target: Target { percentile: 99, max_delay: 100ms },
+  message: none,
+  startup: 500ms,
+  drain: 1s,
+  grace: 1s,
+}
+
+// With a number of up to three digits, a pipe holds 16 of these requests.
+const bulky = Plan { ..plain, message: "x".repeat(4000) }
+
+fn with_workers(scene: fn()) {
+  scenarios.run(() => 0, autostart: false, other_programs: name => fake_workers.play(name), () => {
+    sim.set_max_delay(0ms)
+    scene()
+  })
+}
+
+fn trial_of(name: Str, rate: Rate, plan: Plan = plain) -> Trial {
+  run(exec.any_program(name), plan, rate) catch _ { panic("the worker didn't start") }
+}
+
+fn Trial.counts(self) -> Counts { @measurements.evidence.counts }
+
+test "a worker that keeps up passes, and the trial ends with its last reply" with scenarios {
+  with_workers(() => {
+    start = Clock.monotonic()
+    trial = trial_of("takes-10ms", 50)
+    expect Clock.monotonic() - start == 500ms + 1980ms + 10ms
+    expect trial.verdict.passes() and not trial.hung_up
+    expect trial.counts() == Counts { answered: 100, unanswered: 0, unsent: 0 }
+    expect trial.measurements.median == 10ms and trial.measurements.slowest == 10ms
+    expect trial.ending == Ending { status: :exited(0), was_stopped: false }
+  })
+}
+
+// Request 11 is due at 100ms and answered at 1100ms, as are all the others that are due by then.
+// Most of those weren't sent until the pause was over.
+test "time spent behind a full pipe counts as delay" with scenarios {
+  with_workers(() => {
+    trial = trial_of("pauses-at-11", 100, each(plain, bulky))
+    expect trial.measurements.evidence.on_time == 200 - 90
+    expect trial.measurements.slowest == 1s and trial.measurements.tail == 980ms
+    expect trial.verdict == Verdict { has_missing: false, is_slow: true, is_growing: false }
+  })
+}
+
+test "a worker that's slightly too slow fails on its backlog alone" with scenarios {
+  with_workers(() => {
+    expect trial_of("takes-10ms", 103).verdict
+      == Verdict { has_missing: false, is_slow: false, is_growing: true }
+  })
+}
+
+test "a dropped request is unanswered" with scenarios {
+  with_workers(() => {
+    trial = trial_of("drops-7", 100)
+    expect trial.counts() == Counts { answered: 199, unanswered: 1, unsent: 0 }
+    expect trial.verdict == Verdict { has_missing: true, is_slow: false, is_growing: false }
+  })
+}
+
+test "a worker that never reads leaves requests unsent, and is stopped on time" with scenarios {
+  with_workers(() => {
+    start = Clock.monotonic()
+    trial = trial_of("deaf", 100, bulky)
+    expect Clock.monotonic() - start == 500ms + 2s + 100ms + 1s + 1s
+    expect trial.counts() == Counts { answered: 0, unanswered: 16, unsent: 184 }
+    expect trial.ending == Ending { status: :killed(15), was_stopped: true }
+  })
+}
+
+test "a crash ends the trial, and the rest are unsent" with scenarios {
+  with_workers(() => {
+    trial = trial_of("crashes-at-7", 100)
+    expect trial.counts() == Counts { answered: 6, unanswered: 1, unsent: 193 }
+    expect trial.hung_up and trial.ending == Ending { status: :exited(3), was_stopped: false }
+  })
+}
+
+test "repeated replies and chatter are counted apart" with scenarios {
+  with_workers(() => {
+    trial = trial_of("stutters", 10)
+    expect trial.counts() == Counts { answered: 20, unanswered: 0, unsent: 0 }
+    expect trial.verdict.passes() and trial.measurements.strays == 40
+  })
+}
