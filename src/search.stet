@@ -1,0 +1,82 @@
+// Chooses the rates to try. It doubles the rate until one fails, and then halves the gap between
+// the fastest pass and the slowest failure.
+import ./timetable { Rate }
+
+pub type Precision = Int where 0 <= it <= 100
+
+// The search is over when the gap is within `precision` percent of the fastest pass.
+pub data Range { first: Rate, max: Rate, precision: Precision } where first <= max
+
+pub data Outcome { rate: Rate, passed: Bool }
+
+// Every new rate lies between the two bounds, so even a worker whose results are erratic can't get
+// a pass above a failure.
+pub type Search {
+  pub readonly range: Range,
+  pub readonly outcomes: List<Outcome> = [],
+  pub readonly fastest_pass: Rate? = none,
+  pub readonly slowest_failure: Rate? = none,
+}
+  claim if @fastest_pass is some(rate) { @outcomes.has(Outcome { rate, passed: true }) }
+  claim if @slowest_failure is some(rate) { @outcomes.has(Outcome { rate, passed: false }) }
+  claim every outcome in @outcomes {
+    if outcome.passed {
+      @fastest_pass is some(rate) and outcome.rate <= rate
+    } else {
+      @slowest_failure is some(rate) and outcome.rate >= rate
+    }
+  }
+  claim if @fastest_pass is some(low) and @slowest_failure is some(high) { low < high }
+
+pub fn Search.new(range: Range) -> Search {
+  claim result.range == range and result.outcomes.is_empty()
+
+  Search { range }
+}
+
+// Returns none when the search is over.
+pub fn Search.next_rate(self) -> Rate? {
+  claim if result is some(rate) {
+    every outcome in @outcomes { outcome.rate != rate }
+  }
+
+  // It doesn't give up early.
+  claim if result is none {
+    match (@fastest_pass, @slowest_failure) {
+      (none, none) => false
+      (some(low), none) => low >= @range.max
+      (none, some(high)) => high == 1
+      (some(low), some(high)) => high == low + 1 or high * 100 <= low * (100 + @range.precision)
+    }
+  }
+
+  match (@fastest_pass, @slowest_failure) {
+    (none, none) => @range.first
+    (some(low), none) => if low < @range.max { min(low * 2, @range.max) } else { none }
+    (none, some(high)) => if high > 1 { high / 2 } else { none }
+    (some(low), some(high)) => {
+      is_close = high - low <= max(1, low * @range.precision / 100)
+      if is_close { none } else { (low + high) / 2 }
+    }
+  }
+}
+
+pub fn Search.record(edit self, outcome: Outcome) {
+  require @next_rate() == outcome.rate
+
+  claim @outcomes == old @outcomes + [outcome] and @range == old @range
+
+  @outcomes.push(outcome)
+  if outcome.passed { @fastest_pass = outcome.rate } else { @slowest_failure = outcome.rate }
+}
+
+// The fastest rate that passed, or none if none did.
+pub fn Search.recommended(self) -> Rate? {
+  claim (result is none) == @outcomes.all(outcome => not outcome.passed)
+  claim if result is some(rate) { @outcomes.has(Outcome { rate, passed: true }) }
+  claim if result is some(rate) {
+    every outcome in @outcomes { outcome.passed == (outcome.rate <= rate) }
+  }
+
+  @fastest_pass
+}
