@@ -6,7 +6,6 @@ const buckets_per_scale = 1000
 pub type Delays {
   // Bucket `scale * 1000 + digits` has the delays that round up to digits * 10^scale microseconds.
   buckets: List<Int> = [],
-  slowest: Duration = 0s,
 }
 
 pub fn Delays.new() -> Delays { Delays {} }
@@ -23,7 +22,6 @@ pub fn Delays.add(edit self, delay: Duration) {
   bucket = scale * buckets_per_scale + digits
   if bucket >= @buckets.size { @buckets.grow_to(bucket + 1, 0) }
   @buckets[bucket] += 1
-  @slowest = max(@slowest, delay)
 }
 
 // The delay that the fastest `count` replies were within, or none if there weren't that many. It's
@@ -34,7 +32,7 @@ pub fn Delays.covering(self, count: Int) -> Duration? {
   var seen = 0
   for bucket, size in @buckets {
     seen += size
-    if seen >= count { return min(upper_bound(bucket), @slowest) }
+    if seen >= count { return upper_bound(bucket) }
   }
 
   none
