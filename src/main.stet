@@ -1,18 +1,90 @@
 // breakrate: finds the fastest rate of requests that a line-based worker can sustain.
 import cli
-import ./timetable { Length, Rate, Timetable }
+import exec
+import io
+import ./lines { Message }
+import ./report
+import ./search { Outcome, Precision, Range, Search }
+import ./timetable { Length, Rate }
+import ./trial { Plan }
+import ./verdict { Percentile, Target }
+import ./worker { CannotStart }
 
-// Says how many requests a trial has.
+// Finds the fastest rate of requests that a worker can sustain. The worker reads numbered lines,
+// and answers each with a line that starts with the same number.
 data Options {
-  from: Rate = 100,       // the first rate to try, in requests a second
+  worker: cli.Setting,  // the program to test
+  arguments: cli.Rest,  // its arguments
+  message: Message?,  // text to send after each request's number
+  from: Rate = 100,  // the first rate to try, in requests a second
+  max: Rate = 1_000_000,  // the fastest rate to try
+  precision: Precision = 5,  // stop when a failure is within this percent of a pass
   duration: Length = 5s,  // how long each trial's timetable lasts
+  max_delay: Length = 100ms,  // a reply is late this long after its request was due
+  percentile: Percentile = 99,  // the percent of replies that have to be on time
+  startup: Pause = 500ms,  // time for the worker to start, before the first request
+  drain: Pause = 1s,  // time for late replies, after the timetable and --max-delay
+  grace: Pause = 1s,  // time for the worker to exit, before SIGTERM and again before SIGKILL
+} where from <= max, "--from is above --max"
+
+type Pause = Duration where it >= 0s, "can't be negative"
+
+Options is cli.Cli {
+  worker as "WORKER",
+  arguments as "ARGUMENT",
+  message as "--message TEXT",
+  from as "--from RATE",
+  max as "--max RATE",
+  precision as "--precision PERCENT",
+  percentile as "--percentile PERCENT"
 }
 
-Options is cli.Cli { from as "--from RATE" }
+fn Options.plan(self) -> Plan {
+  Plan {
+    length: @duration,
+    target: Target { percentile: @percentile, max_delay: @max_delay },
+    message: @message,
+    startup: @startup,
+    drain: @drain,
+    grace: @grace,
+  }
+}
+
+fn find_limit(command: Command, plan: Plan, range: Range) -> Search {
+  // The recommended rate was really tried, and that trial passed.
+  claim if succeeds and result.recommended() is some(rate) {
+    any trial.run(_, _, tried) returned done { tried == rate and done.verdict.passes() }
+  }
+
+  var search = Search(range)
+  while search.next_rate() is some(rate) {
+    done = trial.run(command, plan, rate)
+    if search.outcomes.is_empty() { print(report.heading(plan.target)) }
+    print(report.row(done))
+    search.record(Outcome { rate, passed: done.verdict.passes() })
+  }
+
+  search
+}
+
+// It doesn't buffer, so a slow reader holds us up now, and not during the next trial.
+fn print(text: Str) { io.write_stdout("{text}\n") }
+
+fn run(options: Options) -> u8 {
+  command = exec.any_program(options.worker.setting(), options.arguments.texts())
+  range = Range { first: options.from, max: options.max, precision: options.precision }
+  search = find_limit(command, options.plan(), range)
+  print("\n{report.summary(search)}")
+  if search.recommended() is none { 1 } else { 0 }
+}
 
 fn main() -> u8 {
   options = cli.read<Options>("breakrate") catch e { return cli.report(e) }
-  timetable = Timetable { rate: options.from, length: options.duration }
-  Console.print(timetable.total().with_noun("request"))
-  0
+  run(options) catch e {
+    match e {
+      CannotStart(why) =>
+        io.report(2, "breakrate: can't start {options.worker.text()}: {why.reason}")
+      io.Error(why) => io.report(3, "breakrate: the report was cut short: {why}")
+    }
+  }
 }

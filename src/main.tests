@@ -1,0 +1,109 @@
+// These tests run the real main on a simulated machine, against the workers in fake_workers.tests.
+import exec { Exec }
+import sim
+import server/scenarios { CommandResult, run_command, start_command }
+import ./fake_workers
+
+fn with_tool(scene: fn()) {
+  scenarios.run(main, autostart: false, other_programs: name => fake_workers.play(name), () => {
+    sim.set_max_delay(0ms)
+    scene()
+  })
+}
+
+// The simulated clock ticks in milliseconds, so at 80 a second every other request goes 0.5ms late.
+test "it narrows in on a worker that can do 100 a second" with scenarios {
+  with_tool(() => {
+    report = """
+          rate/s result   answered unanswered     unsent     p50     p99     max    backlog  worker
+              40   pass         40          0          0    10ms    10ms    10ms         +0  exit 0
+              80   pass         80          0          0    10ms  10.5ms  10.5ms         +0  exit 0
+             160   FAIL        160          0          0   307ms   603ms   607ms        +30  exit 0  (slow, backlog growing)
+             120   FAIL        120          0          0   109ms   207ms   209ms        +10  exit 0  (slow, backlog growing)
+             100   pass        100          0          0    10ms    10ms    10ms         +0  exit 0
+             110   FAIL        110          0          0  59.1ms   109ms   110ms         +5  exit 0  (slow, backlog growing)
+             105   FAIL        105          0          0  34.8ms  59.1ms  59.6ms         +2  exit 0  (backlog growing)
+
+      Passed: 40  80  100
+      Failed: 105  110  120  160
+      Recommended: 100 requests a second
+      """
+    expect run_command("--from 40 --duration 1s takes-10ms")
+      == CommandResult { stdout: "{report}\n" }
+    expect Exec.calls.count(words => words == ["takes-10ms"]) == 7
+  })
+}
+
+test "it says so when the limit is above --max" with scenarios {
+  with_tool(() => {
+    result = run_command("--from 10 --max 30 --duration 1s --percentile 99.9 stutters --max 5")
+    expect result.exit_code == 0 and result.stdout.contains(" p99.9 ")
+    expect result.stdout.ends_with("""
+      exit 0  (60 stray lines)
+
+      Passed: 10  20  30
+      Failed: none
+      Recommended: 30 requests a second. That's --max, so the limit may be higher.
+
+      """)
+    expect Exec.calls.last() == ["stutters", "--max", "5"]
+  })
+}
+
+test "nothing is recommended if nothing passes" with scenarios {
+  with_tool(() => {
+    result = run_command("--from 3 deaf")
+    expect result.exit_code == 1
+    expect result.stdout.contains("stopped: SIGTERM  (replies missing, slow, backlog growing)")
+    expect result.stdout.ends_with(
+      "Passed: none\nFailed: 1  3\nNo rate passed, so none is recommended.\n"
+    )
+  })
+}
+
+test "a crash is shown beside its rate" with scenarios {
+  with_tool(() => {
+    result = run_command("--from 6 --duration 1s crashes-at-7")
+    expect result.stdout.contains("exit 3  (replies missing, slow, backlog growing, hung up early)")
+    expect result.stdout.ends_with("Recommended: 6 requests a second\n")
+  })
+}
+
+test "a bad command line starts nothing" with scenarios {
+  options = each(
+    "--from 0",
+    "--from 200 --max 100",
+    "--max 100000001",
+    "--duration 0s",
+    "--duration 25h",
+    "--percentile 0",
+    "--percentile 100.001",
+    "--drain=-1s",
+    "--message 'two\nlines'",
+  )
+
+  with_tool(() => {
+    result = run_command("{options} instant")
+    expect result.exit_code == 2 and result.stdout == ""
+    expect not Exec.calls.any(words => words == ["instant"])
+  })
+}
+
+test "a worker that doesn't exist is an error, and not a failed rate" with scenarios {
+  with_tool(() => {
+    Exec.only_scripts = true
+    expect run_command("absent") == CommandResult {
+      exit_code: 2,
+      stderr: "breakrate: can't start absent: no such file or folder\n",
+    }
+  })
+}
+
+test "the search stops when nobody reads the report" with scenarios {
+  with_tool(() => {
+    process = start_command("--from 1 instant")
+    process.close_output()
+    expect process.wait_for_exit(1m) == 3
+    expect Exec.calls.count(words => words == ["instant"]) == 1
+  })
+}
