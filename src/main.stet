@@ -2,11 +2,13 @@
 import cli
 import exec
 import io
+import sockets
+import tasks
 import ./lines { Message }
 import ./report
 import ./search { Outcome, Precision, Range, Search }
 import ./timetable { Length, Rate }
-import ./trial { Plan }
+import ./trial { Interrupted, Plan }
 import ./verdict { Percentile, Target }
 import ./worker { CannotStart }
 
@@ -58,9 +60,14 @@ fn find_limit(command: Command, plan: Plan, range: Range) -> Search {
 
   var search = Search(range)
   while search.next_rate() is some(rate) {
-    done = trial.run(command, plan, rate)
-    if search.outcomes.is_empty() { print(report.heading(plan.target)) }
-    print(report.row(done))
+    // The heading comes with the first row, so that nothing is printed if no worker can start.
+    heading = if search.outcomes.is_empty() { "{report.heading(plan.target)}\n" } else { "" }
+    done = trial.run(command, plan, rate) catch Interrupted(partial) {
+      print(heading + report.interrupted_row(partial))
+      break
+    }
+
+    print(heading + report.row(done))
     search.record(Outcome { rate, passed: done.verdict.passes() })
   }
 
@@ -68,7 +75,7 @@ fn find_limit(command: Command, plan: Plan, range: Range) -> Search {
 }
 
 // It doesn't buffer, so a slow reader holds us up now, and not during the next trial.
-fn print(text: Str) { io.write_stdout("{text}\n") }
+fn print(text: Str) { tasks.uncanceled(forever, () => io.write_stdout("{text}\n")) }
 
 fn run(options: Options) -> u8 {
   command = exec.any_program(options.worker.setting(), options.arguments.texts())
@@ -78,8 +85,7 @@ fn run(options: Options) -> u8 {
   if search.recommended() is none { 1 } else { 0 }
 }
 
-fn main() -> u8 {
-  options = cli.read<Options>("breakrate") catch e { return cli.report(e) }
+fn run_and_report_errors(options: Options) -> u8 {
   run(options) catch e {
     match e {
       CannotStart(why) =>
@@ -87,4 +93,17 @@ fn main() -> u8 {
       io.Error(why) => io.report(3, "breakrate: the report was cut short: {why}")
     }
   }
+}
+
+fn main() -> u8 {
+  options = cli.read<Options>("breakrate") catch e { return cli.report(e) }
+
+  // A signal leaves time to stop the worker in the usual way, and to print what's known so far.
+  (exit_code, received) = sockets.until_signal(
+    [:int, :term, :hup],
+    options.grace * 2 + 5s,
+    () => run_and_report_errors(options),
+  )
+  if received is some(signal) { Signals.exit_with_signal(signal) }
+  exit_code
 }

@@ -1,6 +1,8 @@
 // These tests run the real main on a simulated machine, against the workers in fake_workers.tests.
 import exec { Exec }
 import sim
+import tasks
+import unix
 import server/scenarios { CommandResult, run_command, start_command }
 import ./fake_workers
 
@@ -105,5 +107,35 @@ test "the search stops when nobody reads the report" with scenarios {
     process.close_output()
     expect process.wait_for_exit(1m) == 3
     expect Exec.calls.count(words => words == ["instant"]) == 1
+  })
+}
+
+// The second trial's timetable starts 1.9s in, so its third request is the last to be sent.
+test "a signal ends the search, and the unfinished trial isn't judged" with scenarios {
+  signal = each(unix.SignalKind.int, unix.SignalKind.term, unix.SignalKind.hup)
+  with_tool(() => {
+    process = start_command("--from 10 --duration 1s instant")
+    _ = tasks.sleep(2020ms)
+    process.signal(signal)
+    expect process.wait_for_exit(1s) == Int(signal.exit_code())
+    expect process.stdout().ends_with("""
+              20      -          3          0         17       -       -       -          -  exit 0  (interrupted)
+
+      Passed: 10
+      Failed: none
+      Recommended: 10 requests a second. The search was cut short, so the limit may be higher.
+
+      """)
+  })
+}
+
+test "whenever a signal comes, the worker's ending is reported" with scenarios {
+  with_tool(() => {
+    process = start_command("--from 2 --duration 1s --grace 10s deaf")
+    _ = tasks.sleep(each(100ms, 1s, 2s, 5s))
+    process.signal(:int)
+    expect process.wait_for_exit(11s) == 130
+    expect process.stdout()
+      .contains("stopped: SIGTERM  (interrupted)\n\nPassed: none\nFailed: none\n")
   })
 }

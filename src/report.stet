@@ -1,7 +1,7 @@
 // The text of the report: a row for each trial as it ends, and then a summary.
 import unix
 import ./search { Search }
-import ./trial { Trial }
+import ./trial { Interrupted, Trial }
 import ./verdict { Target }
 import ./worker { Ending }
 
@@ -32,6 +32,23 @@ pub fn row(trial: Trial) -> Text {
     figures,
     ending_text(trial.ending) + if notes.is_empty() { "" } else { "  ({notes.join(", ")})" },
   )
+}
+
+pub fn interrupted_row(trial: Interrupted) -> Text {
+  counts = trial.counts
+  figures: [Text; 9] = [
+    trial.rate.with_commas(),
+    "-",
+    counts.answered.with_commas(),
+    counts.unanswered.with_commas(),
+    counts.unsent.with_commas(),
+    "-",
+    "-",
+    "-",
+    "-",
+  ]
+
+  line(figures, "{ending_text(trial.ending)}  (interrupted)")
 }
 
 // Rows are printed as they come, so the columns can't be fitted to them.
@@ -87,5 +104,7 @@ fn rates(search: Search, passed: Bool) -> Text {
 fn advice(search: Search) -> Text {
   rate = search.recommended() else return "No rate passed, so none is recommended."
   text = "Recommended: {rate.with_noun("request")} a second"
-  if rate == search.range.max { "{text}. That's --max, so the limit may be higher." } else { text }
+  if rate == search.range.max { return "{text}. That's --max, so the limit may be higher." }
+  if search.next_rate() is none { return text }
+  "{text}. The search was cut short, so the limit may be higher."
 }

@@ -1,5 +1,6 @@
 // Runs one trial: starts a worker, feeds it at one rate, and stops it.
 import tasks
+import ./ledger { Counts }
 import ./lines { Inbox, Message, Outbox }
 import ./meter { Measurements, Meter }
 import ./timetable { Length, Rate, Timetable }
@@ -26,13 +27,17 @@ pub data Trial {
   ending: Ending,
 }
 
+// The task was canceled, so the trial says nothing about its rate. Its worker has been stopped.
+pub data Interrupted { rate: Rate, counts: Counts, ending: Ending }
+
 pub fn run(command: Command, plan: Plan, rate: Rate) -> Trial {
   claim if succeeds { result.rate == rate }
   claim if succeeds {
     result.verdict == judge(result.measurements.evidence, plan.target.percentile)
   }
 
-  worker = Worker.start(command)
+  // A cancel here would look like a worker that can't be started.
+  worker = tasks.uncanceled(forever, () => Worker.start(command))
   _ = tasks.sleep(plan.startup)
 
   var feeder = Feeder {
@@ -42,6 +47,9 @@ pub fn run(command: Command, plan: Plan, rate: Rate) -> Trial {
 
   feeder.feed(worker, deadline: plan.length + plan.target.max_delay + plan.drain)
   ending = worker.finish(plan.grace)
+  if tasks.is_canceled() {
+    fail Interrupted { rate, counts: feeder.meter.ledger.counts(), ending }
+  }
 
   measurements = feeder.meter.measurements()
   verdict = judge(measurements.evidence, plan.target.percentile)
