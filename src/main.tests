@@ -3,7 +3,7 @@ import exec { Exec }
 import sim
 import tasks
 import unix
-import server/scenarios { CommandResult, run_command, start_command }
+import server/scenarios { CommandResult, main_host, run_command, start_command }
 import ./fake_workers
 
 fn with_tool(scene: fn()) {
@@ -137,5 +137,17 @@ test "whenever a signal comes, the worker's ending is reported" with scenarios {
     expect process.wait_for_exit(11s) == 130
     expect process.stdout()
       .contains("stopped: SIGTERM  (interrupted)\n\nPassed: none\nFailed: none\n")
+  })
+}
+
+// The machine freezes from 1.05s to 1.55s, and the seventh request is due at 1.1s.
+test "a failure that may be our own says so" with scenarios {
+  with_tool(() => {
+    process = start_command("--from 10 --max 10 --duration 2s instant")
+    _ = tasks.sleep(1050ms)
+    main_host().pause(500ms)
+    expect process.wait_for_exit(1m) == 0
+    expect process.stdout().contains("exit 0  (slow, breakrate itself fell 450ms behind)\n")
+    expect process.stdout().count("breakrate itself") == 1
   })
 }

@@ -70,6 +70,10 @@ fn remarks(trial: Trial) -> List<Text> {
   if trial.verdict.is_slow { notes.push("slow") }
   if trial.verdict.is_growing { notes.push("backlog growing") }
   if trial.hung_up { notes.push("hung up early") }
+  if trial.own_lag is some(lag) {
+    notes.push("breakrate itself fell {lag.round_up(1ms)} behind")
+  }
+
   if trial.measurements.strays > 0 {
     notes.push(trial.measurements.strays.with_noun("stray line"))
   }

@@ -1,5 +1,6 @@
 // Runs one trial: starts a worker, feeds it at one rate, and stops it.
 import tasks
+import ./lag { Lag }
 import ./ledger { Counts }
 import ./lines { Inbox, Message, Outbox }
 import ./meter { Measurements, Meter }
@@ -19,11 +20,13 @@ pub data Plan {
 }
 
 // `hung_up` means that the worker closed one of its pipes while it still had requests to answer.
+// `own_lag` is how far we fell behind the timetable ourselves, if that was enough to matter.
 pub data Trial {
   rate: Rate,
   measurements: Measurements,
   verdict: Verdict,
   hung_up: Bool,
+  own_lag: Duration?,
   ending: Ending,
 }
 
@@ -43,6 +46,7 @@ pub fn run(command: Command, plan: Plan, rate: Rate) -> Trial {
   var feeder = Feeder {
     meter: Meter(Timetable { rate, length: plan.length }, plan.target),
     outbox: Outbox(plan.message),
+    lag: Lag(),
   }
 
   feeder.feed(worker, deadline: plan.length + plan.target.max_delay + plan.drain)
@@ -53,10 +57,11 @@ pub fn run(command: Command, plan: Plan, rate: Rate) -> Trial {
 
   measurements = feeder.meter.measurements()
   verdict = judge(measurements.evidence, plan.target.percentile)
-  Trial { rate, measurements, verdict, hung_up: feeder.hung_up, ending }
+  own_lag = if feeder.lag.worst > plan.target.max_delay / 2 { some(feeder.lag.worst) } else { none }
+  Trial { rate, measurements, verdict, hung_up: feeder.hung_up, own_lag, ending }
 }
 
-type Feeder { meter: Meter, outbox: Outbox, hung_up: Bool = false }
+type Feeder { meter: Meter, outbox: Outbox, lag: Lag, hung_up: Bool = false }
 
 // Where the sending stands after a write.
 type Sending = behind | pipe_full | next_at(Duration) | over
@@ -72,6 +77,7 @@ fn Feeder.feed(edit self, worker: Worker, deadline: Duration) {
     inbox.add(chunk, number => @meter.record_line(number, now))
     if @meter.ledger.answered == @meter.ledger.timetable.total() { return }
     if not is_open { @hung_up = true }
+    if @next_due() is some(due) { @lag.record_next(due, now) }
     if not is_open or now >= deadline { return }
 
     sending = @send_due(worker, now)
@@ -89,9 +95,7 @@ fn Feeder.feed(edit self, worker: Worker, deadline: Duration) {
 
 fn Feeder.send_due(edit self, worker: Worker, now: Duration) -> Sending {
   if @hung_up { return :over }
-  timetable = @meter.ledger.timetable
-  due = timetable.due_by(now)
-  @outbox.fill(due)
+  @outbox.fill(@meter.ledger.timetable.due_by(now))
   if not @outbox.bytes.is_empty() {
     written = worker.write(@outbox.bytes) else {
       @hung_up = true
@@ -99,10 +103,21 @@ fn Feeder.send_due(edit self, worker: Worker, now: Duration) -> Sending {
     }
 
     for _ in 0..@outbox.remove_written(written) { @meter.record_sent() }
-    if not @outbox.bytes.is_empty() { return :pipe_full }
+    if not @outbox.bytes.is_empty() {
+      @lag.record_full_pipe(now)
+      return :pipe_full
+    }
   }
 
-  sent = @meter.ledger.sent
-  if sent < due { return :behind }
-  if sent == timetable.total() { :over } else { :next_at(timetable.due_at(sent + 1)) }
+  due = @next_due() else return :over
+  if due <= now { return :behind }
+  @lag.record_up_to_date()
+  :next_at(due)
+}
+
+// When the next request to be sent is due, or none if no more will be.
+fn Feeder.next_due(self) -> Duration? {
+  ledger = @meter.ledger
+  if @hung_up or ledger.sent == ledger.timetable.total() { return none }
+  ledger.timetable.due_at(ledger.sent + 1)
 }

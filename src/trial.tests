@@ -48,6 +48,7 @@ test "time spent behind a full pipe counts as delay" with scenarios {
     trial = trial_of("pauses-at-11", 100, each(plain, bulky))
     expect trial.measurements.evidence.on_time == 200 - 90
     expect trial.measurements.slowest == 1s and trial.measurements.tail == 980ms
+    expect trial.own_lag is none
     expect trial.verdict == Verdict { has_missing: false, is_slow: true, is_growing: false }
   })
 }
@@ -73,6 +74,7 @@ test "a worker that never reads leaves requests unsent, and is stopped on time" 
     trial = trial_of("deaf", 100, bulky)
     expect Clock.monotonic() - start == 500ms + 2s + 100ms + 1s + 1s
     expect trial.counts() == Counts { answered: 0, unanswered: 16, unsent: 184 }
+    expect trial.own_lag is none
     expect trial.ending == Ending { status: :killed(15), was_stopped: true }
   })
 }
