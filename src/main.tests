@@ -151,3 +151,39 @@ test "a failure that may be our own says so" with scenarios {
     expect process.stdout().count("breakrate itself") == 1
   })
 }
+
+test "whatever fails, every row adds up, and only a rate that passed is recommended"
+    with scenarios {
+  scenarios.run(main, autostart: false, other_programs: name => fake_workers.play(name), () => {
+    result =
+      simulate(() => run_command("--from 4 --max 8 --precision 50 --duration 1s crashes-at-7"))
+    var passed = List<Text>()
+    for line in result.stdout.lines() {
+      match line.words().list() {
+        [rate, verdict, answered, unanswered, unsent, ..] if rate.to_int() is some(total) => {
+          expect [answered, unanswered, unsent].filter_map(count => count.to_int()).sum() == total
+          if verdict == "pass" {
+            expect answered == rate
+            passed.push(rate)
+          }
+        }
+        ["Recommended:", rate, ..] => expect passed.has(rate)
+        else => {}
+      }
+    }
+
+    // The simulation may send SIGTERM, or kill the program, at any point.
+    if result.exit_code is 137 | 143 { return }
+    expect not result.stdout.contains("(interrupted)")
+    expect result.exit_code
+      == if result.stdout.contains("Recommended:") {
+        0
+      } else if result.stdout.contains("No rate passed") {
+        1
+      } else if result.stderr.contains("can't start") {
+        2
+      } else {
+        3
+      }
+  })
+}

@@ -36,6 +36,12 @@ pub data Interrupted { rate: Rate, counts: Counts, ending: Ending }
 pub fn run(command: Command, plan: Plan, rate: Rate) -> Trial {
   claim if succeeds { result.rate == rate }
   claim if succeeds {
+    counts = result.measurements.evidence.counts
+    counts.answered + counts.unanswered + counts.unsent
+      == Timetable { rate, length: plan.length }.total()
+  }
+
+  claim if succeeds {
     result.verdict == judge(result.measurements.evidence, plan.target.percentile)
   }
 

@@ -94,3 +94,27 @@ test "repeated replies and chatter are counted apart" with scenarios {
     expect trial.verdict.passes() and trial.measurements.strays == 40
   })
 }
+
+type ModestRate = Int where 1 <= it <= 250
+
+// The model is one server with a queue. The simulated clock ticks in milliseconds, so a request
+// arrives at the first tick that isn't before it's due.
+test "a trial agrees with a model of a queue" (rate: ModestRate, is_bulky: Bool) with scenarios {
+  var free_at = 0, answered = 0, on_time = 0
+  for index in 0..rate {
+    due = index * 1_000_000 / rate
+    free_at = max(free_at, due.round_up(1000)) + 10_000
+    if free_at <= 2_105_000 { answered += 1 }
+    if free_at - due <= 100_000 { on_time += 1 }
+  }
+
+  with_workers(() => {
+    plan = Plan { ..if is_bulky { bulky } else { plain }, length: 1s, drain: 1005ms }
+    trial = trial_of("takes-10ms", rate, plan)
+    expect trial.counts().answered == answered and trial.measurements.evidence.on_time == on_time
+    expect trial.counts().unanswered + trial.counts().unsent == rate - answered
+    expect trial.own_lag is none
+    if rate <= 100 { expect trial.verdict.passes() }
+    if rate >= 105 { expect not trial.verdict.passes() }
+  })
+}
