@@ -1,0 +1,68 @@
+#!/bin/sh
+# Runs the built program, $PROGRAM, against real workers that end in every way.
+set -eu
+
+fail() { echo "$1"; cat out err; exit 1; }
+
+# one_trial EXIT_CODE ROW [OPTION...] WORKER...: runs a trial of one request, whose row has to match
+# the pattern ROW. The time limits are long enough for a busy machine.
+one_trial() {
+  expected_code=$1 row=$2
+  shift 2
+  code=0
+  "$PROGRAM" --from 1 --max 1 --duration 1s --startup 0s --max-delay 20s --grace 20s "$@" \
+    > out 2> err || code=$?
+  [ "$code" = "$expected_code" ] || fail "$*: expected exit code $expected_code, but got $code"
+  tr -s ' ' < out | grep -qx -- " 1 $row" || fail "$*: no row matches '$row'"
+}
+
+# wait_for TEST...: waits up to twenty seconds for the test to pass.
+wait_for() {
+  for _ in $(seq 200); do
+    if "$@"; then return; fi
+    sleep 0.1
+  done
+  fail "still not true: $*"
+}
+
+is_gone() { ! kill -0 "$(cat "$1")" 2> /dev/null; }
+
+one_trial 0 'pass 1 0 0 .* exit 0' cat
+one_trial 0 'pass 1 0 0 .* exit 4' sh -c 'cat; echo oops >&2; exit 4'
+grep -qx oops err || fail "the worker's errors weren't passed on"
+one_trial 1 'FAIL 0 1 0 .* SIGUSR1 (replies missing, slow, hung up early)' \
+  sh -c 'read -r line; kill -USR1 $$'
+
+# The worker gets the message, and can write more than a pipe holds after its input ends.
+one_trial 0 'pass 1 0 0 .* exit 0' --message 'Ann B12' sh -c 'tee got; seq 100000'
+[ "$(cat got)" = '1 Ann B12' ] || fail "the worker got: $(cat got)"
+
+one_trial 0 'pass 1 0 0 .* stopped: SIGTERM' --grace 1s sh -c 'cat; exec sleep 60'
+one_trial 0 'pass 1 0 0 .* stopped: SIGKILL' --grace 200ms sh -c 'trap "" TERM; cat; sleep 60'
+
+# Neither a flood of output nor a line that never ends keeps a trial going.
+one_trial 1 'FAIL 0 1 0 .* stopped: SIGTERM (replies missing, slow, .* stray lines.*)' \
+  --max-delay 1s --grace 1s yes
+one_trial 1 'FAIL 0 1 0 .* stopped: SIGTERM (replies missing, slow.*)' \
+  --max-delay 1s --grace 1s cat /dev/zero
+
+# What a worker leaves behind is killed, even in a session of its own.
+one_trial 0 'pass 1 0 0 .* exit 0' sh -c 'setsid sleep 60 & echo $! > leftover; cat'
+is_gone leftover || fail "the worker's child outlived it"
+
+# signal_during_trial SIGNAL EXIT_CODE
+signal_during_trial() {
+  rm -f worker
+  "$PROGRAM" --duration 1m sh -c 'echo $$ > worker; exec sleep 60' > out 2> err &
+  search=$!
+  wait_for test -s worker
+  kill "-$1" "$search"
+  code=0
+  wait "$search" || code=$?
+  [ "$code" = "$2" ] || fail "expected exit code $2 after SIG$1, but got $code"
+  wait_for is_gone worker
+}
+
+signal_during_trial TERM 143
+grep -qF 'stopped: SIGTERM  (interrupted)' out || fail "the interrupted trial wasn't reported"
+signal_during_trial KILL 137

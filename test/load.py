@@ -1,0 +1,94 @@
+#!/usr/bin/env python3
+"""Runs the built program, $PROGRAM, with real pipes and real time.
+
+It expects no particular speed of the machine.
+"""
+import os
+import subprocess
+import sys
+
+
+def search(options, *worker):
+    """Returns the report's rows, each split into words, and the recommended rate or None."""
+    command = [os.environ["PROGRAM"], *options.split(), *worker]
+    run = subprocess.run(command, stdout=subprocess.PIPE, text=True, timeout=100)
+    print(run.stdout)
+    table, summary = run.stdout.replace(",", "").split("\n\n")
+    rows = [line.split() for line in table.splitlines()[1:]]
+    advice = summary.splitlines()[-1].split()
+    recommended = int(advice[1]) if advice[0] == "Recommended:" else None
+    assert run.returncode == (0 if recommended else 1)
+    assert recommended == max((int(row[0]) for row in rows if row[1] == "pass"), default=None)
+
+    # Every trial here lasts a second, so it has as many requests as its rate.
+    for row in rows:
+        assert sum(map(int, row[2:5])) == int(row[0]), row
+    return rows, recommended
+
+
+def python_worker(code):
+    return sys.executable, "-u", "-c", "import os, sys, time\n" + code
+
+
+def seconds(delay):
+    return float(delay[:-2]) / 1000 if delay.endswith("ms") else float(delay[:-1])
+
+
+def a_slow_worker_is_never_overrated():
+    rows, recommended = search(
+        "--duration 1s --from 40 --precision 25 --max-delay 20s",
+        *python_worker("""
+print(os.getpid(), file=open("workers", "a"))
+for line in sys.stdin:
+    time.sleep(0.01)
+    print(line.strip())
+"""),
+    )
+
+    # Only the backlog can fail a rate here, and it allows a rise of one request in half a second.
+    assert recommended <= 104
+    assert len(set(open("workers"))) == len(rows)
+
+
+def a_full_pipe_hides_no_delay():
+    # The pipe holds 16 of these 100 requests, and the worker reads none for 3s after the first.
+    # The 50th is due at 0.49s, so it and the median wait at least 2.5s, mostly to be sent.
+    rows, _ = search(
+        f"--duration 1s --from 100 --max 100 --precision 100 --max-delay 20s --message {'x' * 4000}",
+        *python_worker("""
+first = sys.stdin.readline()
+if not os.path.exists("paused"):
+    open("paused", "w").close()
+    time.sleep(3)
+print(first.split()[0])
+for line in sys.stdin:
+    print(line.split()[0])
+"""),
+    )
+
+    assert rows[0][2:5] == ["100", "0", "0"] and seconds(rows[0][5]) >= 2.5
+
+
+def replies_may_come_in_any_order():
+    rows, _ = search(
+        "--duration 1s --from 2 --max 2 --max-delay 20s",
+        "sh", "-c", "read -r a; read -r b; echo $b; echo $a; cat",
+    )
+
+    assert rows[0][:5] == ["2", "pass", "2", "0", "0"]
+
+
+def the_highest_rate_is_survived_and_our_own_limit_is_named():
+    rows, recommended = search(
+        "--duration 1s --from 100000000 --max 100000000 --precision 100 --startup 0s --drain 0s",
+        "cat",
+    )
+
+    assert rows[0][1] == "FAIL" and "breakrate itself fell" in " ".join(rows[0])
+    assert recommended is not None
+
+
+a_slow_worker_is_never_overrated()
+a_full_pipe_hides_no_delay()
+replies_may_come_in_any_order()
+the_highest_rate_is_survived_and_our_own_limit_is_named()
