@@ -58,6 +58,11 @@ fn find_limit(command: Command, plan: Plan, range: Range) -> Search {
     any trial.run(_, _, tried) returned done { tried == rate and done.verdict.passes() }
   }
 
+  // Nobody is told to run at or above a rate that was seen to fail.
+  claim if succeeds and result.recommended() is some(rate) {
+    every trial.run(_, _, tried) returned done { done.verdict.passes() or tried > rate }
+  }
+
   var search = Search(range)
   while search.next_rate() is some(rate) {
     // The heading comes with the first row, so that nothing is printed if no worker can start.
