@@ -65,6 +65,10 @@ fn find_limit(command: Command, plan: Plan, range: Range) -> Search {
 
   var search = Search(range)
   while search.next_rate() is some(rate) {
+    invariant every trial.run(_, _, tried) returned done {
+      search.outcomes.has(Outcome { rate: tried, passed: done.verdict.passes() })
+    }
+
     // The heading comes with the first row, so that nothing is printed if no worker can start.
     heading = if search.outcomes.is_empty() { "{report.heading(plan.target)}\n" } else { "" }
     done = trial.run(command, plan, rate) catch Interrupted(partial) {
