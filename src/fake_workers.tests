@@ -1,11 +1,17 @@
 // Workers for the simulated machine, which run in simulated time.
 import io
+import random
 import tasks
 
 // A worker's name says how it treats each request.
 pub fn play(name: Str) -> u8 {
   if name == "deaf" {
     _ = tasks.sleep(24h)
+    return 0
+  }
+
+  if name == "looks-up" {
+    look_up()
     return 0
   }
 
@@ -20,6 +26,25 @@ pub fn play(name: Str) -> u8 {
   0
 }
 
+// `looks-up WORK LEAST MOST SEED` works on one request at a time, for WORK milliseconds. Each reply
+// then waits a random LEAST to MOST milliseconds, which holds up no other.
+fn look_up() {
+  [work, least, most, seed] = Env.args().filter_map(arg => arg.to_int()) else panic("bad arguments")
+  tasks.workers(
+    max_tasks: tasks.unlimited,
+    next: () => {
+      line = (io.read_stdin_line(100) catch _ { none }) else return :done
+      if work > 0 { _ = tasks.sleep(work * 1ms) }
+      :ok(line.to_int() else panic("a request is a number"))
+    },
+    work: number => {
+      var rng = random.stream(seed, number)
+      _ = tasks.sleep(rng.between(least, most) * 1ms)
+      Console.print("{number}")
+    },
+  )
+}
+
 type Crash {}
 
 fn serve(name: Str, count: Int, reply: [u8]) {
@@ -27,6 +52,8 @@ fn serve(name: Str, count: Int, reply: [u8]) {
     "instant" => {}
     "takes-10ms" => { _ = tasks.sleep(10ms) }
     "pauses-at-11" => if count == 11 { _ = tasks.sleep(1s) }
+    "takes-10ms-and-pauses-at-100" => { _ = tasks.sleep(if count == 100 { 310ms } else { 10ms }) }
+    "takes-10ms-and-pauses-at-200" => { _ = tasks.sleep(if count == 200 { 310ms } else { 10ms }) }
     "drops-7" => if count == 7 { return }
     "crashes-at-7" => if count == 7 { fail Crash {} }
     "stutters" => return io.write_stdout(concat(["working\n", reply, reply]))

@@ -52,6 +52,61 @@ test "it says so when the limit is above --max" with scenarios {
   })
 }
 
+// Each row's rate, result and number answered, and then its remarks.
+fn verdicts(result: CommandResult) -> List<Text> {
+  var found = List<Text>()
+  for line in result.stdout.lines() {
+    [rate, verdict, answered, ..] = line.words().list() else continue
+    if verdict is not "pass" | "FAIL" { continue }
+    (_, remarks) = line.cut('(')
+    found.push("{rate} {verdict} {answered}" + if remarks is some(text) { " ({text}" } else { "" })
+  }
+
+  found
+}
+
+fn first_verdict(command: Str) -> Text { verdicts(run_command(command))[0] }
+
+test "a worker whose delays are random passes every rate" with scenarios {
+  command = each("--max-delay 1s looks-up 0 100 400", "looks-up 0 20 80")
+  seed = each(0..20)
+  with_tool(() => {
+    result = run_command("--max 3200 {command} {seed}")
+    expect result.exit_code == 0
+    expect result.stdout.ends_with("""
+      Passed: 100  200  400  800  1,600  3,200
+      Failed: none
+      Recommended: 3,200 requests a second. That's --max, so the limit may be higher.
+
+      """)
+  })
+}
+
+test "a worker that's 3% too slow fails on its backlog alone" with scenarios {
+  with_tool(() => {
+    expect first_verdict("--from 103 --max 103 --max-delay 1s takes-10ms")
+      == "103 FAIL 515 (backlog growing)"
+  })
+}
+
+test "random delays neither hide a queue nor look like one" with scenarios {
+  worker = "looks-up 10 100 400 {each(0..20)}"
+  with_tool(() => {
+    expect first_verdict("--from 110 --max 110 --max-delay 2s {worker}")
+      == "110 FAIL 550 (backlog growing)"
+    expect first_verdict("--from 90 --max 90 --max-delay 2s {worker}") == "90 pass 450"
+  })
+}
+
+test "a pause neither hides a queue nor looks like one" with scenarios {
+  worker = "takes-10ms-and-pauses-at-{each(100, 200)}"
+  with_tool(() => {
+    expect first_verdict("--from 50 --max 50 --max-delay 1s {worker}") == "50 pass 250"
+    expect first_verdict("--from 110 --max 110 --max-delay 2s {worker}")
+      == "110 FAIL 550 (backlog growing)"
+  })
+}
+
 test "nothing is recommended if nothing passes" with scenarios {
   with_tool(() => {
     result = run_command("--from 3 deaf")
