@@ -1,5 +1,7 @@
+import random
 import ./backlog { LowPoints }
 import ./ledger { Counts }
+import ./verdict { Verdict, judge }
 
 // The four requests are due at 0ms, 250ms, 500ms and 750ms.
 fn all_sent() -> Meter {
@@ -45,4 +47,70 @@ test "missing replies don't flatter the percentiles, and stray lines don't stand
     slowest: none,
     strays: 3,
   }
+}
+
+// Judges a trial in which every request is answered, the nth at `reply_times[n - 1]`.
+fn verdict_on(timetable: Timetable, reply_times: [Duration]) -> Verdict {
+  var meter = Meter(timetable, Target { percentile: 100, max_delay: 24h })
+  for _ in reply_times { meter.record_sent() }
+  for index in List.filled_by(reply_times.size, i => i).sorted_by(i => reply_times[i]) {
+    meter.record_line(index + 1, reply_times[index])
+  }
+
+  judge(meter.measurements().evidence, 100)
+}
+
+type Percent = Int where 0 <= it <= 100
+
+// Waits that hold up no other request, and are spread evenly.
+data Lookups { spread: Percent, seed: Int }
+
+// They take up to a fifteenth of the timetable.
+fn Lookups.wait(self, length: Duration, index: Int) -> Duration {
+  var rng = random.stream(@seed, index)
+  rng.between(0, (length / 15 * @spread / 100).micros()) * 1us
+}
+
+type TestRate = Int where 1 <= it <= 1000
+type Seconds = Int where 1 <= it <= 10
+
+test "a worker with no queue passes" (rate: TestRate, seconds: Seconds, lookups: Lookups) {
+  timetable = Timetable { rate, length: seconds * 1s }
+  times = List.filled_by(
+    timetable.total(),
+    i => timetable.due_at(i + 1) + lookups.wait(timetable.length, i),
+  )
+
+  expect verdict_on(timetable, times).passes()
+}
+
+// It's offered `excess` percent more than its `capacity` a second. It pauses once, `pause_at`
+// percent of the way through its requests. If it `sprints`, it clears its queue at once when no
+// more requests come.
+data Overloaded {
+  capacity: Capacity,
+  excess: Excess,
+  pause: PauseMs,
+  pause_at: Percent,
+  sprints: Bool,
+}
+
+type Capacity = Int where 100 <= it <= 1000
+type Excess = Int where 10 <= it <= 100
+type PauseMs = Int where 0 <= it <= 300
+
+test "a worker that falls steadily behind fails, though every reply is on time" (
+  worker: Overloaded,
+  lookups: Lookups,
+) {
+  timetable = Timetable { rate: worker.capacity * (100 + worker.excess) / 100, length: 5s }
+  times = List.filled_by(timetable.total(), i => {
+    has_paused = i * 100 >= timetable.total() * worker.pause_at
+    done = 1s * (i + 1) / worker.capacity + Int(has_paused) * worker.pause * 1ms
+    reply = done + lookups.wait(timetable.length, i)
+    if worker.sprints { min(reply, timetable.length) } else { reply }
+  })
+
+  expect verdict_on(timetable, times)
+    == Verdict { has_missing: false, is_slow: false, is_growing: true }
 }
