@@ -32,7 +32,7 @@ A trial's timetable lasts `--duration` (5s). The rate fails for any of these:
 |-|-|
 | replies missing | A request is *unanswered* (it went into the pipe, and no reply came) or *unsent* (it never got into the pipe) |
 | slow | Fewer than `--percentile` (99) percent of all the requests were answered within `--max-delay` (100ms) of when they were **due**. Time behind a full pipe counts |
-| backlog growing | The backlog is the requests that are due and have no reply. Its lowest point in the last quarter of the timetable was above its lowest in the second quarter, by more than one request and more than a thousandth of the trial's. The `backlog` column shows that rise |
+| backlog growing | The backlog is the requests that are due and have no reply. Its lowest point in the last quarter of the timetable was above its average in the second quarter, by more than one request and more than a thousandth of the trial's. The `backlog` column shows that rise |
 
 The `worker` column says how the worker ended. After a trial its input is closed, and if it's still running after `--grace` (1s) it's `stopped`, by SIGTERM and then SIGKILL. Its ending doesn't change the verdict, so a worker that answers everything in time and then crashes has passed.
 
@@ -46,6 +46,6 @@ A row that says `breakrate itself fell … behind` may not be the worker's fault
 - The recommended rate is one whose trial was run and passed, and every trial that failed was at a higher rate. The search never picks a rate twice.
 
 ## What's only tested
-Everything that touches the system is only tested: reading the clock, sending on time, telling when a line has been written, and stopping workers and their children. So are reading a reply's number, finding the backlog's low points, the printed percentiles, the text of the report, and that the search ends.
+Everything that touches the system is only tested: reading the clock, sending on time, telling when a line has been written, and stopping workers and their children. So are reading a reply's number, finding the backlog's average and its low point, the printed percentiles, the text of the report, and that the search ends.
 
 The tests in src/ run the whole program in simulated time, with faults, and compare it with plain models. Those in test/ use real processes, pipes and signals.

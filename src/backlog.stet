@@ -1,44 +1,75 @@
 // Tells whether the backlog keeps growing. The backlog is the requests that are due and have no
 // reply yet, whether or not they've been sent.
 //
-// A worker that keeps up gets back to the same low point after each pause, while one that doesn't
-// has a low point that rises. So this compares the lowest backlog in the trial's last quarter with
-// the lowest in its second. The first quarter is no guide, since every backlog starts at nothing.
+// A backlog that wobbles about one level keeps coming back to its average, as it does after a
+// pause, while one that grows leaves its average behind. So this compares the lowest backlog in the
+// trial's last quarter with the average in its second. The first quarter is no guide, since every
+// backlog starts at nothing.
 import ./timetable { Timetable }
 
-// The lowest backlog in the second quarter of a trial, and in the last.
-pub data LowPoints { early: Int, late: Int }
+// The average backlog in the second quarter, rounded down, and the lowest in the last.
+pub data Levels { early_average: Int, late_lowest: Int }
 
-pub type Backlog { timetable: Timetable, early: Period, late: Period }
+pub fn Levels.rise(self) -> Int { @late_lowest - @early_average }
 
-// `lowest` is the lowest backlog from `start` up to `end`, if no more replies come.
-type Period { start: Duration, end: Duration, lowest: Int }
+// `waited` is the microseconds that all the requests together spend in the backlog during `early`,
+// and `lowest` is the lowest backlog during `late`. Both are what they'd be if no more replies
+// came.
+pub type Backlog { timetable: Timetable, early: Period, waited: i128, late: Period, lowest: Int }
+
+// The time from `start` up to `end`.
+type Period { start: Duration, end: Duration } where start < end
 
 pub fn Backlog.new(timetable: Timetable) -> Backlog {
-  Backlog { timetable, early: quarter(timetable, 1), late: quarter(timetable, 3) }
+  early = quarter(timetable, 1)
+  late = quarter(timetable, 3)
+  Backlog {
+    timetable,
+    early,
+    waited: wait_with_no_replies(timetable, early),
+    late,
+    lowest: timetable.due_by(late.start),
+  }
 }
 
+// It lasts at least a microsecond, so that even the shortest timetable has an average.
 fn quarter(timetable: Timetable, index: Int) -> Period {
   start = timetable.length * index / 4
-  Period { start, end: timetable.length * (index + 1) / 4, lowest: timetable.due_by(start) }
+  Period { start, end: max(timetable.length * (index + 1) / 4, start + 1us) }
+}
+
+// How many microseconds of the period come after `time`.
+fn Period.micros_after(self, time: Duration) -> Int { (@end - time.clamp(@start, @end)).micros() }
+
+// Requests that are due by the period's start wait through all of it. Those that fall due during it
+// are evenly spaced, so on average they wait as long as the first and the last of them do.
+fn wait_with_no_replies(timetable: Timetable, period: Period) -> i128 {
+  before = timetable.due_by(period.start)
+  during = timetable.due_by(period.end) - before
+  throughout = i128(before) * period.micros_after(period.start)
+  if during == 0 { return throughout }
+  first = period.micros_after(timetable.due_at(before + 1))
+  last = period.micros_after(timetable.due_at(before + during))
+  throughout + i128(during) * (first + last) / 2
 }
 
 // Records a reply at `now`, which brought the number of answered requests to `answered`. Replies
 // have to be recorded in the order that they arrived.
 pub fn Backlog.record_reply(edit self, now: Duration, answered: Int) {
-  @early.record_reply(@timetable, now, answered)
-  @late.record_reply(@timetable, now, answered)
-}
+  @waited -= @early.micros_after(now)
 
-// Only a reply makes the backlog fall, so it's lowest at the period's start or just after a reply.
-fn Period.record_reply(edit self, timetable: Timetable, now: Duration, answered: Int) {
-  if now < @start {
+  // Only a reply makes the backlog fall, so it's lowest at the period's start or just after a
+  // reply.
+  if now < @late.start {
     @lowest -= 1
-  } else if now < @end {
-    @lowest = min(@lowest, timetable.due_by(now) - answered)
+  } else if now < @late.end {
+    @lowest = min(@lowest, @timetable.due_by(now) - answered)
   }
 }
 
-pub fn Backlog.low_points(self) -> LowPoints {
-  LowPoints { early: @early.lowest, late: @late.lowest }
+pub fn Backlog.levels(self) -> Levels {
+  Levels {
+    early_average: Int(@waited / (@early.end - @early.start).micros()),
+    late_lowest: @lowest,
+  }
 }

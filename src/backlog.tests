@@ -1,37 +1,45 @@
 // Request n is due at (n - 1) * 10ms.
 const hundred_requests = Timetable { rate: 100, length: 1s }
 
-fn low_points_with(reply_times: [Duration]) -> LowPoints {
-  var backlog = Backlog(hundred_requests)
+fn levels_with(reply_times: [Duration], timetable: Timetable = hundred_requests) -> Levels {
+  var backlog = Backlog(timetable)
   for index, time in reply_times { backlog.record_reply(time, index + 1) }
-  backlog.low_points()
+  backlog.levels()
 }
 
-test "a worker that keeps up has the same low points, even if each reply takes a while" {
-  expect low_points_with(List.filled_by(100, i => i * 10ms + 1ms))
-    == LowPoints { early: 0, late: 0 }
-  expect low_points_with(List.filled_by(100, i => i * 10ms + 55ms))
-    == LowPoints { early: 5, late: 5 }
+test "a worker that keeps up has the same levels, even if each reply takes a while" {
+  expect levels_with(List.filled_by(100, i => i * 10ms + 1ms))
+    == Levels { early_average: 0, late_lowest: 0 }
+  expect levels_with(List.filled_by(100, i => i * 10ms + 55ms))
+    == Levels { early_average: 5, late_lowest: 5 }
 }
 
 test "a pause doesn't raise the low point, even at the very end" {
   times = List.filled_by(100, i => if i < 85 { i * 10ms + 1ms } else { 1.2s })
-  expect low_points_with(times) == LowPoints { early: 0, late: 0 }
+  expect levels_with(times) == Levels { early_average: 0, late_lowest: 0 }
 }
 
 test "the low point rises for a worker that's too slow, or that never answers" {
-  expect low_points_with(List.filled_by(100, i => (i + 1) * 12ms))
-    == LowPoints { early: 5, late: 13 }
-  expect low_points_with([]) == LowPoints { early: 26, late: 76 }
+  expect levels_with(List.filled_by(100, i => (i + 1) * 12ms))
+    == Levels { early_average: 7, late_lowest: 13 }
+  expect levels_with([]) == Levels { early_average: 38, late_lowest: 76 }
+}
+
+test "the shortest timetable and the largest both have levels" {
+  expect levels_with([], Timetable { rate: 1, length: 1us })
+    == Levels { early_average: 1, late_lowest: 1 }
+  expect levels_with([], Timetable { rate: 100_000_000, length: 24h })
+    == Levels { early_average: 3_240_000_000_050, late_lowest: 6_480_000_000_100 }
 }
 
 type DelayMs = Int where 0 <= it <= 1000
 
 // The delays repeat to cover all the requests.
-test "the low points agree with a count at every millisecond" (delays: List<DelayMs>) {
+test "the levels agree with a count at every millisecond" (delays: List<DelayMs>) {
   if delays.is_empty() { return }
   replies = List.filled_by(100, i => i * 10 + delays[i % delays.size]).sorted()
   sizes = List.filled_by(1000, ms => ms / 10 + 1 - replies.count(reply => reply <= ms))
-  found = low_points_with(replies.map(ms => ms * 1ms))
-  expect sizes[250..500].min() == found.early and sizes[750..].min() == found.late
+  found = levels_with(replies.map(ms => ms * 1ms))
+  expect sizes[250..500].sum() / 250 == found.early_average
+  expect sizes[750..].min() == found.late_lowest
 }

@@ -52,8 +52,12 @@ fn serve(name: Str, count: Int, reply: [u8]) {
     "instant" => {}
     "takes-10ms" => { _ = tasks.sleep(10ms) }
     "pauses-at-11" => if count == 11 { _ = tasks.sleep(1s) }
-    "takes-10ms-and-pauses-at-100" => { _ = tasks.sleep(if count == 100 { 310ms } else { 10ms }) }
-    "takes-10ms-and-pauses-at-200" => { _ = tasks.sleep(if count == 200 { 310ms } else { 10ms }) }
+    "takes-10ms-and-pauses-at-100" => {
+      _ = tasks.sleep(if count == 100 { 310ms } else { 10ms })
+    }
+    "takes-10ms-and-pauses-at-200" => {
+      _ = tasks.sleep(if count == 200 { 310ms } else { 10ms })
+    }
     "drops-7" => if count == 7 { return }
     "crashes-at-7" => if count == 7 { fail Crash {} }
     "stutters" => return io.write_stdout(concat(["working\n", reply, reply]))

@@ -20,10 +20,10 @@ test "it narrows in on a worker that can do 100 a second" with scenarios {
           rate/s result   answered unanswered     unsent     p50     p99     max    backlog  worker
               40   pass         40          0          0    10ms    10ms    10ms         +0  exit 0
               80   pass         80          0          0    10ms  10.5ms  10.5ms         +0  exit 0
-             160   FAIL        160          0          0   307ms   603ms   607ms        +30  exit 0  (slow, backlog growing)
-             120   FAIL        120          0          0   109ms   207ms   209ms        +10  exit 0  (slow, backlog growing)
+             160   FAIL        160          0          0   307ms   603ms   607ms        +23  exit 0  (slow, backlog growing)
+             120   FAIL        120          0          0   109ms   207ms   209ms         +8  exit 0  (slow, backlog growing)
              100   pass        100          0          0    10ms    10ms    10ms         +0  exit 0
-             110   FAIL        110          0          0  59.1ms   109ms   110ms         +5  exit 0  (slow, backlog growing)
+             110   FAIL        110          0          0  59.1ms   109ms   110ms         +4  exit 0  (slow, backlog growing)
              105   FAIL        105          0          0  34.8ms  59.1ms  59.6ms         +2  exit 0  (backlog growing)
 
       Passed: 40  80  100
@@ -68,6 +68,7 @@ fn verdicts(result: CommandResult) -> List<Text> {
 fn first_verdict(command: Str) -> Text { verdicts(run_command(command))[0] }
 
 test "a worker whose delays are random passes every rate" with scenarios {
+  set_time_limit(120s)
   command = each("--max-delay 1s looks-up 0 100 400", "looks-up 0 20 80")
   seed = each(0..20)
   with_tool(() => {

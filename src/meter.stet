@@ -61,11 +61,7 @@ pub fn Meter.measurements(self) -> Measurements {
   claim result.evidence.counts == @ledger.counts() and result.evidence.on_time == @on_time
 
   Measurements {
-    evidence: Evidence {
-      counts: @ledger.counts(),
-      on_time: @on_time,
-      backlog: @backlog.low_points(),
-    },
+    evidence: Evidence { counts: @ledger.counts(), on_time: @on_time, backlog: @backlog.levels() },
     median: @delay_at(50),
     tail: @delay_at(@target.percentile),
     slowest: @delay_at(100),

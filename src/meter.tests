@@ -1,5 +1,5 @@
 import random
-import ./backlog { LowPoints }
+import ./backlog { Levels }
 import ./ledger { Counts }
 import ./verdict { Verdict, judge }
 
@@ -20,7 +20,7 @@ test "a reply that's exactly at the limit is on time, and a microsecond later it
     evidence: Evidence {
       counts: Counts { answered: 4, unanswered: 0, unsent: 0 },
       on_time: 2,
-      backlog: LowPoints { early: 0, late: 0 },
+      backlog: Levels { early_average: 0, late_lowest: 0 },
     },
     median: 100ms,
     tail: 101ms,
@@ -40,7 +40,7 @@ test "missing replies don't flatter the percentiles, and stray lines don't stand
     evidence: Evidence {
       counts: Counts { answered: 2, unanswered: 2, unsent: 0 },
       on_time: 2,
-      backlog: LowPoints { early: 0, late: 2 },
+      backlog: Levels { early_average: 0, late_lowest: 2 },
     },
     median: 2ms,
     tail: none,

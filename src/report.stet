@@ -14,7 +14,7 @@ pub fn heading(target: Target) -> Text {
 pub fn row(trial: Trial) -> Text {
   measured = trial.measurements
   counts = measured.evidence.counts
-  growth = measured.evidence.backlog.late - measured.evidence.backlog.early
+  growth = measured.evidence.backlog.rise()
   figures: [Text; 9] = [
     trial.rate.with_commas(),
     if trial.verdict.passes() { "pass" } else { "FAIL" },

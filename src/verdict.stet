@@ -1,5 +1,5 @@
 // Decides whether a worker sustained a rate.
-import ./backlog { LowPoints }
+import ./backlog { Levels }
 import ./ledger { Counts }
 
 pub type Thousandths = Decimal(3)
@@ -9,7 +9,7 @@ pub type Percentile = Thousandths where 0 < it <= 100
 pub data Target { percentile: Percentile, max_delay: Duration }
 
 // `on_time` is how many requests were answered within the target's delay.
-pub data Evidence { counts: Counts, on_time: Int, backlog: LowPoints }
+pub data Evidence { counts: Counts, on_time: Int, backlog: Levels }
 
 pub data Verdict { has_missing: Bool, is_slow: Bool, is_growing: Bool }
 
@@ -21,12 +21,12 @@ pub fn share_of(total: Int, percentile: Percentile) -> Int {
 }
 
 // A steady backlog still varies a little. It may rise by one request, or by a thousandth of the
-// trial's requests, which is what a worker that's 0.2% too slow adds in half a trial.
+// trial's requests, which is about what a worker that's 0.3% too slow adds between the two levels.
 fn allowed_growth(total: Int) -> Int { max(1, total / 1000) }
 
 pub fn judge(evidence: Evidence, percentile: Percentile) -> Verdict {
   spec all = evidence.counts.answered + evidence.counts.unanswered + evidence.counts.unsent
-  spec rise = evidence.backlog.late - evidence.backlog.early
+  spec rise = evidence.backlog.late_lowest - evidence.backlog.early_average
   spec has_missing = evidence.counts.answered != all
   spec is_slow = evidence.on_time * 100_000 < all * percentile.units
   spec is_growing = rise > 1 and rise * 1000 > all
@@ -42,6 +42,6 @@ pub fn judge(evidence: Evidence, percentile: Percentile) -> Verdict {
   Verdict {
     has_missing: counts.answered != total,
     is_slow: evidence.on_time < share_of(total, percentile),
-    is_growing: evidence.backlog.late - evidence.backlog.early > allowed_growth(total),
+    is_growing: evidence.backlog.rise() > allowed_growth(total),
   }
 }

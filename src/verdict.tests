@@ -2,7 +2,7 @@ fn flawless(total: Int) -> Evidence {
   Evidence {
     counts: Counts { answered: total, unanswered: 0, unsent: 0 },
     on_time: total,
-    backlog: LowPoints { early: 0, late: 0 },
+    backlog: Levels { early_average: 0, late_lowest: 0 },
   }
 }
 
@@ -29,8 +29,8 @@ test passes_with_late {
   8_640_000_000_000, 0, 99.999 => true
 }
 
-fn passes_with_backlog(total: Int, early: Int, late: Int) -> Bool {
-  judge(Evidence { ..flawless(total), backlog: LowPoints { early, late } }, 99).passes()
+fn passes_with_backlog(total: Int, early_average: Int, late_lowest: Int) -> Bool {
+  judge(Evidence { ..flawless(total), backlog: Levels { early_average, late_lowest } }, 99).passes()
 }
 
 test passes_with_backlog {

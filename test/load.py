@@ -45,7 +45,7 @@ for line in sys.stdin:
 """),
     )
 
-    # Only the backlog can fail a rate here, and it allows a rise of one request in half a second.
+    # Only the backlog can fail a rate here, and it allows a rise of one request in 3/8 of a second.
     assert recommended <= 104
     assert len(set(open("workers"))) == len(rows)
 
