@@ -83,6 +83,13 @@ test "a worker whose delays are random passes every rate" with scenarios {
   })
 }
 
+test "a worker whose every reply takes 2s passes every rate" with scenarios {
+  with_tool(() => {
+    result = run_command("--max 400 --max-delay 3s looks-up 0 2000 2000 0")
+    expect verdicts(result) == ["100 pass 500", "200 pass 1,000", "400 pass 2,000"]
+  })
+}
+
 test "a worker that's 3% too slow fails on its backlog alone" with scenarios {
   with_tool(() => {
     expect first_verdict("--from 103 --max 103 --max-delay 1s takes-10ms")
