@@ -63,12 +63,14 @@ fn verdict_on(timetable: Timetable, reply_times: [Duration]) -> Verdict {
 type Percent = Int where 0 <= it <= 100
 
 // Waits that hold up no other request, and are spread evenly.
-data Lookups { spread: Percent, seed: Int }
+data Lookups { least: Percent, spread: Percent, seed: Int }
 
-// They take up to a fifteenth of the timetable.
+// The least is up to half of the timetable, and they vary by up to a fifteenth of the rest.
 fn Lookups.wait(self, length: Duration, index: Int) -> Duration {
+  least = length / 2 * @least / 100
+  spread = (length - least) / 15 * @spread / 100
   var rng = random.stream(@seed, index)
-  rng.between(0, (length / 15 * @spread / 100).micros()) * 1us
+  least + rng.between(0, spread.micros()) * 1us
 }
 
 type TestRate = Int where 1 <= it <= 1000
