@@ -32,7 +32,7 @@ A trial's timetable lasts `--duration` (5s). The rate fails for any of these:
 |-|-|
 | replies missing | A request is *unanswered* (it went into the pipe, and no reply came) or *unsent* (it never got into the pipe) |
 | slow | Fewer than `--percentile` (99) percent of all the requests were answered within `--max-delay` (100ms) of when they were **due**. Time behind a full pipe counts |
-| backlog growing | The backlog is the requests that are due and have no reply. Its lowest point in the last quarter of the timetable was above its average in the second quarter, by more than one request and more than a thousandth of the trial's. The `backlog` column shows that rise |
+| backlog growing | The backlog is the requests that are due and have no reply. It's watched from the first reply, or from halfway if that's sooner, to the end of the timetable. Its lowest point in the last quarter of that time was above its average in the second quarter, by more than one request and more than a thousandth of the trial's. The `backlog` column shows that rise |
 
 The `worker` column says how the worker ended. After a trial its input is closed, and if it's still running after `--grace` (1s) it's `stopped`, by SIGTERM and then SIGKILL. Its ending doesn't change the verdict, so a worker that answers everything in time and then crashes has passed.
 

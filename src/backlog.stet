@@ -1,10 +1,10 @@
 // Tells whether the backlog keeps growing. The backlog is the requests that are due and have no
 // reply yet, whether or not they've been sent.
 //
-// A backlog that wobbles about one level keeps coming back to its average, as it does after a
+// Every backlog climbs until replies begin, so it's watched from the first reply to the end of the
+// timetable. One that wobbles about one level keeps coming back to its average, as it does after a
 // pause, while one that grows leaves its average behind. So this compares the lowest backlog in the
-// trial's last quarter with the average in its second. The first quarter is no guide, since every
-// backlog starts at nothing.
+// watch's last quarter with the average in its second. The first quarter lets it find its level.
 import ./timetable { Timetable }
 
 // The average backlog in the second quarter, rounded down, and the lowest in the last.
@@ -20,9 +20,13 @@ pub type Backlog { timetable: Timetable, early: Period, waited: i128, late: Peri
 // The time from `start` up to `end`.
 type Period { start: Duration, end: Duration } where start < end
 
-pub fn Backlog.new(timetable: Timetable) -> Backlog {
-  early = quarter(timetable, 1)
-  late = quarter(timetable, 3)
+// The watch starts halfway at the latest, so that it's always long enough to show growth.
+pub fn Backlog.new(timetable: Timetable) -> Backlog { watch_from(timetable, timetable.length / 2) }
+
+fn watch_from(timetable: Timetable, start: Duration) -> Backlog {
+  watch = Period { start, end: timetable.length }
+  early = watch.quarter(1)
+  late = watch.quarter(3)
   Backlog {
     timetable,
     early,
@@ -33,10 +37,12 @@ pub fn Backlog.new(timetable: Timetable) -> Backlog {
 }
 
 // It lasts at least a microsecond, so that even the shortest timetable has an average.
-fn quarter(timetable: Timetable, index: Int) -> Period {
-  start = timetable.length * index / 4
-  Period { start, end: max(timetable.length * (index + 1) / 4, start + 1us) }
+fn Period.quarter(self, index: Int) -> Period {
+  start = @start + @length() * index / 4
+  Period { start, end: max(@start + @length() * (index + 1) / 4, start + 1us) }
 }
+
+fn Period.length(self) -> Duration { @end - @start }
 
 // How many microseconds of the period come after `time`.
 fn Period.micros_after(self, time: Duration) -> Int { (@end - time.clamp(@start, @end)).micros() }
@@ -56,6 +62,7 @@ fn wait_with_no_replies(timetable: Timetable, period: Period) -> i128 {
 // Records a reply at `now`, which brought the number of answered requests to `answered`. Replies
 // have to be recorded in the order that they arrived.
 pub fn Backlog.record_reply(edit self, now: Duration, answered: Int) {
+  if answered == 1 and now < @timetable.length / 2 { self = watch_from(@timetable, now) }
   @waited -= @early.micros_after(now)
 
   // Only a reply makes the backlog fall, so it's lowest at the period's start or just after a
@@ -68,8 +75,5 @@ pub fn Backlog.record_reply(edit self, now: Duration, answered: Int) {
 }
 
 pub fn Backlog.levels(self) -> Levels {
-  Levels {
-    early_average: Int(@waited / (@early.end - @early.start).micros()),
-    late_lowest: @lowest,
-  }
+  Levels { early_average: Int(@waited / @early.length().micros()), late_lowest: @lowest }
 }

@@ -22,24 +22,30 @@ test "a pause doesn't raise the low point, even at the very end" {
 test "the low point rises for a worker that's too slow, or that never answers" {
   expect levels_with(List.filled_by(100, i => (i + 1) * 12ms))
     == Levels { early_average: 7, late_lowest: 13 }
-  expect levels_with([]) == Levels { early_average: 38, late_lowest: 76 }
+  expect levels_with([]) == Levels { early_average: 69, late_lowest: 88 }
+}
+
+test "replies that come after the timetable don't lower the levels" {
+  expect levels_with(List.filled(100, each(1s, 2s))) == levels_with([])
 }
 
 test "the shortest timetable and the largest both have levels" {
   expect levels_with([], Timetable { rate: 1, length: 1us })
     == Levels { early_average: 1, late_lowest: 1 }
   expect levels_with([], Timetable { rate: 100_000_000, length: 24h })
-    == Levels { early_average: 3_240_000_000_050, late_lowest: 6_480_000_000_100 }
+    == Levels { early_average: 5_940_000_000_050, late_lowest: 7_560_000_000_100 }
 }
 
 type DelayMs = Int where 0 <= it <= 1000
 
 // The delays repeat to cover all the requests.
-test "the levels agree with a count at every millisecond" (delays: List<DelayMs>) {
+test "the levels agree with a count at every quarter of a millisecond" (delays: List<DelayMs>) {
   if delays.is_empty() { return }
   replies = List.filled_by(100, i => i * 10 + delays[i % delays.size]).sorted()
-  sizes = List.filled_by(1000, ms => ms / 10 + 1 - replies.count(reply => reply <= ms))
+  sizes = List.filled_by(4000, tick => tick / 40 + 1 - replies.count(ms => ms * 4 <= tick))
+  watched = sizes[min(replies[0], 500) * 4..]
+  quarters = watched.chunks(watched.size / 4).list()
   found = levels_with(replies.map(ms => ms * 1ms))
-  expect sizes[250..500].sum() / 250 == found.early_average
-  expect sizes[750..].min() == found.late_lowest
+  expect quarters[1].sum() / quarters[1].size == found.early_average
+  expect quarters[3].min() == found.late_lowest
 }

@@ -76,14 +76,24 @@ fn Lookups.wait(self, length: Duration, index: Int) -> Duration {
 type TestRate = Int where 1 <= it <= 1000
 type Seconds = Int where 1 <= it <= 10
 
-test "a worker with no queue passes" (rate: TestRate, seconds: Seconds, lookups: Lookups) {
+fn passes_with_no_queue(rate: TestRate, seconds: Seconds, lookups: Lookups) -> Bool {
   timetable = Timetable { rate, length: seconds * 1s }
   times = List.filled_by(
     timetable.total(),
     i => timetable.due_at(i + 1) + lookups.wait(timetable.length, i),
   )
 
-  expect verdict_on(timetable, times).passes()
+  verdict_on(timetable, times).passes()
+}
+
+test "a worker with no queue passes" (rate: TestRate, seconds: Seconds, lookups: Lookups) {
+  expect passes_with_no_queue(rate, seconds, lookups)
+}
+
+test passes_with_no_queue {
+  203, 4, Lookups { least: 0, spread: 32, seed: 5 }                  => true
+  2, 7, Lookups { least: 97, spread: 65, seed: 4053045307174265810 } => true
+  1000, 5, Lookups { least: 100, spread: 100, seed: 0 }              => true
 }
 
 // It's offered `excess` percent more than its `capacity` a second. It pauses once, `pause_at`
