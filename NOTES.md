@@ -7,7 +7,7 @@ None.
 1. Delay is measured from when a request was due, even if a full pipe held it back.
 2. Every request is counted once, as answered, unanswered or unsent.
 3. The recommended rate is one that was tried and passed, and nothing slower has failed.
-4. A rate never passes with a reply missing, too many replies late or a backlog that keeps growing.
+4. A rate never passes with a reply missing, too many replies late or a backlog that keeps growing. A worker that falls steadily further behind fails even while every reply is on time, and a backlog that only wobbles about one level doesn't fail a rate. README.md gives the rule that tells them apart, and its limits.
 5. The timetable is fixed: no request goes early, and a slow worker doesn't move it.
 6. Each trial has a fresh worker, and no worker can hang the search or outlive it.
 
