@@ -63,8 +63,18 @@ fn find_limit(command: Command, plan: Plan, range: Range) -> Search {
     every trial.run(_, _, tried) returned done { done.verdict.passes() or tried > rate }
   }
 
+  // The search ends, and never tries a rate above --max.
+  claim trial.run.calls.size <= 54
+  claim before trial.run(_, _, rate) { rate <= range.max }
+
+  // Unless it's interrupted, it goes on until there's nothing left to try.
+  claim if succeeds {
+    result.range == range and (result.next_rate() is none or trial.run failed _)
+  }
+
   var search = Search(range)
   while search.next_rate() is some(rate) {
+    invariant trial.run.calls.size == search.outcomes.size and search.range == range
     invariant every trial.run(_, _, tried) returned done {
       search.outcomes.has(Outcome { rate: tried, passed: done.verdict.passes() })
     }

@@ -27,6 +27,26 @@ pub type Search {
     }
   }
   claim if @fastest_pass is some(low) and @slowest_failure is some(high) { low < high }
+  claim every outcome in @outcomes { outcome.rate <= @range.max }
+  claim @outcomes.size + most_trials_left(@fastest_pass, @slowest_failure, @range.max) <= 54
+
+// At most 27 doublings reach any rate, and leave a gap that at most 26 halvings close.
+spec fn most_trials_left(fastest_pass: Rate?, slowest_failure: Rate?, max: Rate) -> Int {
+  match (fastest_pass, slowest_failure) {
+    (none, none) => 1 + 27 + 26
+    (some(low), none) => if low < max { 27 - halvings(low) + 26 } else { 0 }
+    (none, some(high)) => halvings(high) + 26
+    (some(low), some(high)) => if high - low > 1 { halvings(high - low - 1) + 1 } else { 0 }
+  }
+}
+
+// How many times `n` can be halved, rounding down, before it's 1.
+spec fn halvings(n: Int) -> Int {
+  claim result >= 0
+  claim if n >= 1 { (1 << result) <= n < (2 << result) }
+
+  if n <= 1 { 0 } else { halvings(n / 2) + 1 }
+}
 
 pub fn Search.new(range: Range) -> Search {
   claim result.range == range and result.outcomes.is_empty()
@@ -39,6 +59,9 @@ pub fn Search.next_rate(self) -> Rate? {
   claim if result is some(rate) {
     every outcome in @outcomes { outcome.rate != rate }
   }
+
+  // It always comes to an end, however erratic the results.
+  claim if result is some(rate) { rate <= @range.max and @outcomes.size < 54 }
 
   // It doesn't give up early.
   claim if result is none {
