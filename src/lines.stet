@@ -36,8 +36,9 @@ pub fn Outbox.remove_written(edit self, size: Int) -> Int {
   completed
 }
 
-// No number that fits in an Int is this long, so the rest of a line can't change what it answers.
-const head_bytes = 20
+// An Int has at most 19 digits. The next two bytes show whether the number ends there, so the rest
+// of a line can't change what it answers.
+const head_bytes = 21
 
 // Splits the worker's output into lines. It keeps only the start of an unfinished line, so a line
 // may be of any length.
@@ -57,11 +58,12 @@ pub fn Inbox.add(edit self, chunk: [u8], on_line: fn(Int?)) {
   }
 }
 
-const blank = ascii_set(" \t\r")
+const blank = ascii_set(" \t")
 
 // The number has to be spelled as it was sent, so that a log line which starts with a date or a
 // time isn't taken for a reply.
 fn leading_number(line: [u8]) -> Int? {
-  word = line[..line.find_in(blank) else line.size]
+  text = line.strip_suffix("\r") else line
+  word = text[..text.find_in(blank) else text.size]
   if word.starts_with("0") { none } else { word.parse_digits(10) }
 }

@@ -43,11 +43,19 @@ test "other lines answer nothing" {
   expect numbers_in([line.bytes, "\n".bytes]) == [none]
 }
 
+// A worker that redraws a progress count writes lines like these.
+test "a carriage return ends a number only at the end of its line" {
+  largest = "{Int.max_value()}"
+  line = each("1\r2\r3", "7\r\r", "7\r done", "{largest}\r8")
+  expect numbers_in([line.bytes, "\n".bytes]) == [none]
+  expect numbers_in([largest.bytes, "\r\n".bytes]) == [Int.max_value()]
+}
+
 test "a line that never ends takes no memory" {
   var inbox = Inbox(), count = 0
   for _ in 0..100 {
     inbox.add(List.filled(1000, u8('1')), _ => { count += 1 })
   }
 
-  expect count == 0 and inbox.head.size == 20
+  expect count == 0 and inbox.head.size == 21
 }
