@@ -42,19 +42,72 @@ const head_bytes = 21
 
 // Splits the worker's output into lines. It keeps only the start of an unfinished line, so a line
 // may be of any length.
-pub type Inbox { head: List<u8> = [] }
+pub type Inbox {
+  head: List<u8> = [],
+  pub readonly unfinished: ProofOnly<List<u8>> = proof_only([]),
+}
+  claim @head == @unfinished[..min(head_bytes, @unfinished.size)] and not @unfinished.has('\n')
 
-pub fn Inbox.new() -> Inbox { Inbox {} }
+// The line, which has no LF, starts with the number as it was sent, and then has a blank or ends.
+pub spec fn is_reply_to(line: [u8], number: Int) -> Bool {
+  if number < 1 { return false }
+  word = decimal(number)
+  (line == word
+    or line == word + "\r"
+    or line.starts_with(word + " ")
+    or line.starts_with(word + "\t"))
+}
 
-// Calls `on_line` for each line that `chunk` completes, with the number that the line starts with.
-pub fn Inbox.add(edit self, chunk: [u8], on_line: fn(Int?)) {
-  var rest = chunk
+// `found` is the number that the line is a reply to, or none if there's no such number.
+pub spec fn reads_as(line: [u8], found: Int?) -> Bool {
+  every number: Int { (found == number) == is_reply_to(line, number) }
+}
+
+pub fn Inbox.new() -> Inbox {
+  claim result.unfinished.is_empty()
+
+  Inbox {}
+}
+
+// Returns the number that each line starts with, for the lines that `chunk` completes.
+pub fn Inbox.add(edit self, chunk: [u8]) -> List<Int?> {
+  // Each whole line is read once and in order, however long it is and wherever the chunks end.
+  spec lines = (old @unfinished + chunk).parts('\n')
+  claim result.size == lines.size - 1 and @unfinished == lines[result.size]
+  claim every index, found in result { reads_as(lines[index], found) }
+
+  var rest = chunk, numbers = List<Int?>()
   loop {
+    invariant numbers.size < lines.size
+      and lines[numbers.size..] == (@unfinished + rest).parts('\n')
+    invariant every index, found in numbers { reads_as(lines[index], found) }
+    invariant @head == @unfinished[..min(head_bytes, @unfinished.size)]
+      and not @unfinished.has('\n')
+
     (piece, after) = rest.cut('\n')
+    proof cut_is(rest, '\n')
+    proof parts_join(@unfinished + piece, '\n', after else "")
+    prove if after is some(more) { @unfinished + rest == @unfinished + piece + ['\n'] + more }
     @head.extend(piece.first_items(head_bytes - @head.size))
-    rest = after else return
-    on_line(leading_number(@head))
+    @unfinished = proof_only(@unfinished + piece)
+    rest = after else return numbers
+    number = leading_number(@head)
+    prove reads_as(@unfinished, number) by { head_is_enough(@unfinished, number) }
+    numbers.push(number)
     @head.clear()
+    @unfinished = proof_only([])
+  }
+}
+
+proof fn head_is_enough(line: [u8], found: Int?) {
+  require reads_as(line[..min(head_bytes, line.size)], found)
+
+  claim reads_as(line, found)
+
+  prove every number: Int {
+    is_reply_to(line[..min(head_bytes, line.size)], number) == is_reply_to(line, number)
+  } by {
+    if number >= 1 { number_reads_back(number, 0) }
   }
 }
 
@@ -63,7 +116,23 @@ const blank = ascii_set(" \t")
 // The number has to be spelled as it was sent, so that a log line which starts with a date or a
 // time isn't taken for a reply.
 fn leading_number(line: [u8]) -> Int? {
+  claim reads_as(line, result)
+
   text = line.strip_suffix("\r") else line
   word = text[..text.find_in(blank) else text.size]
-  if word.starts_with("0") { none } else { word.parse_digits(10) }
+  found = if word.starts_with("0") { none } else { word.parse_digits(10) }
+  proof one_decimal(word)
+  prove if found is some(number) { word == decimal(number) and number >= 1 }
+  prove if found is some(number) { is_reply_to(line, number) }
+  prove every number: Int {
+    if is_reply_to(line, number) { found == number }
+  } by {
+    number_reads_back(number, 0)
+    prove every byte in decimal(number) { '0' <= byte <= '9' }
+    prove word.size == decimal(number).size
+    prove word == decimal(number)
+    prove not word.starts_with("0")
+  }
+
+  found
 }

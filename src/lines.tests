@@ -27,7 +27,7 @@ test "a write has whole lines, and is atomic unless it's one long line" {
 
 fn numbers_in(chunks: [[u8]]) -> List<Int?> {
   var inbox = Inbox(), numbers = List<Int?>()
-  for chunk in chunks { inbox.add(chunk, number => numbers.push(number)) }
+  for chunk in chunks { numbers.append(inbox.add(chunk)) }
   numbers
 }
 
@@ -53,9 +53,7 @@ test "a carriage return ends a number only at the end of its line" {
 
 test "a line that never ends takes no memory" {
   var inbox = Inbox(), count = 0
-  for _ in 0..100 {
-    inbox.add(List.filled(1000, u8('1')), _ => { count += 1 })
-  }
+  for _ in 0..100 { count += inbox.add(List.filled(1000, u8('1'))).size }
 
   expect count == 0 and inbox.head.size == 21
 }

@@ -80,7 +80,7 @@ fn Feeder.feed(edit self, worker: Worker, deadline: Duration) {
   while tasks.yield_now() {
     is_open = worker.read(edit chunk)
     now = Clock.monotonic() - start
-    inbox.add(chunk, number => @meter.record_line(number, now))
+    for number in inbox.add(chunk) { @meter.record_line(number, now) }
     if @meter.ledger.answered == @meter.ledger.timetable.total() { return }
     if not is_open { @hung_up = true }
     if @next_due() is some(due) { @lag.record_next(due, now) }
