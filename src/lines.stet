@@ -7,16 +7,51 @@ pub type Message = Text where not it.contains("\n"), "has to be one line"
 // request is longer than this, a worker is never left with half a line when its trial ends.
 const atomic_write_bytes = 4096
 
+// What follows a request's number.
+pub spec fn tail_of(message: Message?) -> [u8] {
+  claim result.count_of('\n') == 1
+
+  if message is some(text) { [' '] + text + ['\n'] } else { ['\n'] }
+}
+
+// The lines of the first `count` requests.
+pub spec fn requests(message: Message?, count: Int) -> [u8] {
+  claim result.count_of('\n') == max(count, 0)
+
+  if count <= 0 { return [] }
+  requests(message, count - 1) + decimal(count) + tail_of(message)
+}
+
 // The requests that are next to be written. It holds one write's worth, however many are due.
-pub type Outbox { pub readonly bytes: List<u8> = [], line_end: Text, last_added: Int = 0 }
+pub type Outbox {
+  pub readonly bytes: List<u8> = [],
+  pub readonly last_added: Int = 0,
+  line_end: Text,
+  pub readonly message: ProofOnly<Message?>,
+  pub readonly written: ProofOnly<List<u8>> = proof_only([]),
+}
+  // No request is skipped, repeated or garbled, however little each write takes.
+  claim @last_added >= 0 and @written + @bytes == requests(@message, @last_added)
+  claim @line_end == tail_of(@message)
 
 pub fn Outbox.new(message: Message?) -> Outbox {
-  Outbox { line_end: if message is some(text) { " {text}\n" } else { "\n" } }
+  claim result.message == message and result.last_added == 0
+
+  Outbox {
+    line_end: if message is some(text) { " {text}\n" } else { "\n" },
+    message: proof_only(message),
+  }
 }
 
 // Adds as many requests as fit, up to the one numbered `last_due`.
 pub fn Outbox.fill(edit self, last_due: Int) {
+  claim old @last_added <= @last_added <= max(old @last_added, last_due)
+  claim @last_added >= last_due or not @bytes.is_empty()
+  claim @written == old @written and @message == old @message
+
   while @last_added < last_due and @bytes.size < atomic_write_bytes {
+    invariant @written + @bytes == requests(@message, @last_added)
+
     line_start = @bytes.size
     @bytes.extend_number(@last_added + 1, 10)
     @bytes.extend(@line_end)
@@ -31,7 +66,12 @@ pub fn Outbox.fill(edit self, last_due: Int) {
 
 // Removes the bytes that the pipe took, and returns how many requests they completed.
 pub fn Outbox.remove_written(edit self, size: Int) -> Int {
+  claim @written == old @written + (old @bytes)[..size] and @bytes == (old @bytes)[size..]
+  claim result == @written.count_of('\n') - (old @written).count_of('\n')
+  claim @last_added == old @last_added and @message == old @message
+
   completed = @bytes[..size].count(byte => byte == '\n')
+  @written = proof_only(@written + @bytes[..size])
   @bytes.remove_range(0, size)
   completed
 }
