@@ -22,6 +22,14 @@ pub spec fn requests(message: Message?, count: Int) -> [u8] {
   requests(message, count - 1) + decimal(count) + tail_of(message)
 }
 
+pub proof fn later_requests_follow(message: Message?, fewer: Int, more: Int) {
+  require fewer <= more
+
+  about requests(message, fewer), requests(message, more)
+
+  claim requests(message, fewer).is_prefix_of(requests(message, more))
+}
+
 // The requests that are next to be written. It holds one write's worth, however many are due.
 pub type Outbox {
   pub readonly bytes: List<u8> = [],

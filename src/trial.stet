@@ -2,8 +2,9 @@
 import tasks
 import ./lag { Lag }
 import ./ledger { Counts }
-import ./lines { Inbox, Message, Outbox }
+import ./lines { Inbox, Message, Outbox, requests }
 import ./meter { Measurements, Meter }
+import ./stopwatch { Stopwatch }
 import ./timetable { Length, Rate, Timetable }
 import ./verdict { Target, Verdict, judge }
 import ./worker { Ending, Worker }
@@ -45,8 +46,27 @@ pub fn run(command: Command, plan: Plan, rate: Rate) -> Trial {
     result.verdict == judge(result.measurements.evidence, plan.target.percentile)
   }
 
+  // No request goes early. All that the worker has been offered is the start of the lines that were
+  // due when the stopwatch was last read, and that's only started once.
+  spec timetable = Timetable { rate, length: plan.length }
+  claim before Worker.write(worker, bytes) {
+    last Stopwatch.read returned now
+      and (worker.written + bytes).is_prefix_of(requests(plan.message, timetable.due_by(now)))
+  }
+
+  claim Stopwatch.new.calls.size <= 1
+  claim never uses Net.write except [Worker.write]
+
+  // The requests that count as sent are those whose newline the pipe took.
+  claim if succeeds {
+    any Worker.finish(worker, _) returned _ {
+      result.measurements.evidence.counts.unsent
+        == timetable.total() - worker.written.count_of('\n')
+    }
+  }
+
   // A cancel here would look like a worker that can't be started.
-  worker = tasks.uncanceled(forever, () => Worker.start(command))
+  var worker = tasks.uncanceled(forever, () => Worker.start(command))
   _ = tasks.sleep(plan.startup)
 
   var feeder = Feeder {
@@ -55,7 +75,7 @@ pub fn run(command: Command, plan: Plan, rate: Rate) -> Trial {
     lag: Lag(),
   }
 
-  feeder.feed(worker, deadline: plan.length + plan.target.max_delay + plan.drain)
+  feeder.feed(edit worker, deadline: plan.length + plan.target.max_delay + plan.drain)
   ending = worker.finish(plan.grace)
   if tasks.is_canceled() {
     fail Interrupted { rate, counts: feeder.meter.ledger.counts(), ending }
@@ -69,24 +89,39 @@ pub fn run(command: Command, plan: Plan, rate: Rate) -> Trial {
 
 type Feeder { meter: Meter, outbox: Outbox, lag: Lag, hung_up: Bool = false }
 
+// The outbox, the ledger and the worker's input all agree on what has been sent, and it was all due
+// by `now`.
+spec fn Feeder.is_in_step(self, worker: Worker, now: Duration) -> Bool {
+  @outbox.written == worker.written
+    and @meter.ledger.sent == worker.written.count_of('\n')
+    and @outbox.last_added <= @meter.ledger.timetable.due_by(now)
+}
+
 // Where the sending stands after a write.
 type Sending = behind | pipe_full | next_at(Duration) | over
 
 // Each round reads once and writes once, so neither direction can starve the other. The worker's
 // input stays open throughout, since some workers drop their unfinished work when it ends.
-fn Feeder.feed(edit self, worker: Worker, deadline: Duration) {
-  var inbox = Inbox(), chunk = List<u8>()
-  start = Clock.monotonic()
+fn Feeder.feed(edit self, edit worker: Worker, deadline: Duration) {
+  proved require @is_in_step(worker, 0s)
+  claim @meter.ledger.sent == worker.written.count_of('\n')
+  claim @meter.ledger.timetable == old @meter.ledger.timetable
+
+  var inbox = Inbox(), chunk = List<u8>(), stopwatch = Stopwatch()
   while tasks.yield_now() {
+    invariant @is_in_step(worker, stopwatch.latest)
+    invariant @meter.ledger.timetable == old @meter.ledger.timetable
+      and @outbox.message == old @outbox.message
+
     is_open = worker.read(edit chunk)
-    now = Clock.monotonic() - start
+    now = stopwatch.read()
     for number in inbox.add(chunk) { @meter.record_line(number, now) }
     if @meter.ledger.answered == @meter.ledger.timetable.total() { return }
     if not is_open { @hung_up = true }
     if @next_due() is some(due) { @lag.record_next(due, now) }
     if not is_open or now >= deadline { return }
 
-    sending = @send_due(worker, now)
+    sending = @send_due(edit worker, now)
     if not chunk.is_empty() { continue }  // There may be more to read.
     wake_at = match sending {
       :behind => continue
@@ -94,12 +129,17 @@ fn Feeder.feed(edit self, worker: Worker, deadline: Duration) {
       :pipe_full | :over => deadline
     }
 
-    limit = start + wake_at - Clock.monotonic()
+    limit = wake_at - stopwatch.read()
     if limit > 0s { worker.wait(limit, wants_room: sending is :pipe_full) }
   }
 }
 
-fn Feeder.send_due(edit self, worker: Worker, now: Duration) -> Sending {
+fn Feeder.send_due(edit self, edit worker: Worker, now: Duration) -> Sending {
+  proved require @is_in_step(worker, now)
+  claim @is_in_step(worker, now)
+  claim @meter.ledger.timetable == old @meter.ledger.timetable
+    and @outbox.message == old @outbox.message
+
   if @hung_up { return :over }
   @outbox.fill(@meter.ledger.timetable.due_by(now))
   if not @outbox.bytes.is_empty() {

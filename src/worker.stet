@@ -6,7 +6,13 @@ import net { Net }
 import tasks
 
 // Dropping a Worker kills it.
-pub type Worker { child: exec.Child, input: net.ConnId, output: net.ConnId }
+pub type Worker {
+  child: exec.Child,
+  input: net.ConnId,
+  output: net.ConnId,
+  // All that its input has taken.
+  pub readonly written: ProofOnly<List<u8>> = proof_only([]),
+}
 
 pub data CannotStart { reason: LogLine }
 
@@ -19,6 +25,8 @@ pub type Status = exited(Int) | killed(Int) | unkillable
 const read_bytes = 64 << 10
 
 pub fn Worker.start(command: Command) -> Worker {
+  claim if succeeds { result.written.is_empty() }
+
   options = exec.Start {
     input: :pipe,
     output: :pipe,
@@ -40,9 +48,23 @@ pub fn Worker.start(command: Command) -> Worker {
 }
 
 // Returns how many of the bytes the pipe had room for, or none if the worker has closed its input.
-pub fn Worker.write(self, bytes: [u8]) -> Int? {
+pub fn Worker.write(edit self, bytes: [u8]) -> Int? {
+  claim Net.write_some.calls.size == 1
+  claim every Net.write_some(_, offered) returned answer {
+    offered == bytes and result == if answer is :sent(size) { some(size) } else { none }
+  }
+
+  claim if result is some(size) {
+    0 <= size <= bytes.size and @written == old @written + bytes[..size]
+  } else {
+    @written == old @written
+  }
+
   match Net.write_some(@input, bytes) {
-    :sent(size) => size
+    :sent(size) => {
+      @written = proof_only(@written + bytes[..size])
+      size
+    }
     :closed => none
     :secured => panic("a pipe doesn't use TLS")
   }

@@ -28,7 +28,7 @@ test "a worker that stays gets SIGTERM, and then SIGKILL" {
 
 test "output is read as it comes, and then its end" {
   Exec.register("worker", Script { steps: [:read_until("1\n"), :sleep(1s), :stdout("1 ok\n")] })
-  worker = Worker.start("worker")
+  var worker = Worker.start("worker")
   var chunk = List<u8>(), output = List<u8>()
   expect worker.write("1\n") == 2
   expect worker.read(edit chunk) and chunk.is_empty()
