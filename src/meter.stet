@@ -14,6 +14,9 @@ pub type Meter {
   backlog: Backlog,
 }
   claim 0 <= @on_time <= @ledger.answered
+  claim every method {
+    @ledger.timetable == old @ledger.timetable and @target == old @target
+  }
 
 // The delays are percentiles of all the requests, so each is none if it falls among those that had
 // no reply. `tail` is at the target's percentile. `strays` counts lines that answered nothing.
@@ -31,16 +34,17 @@ pub fn Meter.new(timetable: Timetable, target: Target) -> Meter {
   Meter { target, ledger: Ledger(timetable), delays: Delays(), backlog: Backlog(timetable) }
 }
 
-pub fn Meter.record_sent(edit self) {
-  claim @on_time == old @on_time and @ledger.sent == old @ledger.sent + 1
+pub fn Meter.record_sent(edit self, count: Size) {
+  claim @on_time == old @on_time and @ledger.sent == old @ledger.sent + count
 
-  @ledger.record_sent()
+  for _ in 0..count { @ledger.record_sent() }
 }
 
 // Records a line from the worker, given the number that it starts with.
 pub fn Meter.record_line(edit self, number: Int?, now: Duration) {
   require now >= 0s
 
+  claim @ledger.sent == old @ledger.sent
   claim @on_time
     == old @on_time + Int(
       number is some(n)

@@ -6,7 +6,7 @@ import ./verdict { Verdict, judge }
 // The four requests are due at 0ms, 250ms, 500ms and 750ms.
 fn all_sent() -> Meter {
   var meter = Meter(Timetable { rate: 4, length: 1s }, Target { percentile: 75, max_delay: 100ms })
-  for _ in 0..4 { meter.record_sent() }
+  meter.record_sent(4)
   meter
 }
 
@@ -52,7 +52,7 @@ test "missing replies don't flatter the percentiles, and stray lines don't stand
 // Judges a trial in which every request is answered, the nth at `reply_times[n - 1]`.
 fn verdict_on(timetable: Timetable, reply_times: [Duration]) -> Verdict {
   var meter = Meter(timetable, Target { percentile: 100, max_delay: 24h })
-  for _ in reply_times { meter.record_sent() }
+  meter.record_sent(reply_times.size)
   for index in List.filled_by(reply_times.size, i => i).sorted_by(i => reply_times[i]) {
     meter.record_line(index + 1, reply_times[index])
   }

@@ -1,10 +1,9 @@
 // Runs one trial: starts a worker, feeds it at one rate, and stops it.
 import tasks
-import ./lag { Lag }
+import ./feeder { Feeder }
 import ./ledger { Counts }
-import ./lines { Inbox, Message, Outbox, requests }
-import ./meter { Measurements, Meter }
-import ./stopwatch { Stopwatch }
+import ./lines { Message }
+import ./meter { Measurements }
 import ./timetable { Length, Rate, Timetable }
 import ./verdict { Target, Verdict, judge }
 import ./worker { Ending, Worker }
@@ -46,16 +45,14 @@ pub fn run(command: Command, plan: Plan, rate: Rate) -> Trial {
     result.verdict == judge(result.measurements.evidence, plan.target.percentile)
   }
 
-  // No request goes early. All that the worker has been offered is the start of the lines that were
-  // due when the stopwatch was last read, and that's only started once.
+  // The worker is only written to by `feed`, on this trial's timetable and with the plan's message.
   spec timetable = Timetable { rate, length: plan.length }
-  claim before Worker.write(worker, bytes) {
-    last Stopwatch.read returned now
-      and (worker.written + bytes).is_prefix_of(requests(plan.message, timetable.due_by(now)))
+  claim before Feeder.feed(feeder, _, _) {
+    feeder.meter.ledger.timetable == timetable and feeder.outbox.message == plan.message
   }
 
-  claim Stopwatch.new.calls.size <= 1
-  claim never uses Net.write except [Worker.write]
+  claim Feeder.new.calls.size <= 1
+  claim never uses Net.write except [Feeder.feed]
 
   // The requests that count as sent are those whose newline the pipe took.
   claim if succeeds {
@@ -69,12 +66,7 @@ pub fn run(command: Command, plan: Plan, rate: Rate) -> Trial {
   var worker = tasks.uncanceled(forever, () => Worker.start(command))
   _ = tasks.sleep(plan.startup)
 
-  var feeder = Feeder {
-    meter: Meter(Timetable { rate, length: plan.length }, plan.target),
-    outbox: Outbox(plan.message),
-    lag: Lag(),
-  }
-
+  var feeder = Feeder(Timetable { rate, length: plan.length }, plan.target, plan.message)
   feeder.feed(edit worker, deadline: plan.length + plan.target.max_delay + plan.drain)
   ending = worker.finish(plan.grace)
   if tasks.is_canceled() {
@@ -85,85 +77,4 @@ pub fn run(command: Command, plan: Plan, rate: Rate) -> Trial {
   verdict = judge(measurements.evidence, plan.target.percentile)
   own_lag = if feeder.lag.worst > plan.target.max_delay / 2 { some(feeder.lag.worst) } else { none }
   Trial { rate, measurements, verdict, hung_up: feeder.hung_up, own_lag, ending }
-}
-
-type Feeder { meter: Meter, outbox: Outbox, lag: Lag, hung_up: Bool = false }
-
-// The outbox, the ledger and the worker's input all agree on what has been sent, and it was all due
-// by `now`.
-spec fn Feeder.is_in_step(self, worker: Worker, now: Duration) -> Bool {
-  @outbox.written == worker.written
-    and @meter.ledger.sent == worker.written.count_of('\n')
-    and @outbox.last_added <= @meter.ledger.timetable.due_by(now)
-}
-
-// Where the sending stands after a write.
-type Sending = behind | pipe_full | next_at(Duration) | over
-
-// Each round reads once and writes once, so neither direction can starve the other. The worker's
-// input stays open throughout, since some workers drop their unfinished work when it ends.
-fn Feeder.feed(edit self, edit worker: Worker, deadline: Duration) {
-  proved require @is_in_step(worker, 0s)
-  claim @meter.ledger.sent == worker.written.count_of('\n')
-  claim @meter.ledger.timetable == old @meter.ledger.timetable
-
-  var inbox = Inbox(), chunk = List<u8>(), stopwatch = Stopwatch()
-  while tasks.yield_now() {
-    invariant @is_in_step(worker, stopwatch.latest)
-    invariant @meter.ledger.timetable == old @meter.ledger.timetable
-      and @outbox.message == old @outbox.message
-
-    is_open = worker.read(edit chunk)
-    now = stopwatch.read()
-    for number in inbox.add(chunk) { @meter.record_line(number, now) }
-    if @meter.ledger.answered == @meter.ledger.timetable.total() { return }
-    if not is_open { @hung_up = true }
-    if @next_due() is some(due) { @lag.record_next(due, now) }
-    if not is_open or now >= deadline { return }
-
-    sending = @send_due(edit worker, now)
-    if not chunk.is_empty() { continue }  // There may be more to read.
-    wake_at = match sending {
-      :behind => continue
-      :next_at(due) => due
-      :pipe_full | :over => deadline
-    }
-
-    limit = wake_at - stopwatch.read()
-    if limit > 0s { worker.wait(limit, wants_room: sending is :pipe_full) }
-  }
-}
-
-fn Feeder.send_due(edit self, edit worker: Worker, now: Duration) -> Sending {
-  proved require @is_in_step(worker, now)
-  claim @is_in_step(worker, now)
-  claim @meter.ledger.timetable == old @meter.ledger.timetable
-    and @outbox.message == old @outbox.message
-
-  if @hung_up { return :over }
-  @outbox.fill(@meter.ledger.timetable.due_by(now))
-  if not @outbox.bytes.is_empty() {
-    written = worker.write(@outbox.bytes) else {
-      @hung_up = true
-      return :over
-    }
-
-    for _ in 0..@outbox.remove_written(written) { @meter.record_sent() }
-    if not @outbox.bytes.is_empty() {
-      @lag.record_full_pipe(now)
-      return :pipe_full
-    }
-  }
-
-  due = @next_due() else return :over
-  if due <= now { return :behind }
-  @lag.record_up_to_date()
-  :next_at(due)
-}
-
-// When the next request to be sent is due, or none if no more will be.
-fn Feeder.next_due(self) -> Duration? {
-  ledger = @meter.ledger
-  if @hung_up or ledger.sent == ledger.timetable.total() { return none }
-  ledger.timetable.due_at(ledger.sent + 1)
 }

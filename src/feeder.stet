@@ -1,0 +1,128 @@
+// Feeds a worker on one timetable, and passes what comes back to a meter.
+import net { Net }
+import tasks
+import ./lag { Lag }
+import ./lines { Inbox, Message, Outbox, requests }
+import ./meter { Meter }
+import ./stopwatch { Stopwatch }
+import ./timetable { Timetable }
+import ./verdict { Target }
+import ./worker { Worker }
+
+pub type Feeder {
+  pub readonly stopwatch: Stopwatch,
+  pub readonly meter: Meter,
+  pub readonly outbox: Outbox,
+  pub readonly lag: Lag,
+  pub readonly hung_up: Bool = false,
+}
+  // The requests that count as sent are those whose newline has been written.
+  claim @meter.ledger.sent == @outbox.written.count_of('\n')
+  claim @outbox.last_added <= @meter.ledger.timetable.due_by(@stopwatch.latest)
+  // Nothing that the worker does can move the timetable.
+  claim every method { @has_setup_of(old self) }
+
+spec fn Feeder.has_setup_of(self, other: Feeder) -> Bool {
+  @stopwatch.start == other.stopwatch.start
+    and @meter.ledger.timetable == other.meter.ledger.timetable
+    and @meter.target == other.meter.target
+    and @outbox.message == other.outbox.message
+}
+
+// The timetable starts now.
+pub fn Feeder.new(timetable: Timetable, target: Target, message: Message?) -> Feeder {
+  claim result.meter.ledger.timetable == timetable and result.meter.target == target
+  claim result.outbox.message == message and result.outbox.written.is_empty()
+
+  Feeder {
+    meter: Meter(timetable, target),
+    outbox: Outbox(message),
+    lag: Lag(),
+    stopwatch: Stopwatch(),
+  }
+}
+
+// The bytes are the start of the lines that are due by `now`.
+spec fn Feeder.are_due(self, bytes: [u8], now: Duration) -> Bool {
+  bytes.is_prefix_of(requests(@outbox.message, @meter.ledger.timetable.due_by(now)))
+}
+
+// Where the sending stands after a write.
+type Sending = behind | pipe_full | next_at(Duration) | over
+
+// Each round reads once and writes once, so neither direction can starve the other. The worker's
+// input stays open throughout, since some workers drop their unfinished work when it ends.
+pub fn Feeder.feed(edit self, edit worker: Worker, deadline: Duration) {
+  proved require @outbox.written == worker.written
+
+  claim @outbox.written == worker.written
+
+  // No request goes early, or any part of one.
+  claim before Worker.write(to, bytes) {
+    last Stopwatch.read returned now and (old self).are_due(to.written + bytes, now)
+  }
+
+  claim never uses Net.write except [Worker.write]
+  claim never uses Stopwatch.new
+
+  var inbox = Inbox(), chunk = List<u8>()
+  while tasks.yield_now() {
+    invariant @outbox.written == worker.written and @has_setup_of(old self)
+
+    is_open = worker.read(edit chunk)
+    now = @stopwatch.read()
+    for number in inbox.add(chunk) { @meter.record_line(number, now) }
+    if @meter.ledger.answered == @meter.ledger.timetable.total() { return }
+    if not is_open { @hung_up = true }
+    if @next_due() is some(due) { @lag.record_next(due, now) }
+    if not is_open or now >= deadline { return }
+
+    sending = @send_due(edit worker)
+    if not chunk.is_empty() { continue }  // There may be more to read.
+    wake_at = match sending {
+      :behind => continue
+      :next_at(due) => due
+      :pipe_full | :over => deadline
+    }
+
+    limit = wake_at - @stopwatch.read()
+    if limit > 0s { worker.wait(limit, wants_room: sending is :pipe_full) }
+  }
+}
+
+fn Feeder.send_due(edit self, edit worker: Worker) -> Sending {
+  proved require @outbox.written == worker.written
+
+  claim @outbox.written == worker.written
+  claim before Worker.write(to, bytes) {
+    (old self).are_due(to.written + bytes, old @stopwatch.latest)
+  }
+
+  if @hung_up { return :over }
+  now = @stopwatch.latest
+  @outbox.fill(@meter.ledger.timetable.due_by(now))
+  if not @outbox.bytes.is_empty() {
+    written = worker.write(@outbox.bytes) else {
+      @hung_up = true
+      return :over
+    }
+
+    @meter.record_sent(@outbox.remove_written(written))
+    if not @outbox.bytes.is_empty() {
+      @lag.record_full_pipe(now)
+      return :pipe_full
+    }
+  }
+
+  due = @next_due() else return :over
+  if due <= now { return :behind }
+  @lag.record_up_to_date()
+  :next_at(due)
+}
+
+// When the next request to be sent is due, or none if no more will be.
+fn Feeder.next_due(self) -> Duration? {
+  ledger = @meter.ledger
+  if @hung_up or ledger.sent == ledger.timetable.total() { return none }
+  ledger.timetable.due_at(ledger.sent + 1)
+}
