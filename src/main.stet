@@ -5,9 +5,10 @@ import io
 import sockets
 import tasks
 import ./lines { Message }
+import ./meter { meets_target }
 import ./report
 import ./search { Outcome, Precision, Range, Search }
-import ./timetable { Length, Rate }
+import ./timetable { Length, Rate, Timetable }
 import ./trial { Interrupted, Plan }
 import ./verdict { Percentile, Target }
 import ./worker { CannotStart }
@@ -41,6 +42,20 @@ Options is cli.Cli {
   percentile as "--percentile PERCENT"
 }
 
+// The rate that's summed up as recommended had a trial that met the command line's own target:
+// each request of --duration was answered, and --percentile of them within --max-delay.
+claim before report.summary(search) {
+  any cli.read<Options> returned options {
+    if search.recommended() is some(rate) {
+      timetable = Timetable { rate, length: options.duration }
+      target = Target { percentile: options.percentile, max_delay: options.max_delay }
+      any trial.run(_, _, tried) returned done {
+        tried == rate and done.verdict.passes() and meets_target(done.replies, timetable, target)
+      }
+    }
+  }
+}
+
 fn Options.plan(self) -> Plan {
   Plan {
     length: @duration,
@@ -56,6 +71,12 @@ fn find_limit(command: Command, plan: Plan, range: Range) -> Search {
   // The recommended rate was really tried, and that trial passed.
   claim if succeeds and result.recommended() is some(rate) {
     any trial.run(_, _, tried) returned done { tried == rate and done.verdict.passes() }
+  }
+
+  claim every trial.run(_, _, tried) returned done {
+    if done.verdict.passes() {
+      meets_target(done.replies, Timetable { rate: tried, length: plan.length }, plan.target)
+    }
   }
 
   // Nobody is told to run at or above a rate that was seen to fail.

@@ -90,6 +90,19 @@ test "a worker whose every reply takes 2s passes every rate" with scenarios {
   })
 }
 
+test "--max-delay and --percentile decide how many replies may be how late" with scenarios {
+  with_tool(() => {
+    expect first_verdict("--from 50 --max 50 --max-delay 10ms takes-10ms") == "50 pass 250"
+    expect first_verdict("--from 50 --max 50 --max-delay 9.999ms takes-10ms")
+      == "50 FAIL 250 (slow)"
+
+    // The pause makes 9 of the 50 replies late.
+    expect first_verdict("--from 10 --max 10 --percentile 82 pauses-at-11") == "10 pass 50"
+    expect first_verdict("--from 10 --max 10 --percentile 82.001 pauses-at-11")
+      == "10 FAIL 50 (slow)"
+  })
+}
+
 test "a worker that's 3% too slow fails on its backlog alone" with scenarios {
   with_tool(() => {
     expect first_verdict("--from 103 --max 103 --max-delay 1s takes-10ms")

@@ -12,11 +12,41 @@ pub type Meter {
   strays: Int = 0,
   delays: Delays,
   backlog: Backlog,
+  // The replies that counted, in the order that they came.
+  pub readonly replies: ProofOnly<List<Reply>> = proof_only([]),
 }
   claim 0 <= @on_time <= @ledger.answered
+  claim @replies.size == @ledger.answered
+  claim @on_time == count_within(@replies, @ledger.timetable, @target.max_delay)
+  claim every number: Int {
+    count_for(@replies, number)
+      == Int(1 <= number <= @ledger.sent and not @ledger.waiting.has(number))
+  }
   claim every method {
     @ledger.timetable == old @ledger.timetable and @target == old @target
   }
+
+pub data Reply { number: Int, read_at: Duration }
+
+pub spec fn count_for(replies: [Reply], number: Int) -> Int {
+  replies.count(reply => reply.number == number)
+}
+
+// How many of the replies were read within `limit` of when their requests were due.
+pub spec fn count_within(replies: [Reply], timetable: Timetable, limit: Duration) -> Int {
+  replies.count(
+    reply => reply.read_at.micros() - (reply.number - 1) * 1_000_000 / timetable.rate
+      <= limit.micros()
+  )
+}
+
+// Every request has its one reply, and enough of them were on time.
+pub spec fn meets_target(replies: [Reply], timetable: Timetable, target: Target) -> Bool {
+  replies.size == timetable.total()
+    and (every number in 1..=timetable.total() { count_for(replies, number) == 1 })
+    and count_within(replies, timetable, target.max_delay) * 100_000
+      >= timetable.total() * target.percentile.units
+}
 
 // The delays are percentiles of all the requests, so each is none if it falls among those that had
 // no reply. `tail` is at the target's percentile. `strays` counts lines that answered nothing.
@@ -36,6 +66,7 @@ pub fn Meter.new(timetable: Timetable, target: Target) -> Meter {
 
 pub fn Meter.record_sent(edit self, count: Size) {
   claim @on_time == old @on_time and @ledger.sent == old @ledger.sent + count
+  claim @replies == old @replies
 
   for _ in 0..count { @ledger.record_sent() }
 }
@@ -43,6 +74,16 @@ pub fn Meter.record_sent(edit self, count: Size) {
 // Records a line from the worker, given the number that it starts with.
 pub fn Meter.record_line(edit self, number: Int?, now: Duration) {
   require now >= 0s
+
+  // So no delay is negative.
+  proved require @ledger.sent <= @ledger.timetable.due_by(now)
+
+  claim @replies
+    == if number is some(n) and (old @ledger).waiting.has(n) {
+      old @replies + [Reply { number: n, read_at: now }]
+    } else {
+      old @replies
+    }
 
   claim @ledger.sent == old @ledger.sent
   claim @on_time
@@ -54,6 +95,7 @@ pub fn Meter.record_line(edit self, number: Int?, now: Duration) {
 
   if number is some(n) and @ledger.record_reply(n, now) is some(delay) {
     if delay <= @target.max_delay { @on_time += 1 }
+    @replies = proof_only(@replies + [Reply { number: n, read_at: now }])
     @delays.add(delay)
     @backlog.record_reply(now, @ledger.answered)
   } else {

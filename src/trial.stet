@@ -3,7 +3,7 @@ import tasks
 import ./feeder { Feeder }
 import ./ledger { Counts }
 import ./lines { Message }
-import ./meter { Measurements }
+import ./meter { Measurements, Reply, count_within, meets_target }
 import ./timetable { Length, Rate, Timetable }
 import ./verdict { Target, Verdict, judge }
 import ./worker { Ending, Worker }
@@ -28,6 +28,7 @@ pub data Trial {
   hung_up: Bool,
   own_lag: Duration?,
   ending: Ending,
+  replies: ProofOnly<List<Reply>>,
 }
 
 // The task was canceled, so the trial says nothing about its rate. Its worker has been stopped.
@@ -45,8 +46,19 @@ pub fn run(command: Command, plan: Plan, rate: Rate) -> Trial {
     result.verdict == judge(result.measurements.evidence, plan.target.percentile)
   }
 
-  // The worker is only written to by `feed`, on this trial's timetable and with the plan's message.
+  // The count of replies on time goes by the plan's limit, and by when each request was due.
   spec timetable = Timetable { rate, length: plan.length }
+  claim if succeeds {
+    evidence = result.measurements.evidence
+    evidence.counts.answered == result.replies.size
+      and evidence.on_time == count_within(result.replies, timetable, plan.target.max_delay)
+  }
+
+  claim if succeeds and result.verdict.passes() {
+    meets_target(result.replies, timetable, plan.target)
+  }
+
+  // The worker is only written to by `feed`, on this trial's timetable and with the plan's message.
   claim before Feeder.feed(feeder, _, _) {
     feeder.meter.ledger.timetable == timetable and feeder.outbox.message == plan.message
   }
@@ -76,5 +88,13 @@ pub fn run(command: Command, plan: Plan, rate: Rate) -> Trial {
   measurements = feeder.meter.measurements()
   verdict = judge(measurements.evidence, plan.target.percentile)
   own_lag = if feeder.lag.worst > plan.target.max_delay / 2 { some(feeder.lag.worst) } else { none }
-  Trial { rate, measurements, verdict, hung_up: feeder.hung_up, own_lag, ending }
+  Trial {
+    rate,
+    measurements,
+    verdict,
+    hung_up: feeder.hung_up,
+    own_lag,
+    ending,
+    replies: feeder.meter.replies,
+  }
 }
