@@ -7,28 +7,69 @@
 // watch's last quarter with the average in its second. The first quarter lets it find its level.
 import ./timetable { Timetable }
 
+part proofs/backlog
+
 // The average backlog in the second quarter, rounded down, and the lowest in the last.
 pub data Levels { early_average: Int, late_lowest: Int }
 
 pub fn Levels.rise(self) -> Int { @late_lowest - @early_average }
 
+// The backlog at one microsecond of a trial whose replies came at these times.
+spec fn backlog_at(timetable: Timetable, replies: [Duration], micros: Int) -> Int {
+  timetable.due_count(micros) - replies.count(time => time.micros() <= micros)
+}
+
+// Where a quarter of the watch starts and ends, in microseconds. The first quarter's index is 0.
+spec fn quarter_of(timetable: Timetable, replies: [Duration], index: Int) -> (Int, Int) {
+  end = timetable.length.micros()
+  start = if replies.size > 0 { min(replies[0].micros(), end / 2) } else { end / 2 }
+  from = start + (end - start) * index / 4
+  (from, max(start + (end - start) * (index + 1) / 4, from + 1))
+}
+
+spec fn is_lowest(level: Int, timetable: Timetable, replies: [Duration], span: (Int, Int)) -> Bool {
+  (from, to) = span
+  (every micros in from..to { level <= backlog_at(timetable, replies, micros) })
+    and (any micros in from..to { level == backlog_at(timetable, replies, micros) })
+}
+
+// These are the levels that the rule compares, for a trial whose replies came at these times.
+pub spec fn Levels.are_true(self, timetable: Timetable, replies: [Duration]) -> Bool {
+  is_lowest(@late_lowest, timetable, replies, quarter_of(timetable, replies, 3))
+}
+
+pub type Backlog {
+  pub readonly timetable: Timetable,
+  watch: Watch,
+  pub readonly replies: ProofOnly<List<Duration>> = proof_only([]),
+}
+  claim @watch.late.in_micros() == quarter_of(@timetable, @replies, 3)
+  claim is_lowest(@watch.lowest, @timetable, @replies, @watch.late.in_micros())
+
 // `waited` is the microseconds that all the requests together spend in the backlog during `early`,
 // and `lowest` is the lowest backlog during `late`. Both are what they'd be if no more replies
 // came.
-pub type Backlog { timetable: Timetable, early: Period, waited: i128, late: Period, lowest: Int }
+type Watch { early: Period, waited: i128, late: Period, lowest: Int }
 
 // The time from `start` up to `end`.
 type Period { start: Duration, end: Duration } where start < end
 
 // The watch starts halfway at the latest, so that it's always long enough to show growth.
-pub fn Backlog.new(timetable: Timetable) -> Backlog { watch_from(timetable, timetable.length / 2) }
+pub fn Backlog.new(timetable: Timetable) -> Backlog {
+  claim result.timetable == timetable and result.replies.is_empty()
 
-fn watch_from(timetable: Timetable, start: Duration) -> Backlog {
-  watch = Period { start, end: timetable.length }
-  early = watch.quarter(1)
-  late = watch.quarter(3)
-  Backlog {
-    timetable,
+  Backlog { timetable, watch: watch_from(timetable, timetable.length / 2) }
+}
+
+fn watch_from(timetable: Timetable, start: Duration) -> Watch {
+  claim is_lowest(result.lowest, timetable, [], result.late.in_micros()) by {
+    lowest_with_no_replies(timetable, result.late.in_micros())
+  }
+
+  whole = Period { start, end: timetable.length }
+  early = whole.quarter(1)
+  late = whole.quarter(3)
+  Watch {
     early,
     waited: wait_with_no_replies(timetable, early),
     late,
@@ -41,6 +82,8 @@ fn Period.quarter(self, index: Int) -> Period {
   start = @start + @length() * index / 4
   Period { start, end: max(@start + @length() * (index + 1) / 4, start + 1us) }
 }
+
+spec fn Period.in_micros(self) -> (Int, Int) { (@start.micros(), @end.micros()) }
 
 fn Period.length(self) -> Duration { @end - @start }
 
@@ -62,18 +105,31 @@ fn wait_with_no_replies(timetable: Timetable, period: Period) -> i128 {
 // Records a reply at `now`, which brought the number of answered requests to `answered`. Replies
 // have to be recorded in the order that they arrived.
 pub fn Backlog.record_reply(edit self, now: Duration, answered: Int) {
-  if answered == 1 and now < @timetable.length / 2 { self = watch_from(@timetable, now) }
-  @waited -= @early.micros_after(now)
+  proved require answered == @replies.size + 1 and answered <= @timetable.due_by(now)
+  proved require every time in @replies { time <= now }
+
+  claim @replies == old @replies + [now] and @timetable == old @timetable
+
+  if answered == 1 and now < @timetable.length / 2 { @watch = watch_from(@timetable, now) }
+  prove @watch.late.in_micros() == quarter_of(@timetable, @replies + [now], 3)
+  proof lowest_after_reply(@watch.lowest, @timetable, @replies, @watch.late.in_micros(), now)
+  @replies = proof_only(@replies + [now])
+  @watch.waited -= @watch.early.micros_after(now)
 
   // Only a reply makes the backlog fall, so it's lowest at the period's start or just after a
   // reply.
-  if now < @late.start {
-    @lowest -= 1
-  } else if now < @late.end {
-    @lowest = min(@lowest, @timetable.due_by(now) - answered)
+  if now < @watch.late.start {
+    @watch.lowest -= 1
+  } else if now < @watch.late.end {
+    @watch.lowest = min(@watch.lowest, @timetable.due_by(now) - answered)
   }
 }
 
 pub fn Backlog.levels(self) -> Levels {
-  Levels { early_average: Int(@waited / @early.length().micros()), late_lowest: @lowest }
+  claim result.are_true(@timetable, @replies)
+
+  Levels {
+    early_average: Int(@watch.waited / @watch.early.length().micros()),
+    late_lowest: @watch.lowest,
+  }
 }

@@ -19,6 +19,7 @@ pub type Feeder {
   // The requests that count as sent are those whose newline has been written.
   claim @meter.ledger.sent == @outbox.written.count_of('\n')
   claim @outbox.last_added <= @meter.ledger.timetable.due_by(@stopwatch.latest)
+  claim every reply in @meter.replies { reply.read_at <= @stopwatch.latest }
   // Nothing that the worker does can move the timetable.
   claim every method { @has_setup_of(old self) }
 

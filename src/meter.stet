@@ -22,11 +22,15 @@ pub type Meter {
     count_for(@replies, number)
       == Int(1 <= number <= @ledger.sent and not @ledger.waiting.has(number))
   }
+  // Every reply that counted has reached the backlog, with the time that it was read.
+  claim @backlog.timetable == @ledger.timetable and @backlog.replies == times_of(@replies)
   claim every method {
     @ledger.timetable == old @ledger.timetable and @target == old @target
   }
 
 pub data Reply { number: Int, read_at: Duration }
+
+pub spec fn times_of(replies: [Reply]) -> [Duration] { replies.map(reply => reply.read_at) }
 
 pub spec fn count_for(replies: [Reply], number: Int) -> Int {
   replies.count(reply => reply.number == number)
@@ -35,8 +39,7 @@ pub spec fn count_for(replies: [Reply], number: Int) -> Int {
 // How many of the replies were read within `limit` of when their requests were due.
 pub spec fn count_within(replies: [Reply], timetable: Timetable, limit: Duration) -> Int {
   replies.count(
-    reply => reply.read_at.micros() - (reply.number - 1) * 1_000_000 / timetable.rate
-      <= limit.micros()
+    reply => reply.read_at.micros() - timetable.due_micros(reply.number) <= limit.micros()
   )
 }
 
@@ -77,6 +80,7 @@ pub fn Meter.record_line(edit self, number: Int?, now: Duration) {
 
   // So no delay is negative.
   proved require @ledger.sent <= @ledger.timetable.due_by(now)
+  proved require every reply in @replies { reply.read_at <= now }
 
   claim @replies
     == if number is some(n) and (old @ledger).waiting.has(n) {
@@ -105,6 +109,7 @@ pub fn Meter.record_line(edit self, number: Int?, now: Duration) {
 
 pub fn Meter.measurements(self) -> Measurements {
   claim result.evidence.counts == @ledger.counts() and result.evidence.on_time == @on_time
+  claim result.evidence.backlog.are_true(@ledger.timetable, times_of(@replies))
 
   Measurements {
     evidence: Evidence { counts: @ledger.counts(), on_time: @on_time, backlog: @backlog.levels() },

@@ -33,8 +33,17 @@ pub fn Timetable.due_at(self, number: Int) -> Duration {
 pub fn Timetable.due_by(self, time: Duration) -> Int {
   claim 0 <= result <= @total()
   claim every number in 1..=@total() { (number <= result) == (@due_at(number) <= time) }
+  claim result == @due_count(time.micros())
 
   if time < 0s { return 0 }
   if time >= @length { return @total() }
   ((time.micros() + 1) * @rate).ceil_div(micros_per_second)
+}
+
+// `due_at` and `due_by` for proofs, in microseconds.
+pub spec fn Timetable.due_micros(self, number: Int) -> Int { (number - 1) * 1_000_000 / @rate }
+
+pub spec fn Timetable.due_count(self, micros: Int) -> Int {
+  if micros < 0 { return 0 }
+  (min(micros + 1, @length.micros()) * @rate).ceil_div(1_000_000)
 }

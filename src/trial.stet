@@ -3,7 +3,7 @@ import tasks
 import ./feeder { Feeder }
 import ./ledger { Counts }
 import ./lines { Message }
-import ./meter { Measurements, Reply, count_within, meets_target }
+import ./meter { Measurements, Reply, count_within, meets_target, times_of }
 import ./timetable { Length, Rate, Timetable }
 import ./verdict { Target, Verdict, judge }
 import ./worker { Ending, Worker }
@@ -56,6 +56,11 @@ pub fn run(command: Command, plan: Plan, rate: Rate) -> Trial {
 
   claim if succeeds and result.verdict.passes() {
     meets_target(result.replies, timetable, plan.target)
+  }
+
+  // The backlog is measured from all of the replies that counted, and from nothing else.
+  claim if succeeds {
+    result.measurements.evidence.backlog.are_true(timetable, times_of(result.replies))
   }
 
   // The worker is only written to by `feed`, on this trial's timetable and with the plan's message.
