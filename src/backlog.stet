@@ -33,9 +33,43 @@ spec fn is_lowest(level: Int, timetable: Timetable, replies: [Duration], span: (
     and (any micros in from..to { level == backlog_at(timetable, replies, micros) })
 }
 
+// The microseconds that all the requests together spend in the backlog during the span.
+spec fn total_wait(timetable: Timetable, replies: [Duration], span: (Int, Int)) -> Int {
+  range_list(span.0, span.1).sum(micros => backlog_at(timetable, replies, micros))
+}
+
+// Due times are rounded to microseconds, so a total that takes them to be evenly spaced may be off
+// by a microsecond for each request that falls due during the span.
+spec fn slack(timetable: Timetable, span: (Int, Int)) -> Int {
+  timetable.due_count(span.1) - timetable.due_count(span.0)
+}
+
+spec fn is_total_wait(
+  waited: Int,
+  timetable: Timetable,
+  replies: [Duration],
+  span: (Int, Int),
+) -> Bool {
+  (waited - total_wait(timetable, replies, span)).abs() <= slack(timetable, span)
+}
+
+// The level is the average backlog, rounded down, but for that slack.
+spec fn is_average(
+  level: Int,
+  timetable: Timetable,
+  replies: [Duration],
+  span: (Int, Int),
+) -> Bool {
+  total = total_wait(timetable, replies, span)
+  length = span.1 - span.0
+  level * length <= total + slack(timetable, span)
+    and total - slack(timetable, span) < (level + 1) * length
+}
+
 // These are the levels that the rule compares, for a trial whose replies came at these times.
 pub spec fn Levels.are_true(self, timetable: Timetable, replies: [Duration]) -> Bool {
-  is_lowest(@late_lowest, timetable, replies, quarter_of(timetable, replies, 3))
+  is_average(@early_average, timetable, replies, quarter_of(timetable, replies, 1))
+    and is_lowest(@late_lowest, timetable, replies, quarter_of(timetable, replies, 3))
 }
 
 pub type Backlog {
@@ -43,6 +77,9 @@ pub type Backlog {
   watch: Watch,
   pub readonly replies: ProofOnly<List<Duration>> = proof_only([]),
 }
+  claim @watch.early.in_micros() == quarter_of(@timetable, @replies, 1)
+  claim is_total_wait(@watch.waited, @timetable, @replies, @watch.early.in_micros())
+  claim every micros: Int { backlog_at(@timetable, @replies, micros) >= 0 }
   claim @watch.late.in_micros() == quarter_of(@timetable, @replies, 3)
   claim is_lowest(@watch.lowest, @timetable, @replies, @watch.late.in_micros())
 
@@ -62,6 +99,9 @@ pub fn Backlog.new(timetable: Timetable) -> Backlog {
 }
 
 fn watch_from(timetable: Timetable, start: Duration) -> Watch {
+  proved require start >= 0s
+
+  claim is_total_wait(result.waited, timetable, [], result.early.in_micros())
   claim is_lowest(result.lowest, timetable, [], result.late.in_micros()) by {
     lowest_with_no_replies(timetable, result.late.in_micros())
   }
@@ -93,12 +133,23 @@ fn Period.micros_after(self, time: Duration) -> Int { (@end - time.clamp(@start,
 // Requests that are due by the period's start wait through all of it. Those that fall due during it
 // are evenly spaced, so on average they wait as long as the first and the last of them do.
 fn wait_with_no_replies(timetable: Timetable, period: Period) -> i128 {
+  proved require period.start >= 0s
+
+  claim is_total_wait(result, timetable, [], period.in_micros())
+
+  proof wait_of_even_spacing(timetable, period.start.micros(), period.end.micros())
   before = timetable.due_by(period.start)
   during = timetable.due_by(period.end) - before
   throughout = i128(before) * period.micros_after(period.start)
   if during == 0 { return throughout }
   first = period.micros_after(timetable.due_at(before + 1))
   last = period.micros_after(timetable.due_at(before + during))
+  prove first == period.end.micros() - timetable.due_micros(before + 1)
+  prove last == period.end.micros() - timetable.due_micros(before + during)
+  prove throughout == before * (period.end.micros() - period.start.micros())
+  prove (
+    2 * (total_wait(timetable, [], period.in_micros()) - throughout) - during * (first + last)
+  ).abs() <= during
   throughout + i128(during) * (first + last) / 2
 }
 
@@ -112,6 +163,15 @@ pub fn Backlog.record_reply(edit self, now: Duration, answered: Int) {
 
   if answered == 1 and now < @timetable.length / 2 { @watch = watch_from(@timetable, now) }
   prove @watch.late.in_micros() == quarter_of(@timetable, @replies + [now], 3)
+  prove @watch.early.in_micros() == quarter_of(@timetable, @replies + [now], 1)
+  proof never_below_zero(@timetable, @replies, now)
+  proof wait_after_reply(
+    @timetable,
+    @replies,
+    @watch.early.start.micros(),
+    @watch.early.end.micros(),
+    now,
+  )
   proof lowest_after_reply(@watch.lowest, @timetable, @replies, @watch.late.in_micros(), now)
   @replies = proof_only(@replies + [now])
   @watch.waited -= @watch.early.micros_after(now)

@@ -24,7 +24,7 @@ pub fn Timetable.due_at(self, number: Int) -> Duration {
 
   // Each time is rounded down to a microsecond by itself, so the timetable doesn't drift.
   claim result.micros() * @rate <= (number - 1) * 1_000_000 < (result.micros() + 1) * @rate
-  claim 0s <= result < @length
+  claim 0s <= result < @length and result.micros() == @due_micros(number)
 
   ((number - 1) * micros_per_second / @rate) * 1us
 }
