@@ -2,7 +2,7 @@
 import net { Net }
 import tasks
 import ./lag { Lag }
-import ./lines { Inbox, Message, Outbox, requests }
+import ./lines { Inbox, Message, Outbox, is_reading_of, readings_join, requests }
 import ./meter { Meter }
 import ./stopwatch { Stopwatch }
 import ./timetable { Timetable }
@@ -13,6 +13,7 @@ pub type Feeder {
   pub readonly stopwatch: Stopwatch,
   pub readonly meter: Meter,
   pub readonly outbox: Outbox,
+  pub readonly inbox: Inbox,
   pub readonly lag: Lag,
   pub readonly hung_up: Bool = false,
 }
@@ -34,13 +35,22 @@ spec fn Feeder.has_setup_of(self, other: Feeder) -> Bool {
 pub fn Feeder.new(timetable: Timetable, target: Target, message: Message?) -> Feeder {
   claim result.meter.ledger.timetable == timetable and result.meter.target == target
   claim result.outbox.message == message and result.outbox.written.is_empty()
+  claim result.meter.lines.is_empty() and result.inbox.unfinished.is_empty()
 
   Feeder {
     meter: Meter(timetable, target),
     outbox: Outbox(message),
+    inbox: Inbox(),
     lag: Lag(),
     stopwatch: Stopwatch(),
   }
+}
+
+// The outbox has written just what the worker's input took, and the meter has had each whole line
+// of its output, once and in order.
+pub spec fn Feeder.agrees_with(self, worker: Worker) -> Bool {
+  @outbox.written == worker.written
+    and is_reading_of(worker.output_read, @meter.lines, @inbox.unfinished)
 }
 
 // The bytes are the start of the lines that are due by `now`.
@@ -54,25 +64,31 @@ type Sending = behind | pipe_full | next_at(Duration) | over
 // Each round reads once and writes once, so neither direction can starve the other. The worker's
 // input stays open throughout, since some workers drop their unfinished work when it ends.
 pub fn Feeder.feed(edit self, edit worker: Worker, deadline: Duration) {
-  proved require @outbox.written == worker.written
+  proved require @agrees_with(worker)
 
-  claim @outbox.written == worker.written
+  claim @agrees_with(worker)
 
   // No request goes early, or any part of one.
   claim before Worker.write(to, bytes) {
     last Stopwatch.read returned now and (old self).are_due(to.written + bytes, now)
   }
 
+  // A reply is timed by a reading that's taken after it came, and is the latest.
+  claim before Meter.record_line(_, _, now) {
+    (last Stopwatch.read returned time and time == now)
+      and after Worker.read returned _ { Stopwatch.read called }
+  }
+
   claim never uses Net.write except [Worker.write]
+  claim never uses Net.read except [Worker.read]
   claim never uses Stopwatch.new
 
-  var inbox = Inbox(), chunk = List<u8>()
+  var chunk = List<u8>()
   while tasks.yield_now() {
-    invariant @outbox.written == worker.written and @has_setup_of(old self)
+    invariant @agrees_with(worker) and @has_setup_of(old self)
 
-    is_open = worker.read(edit chunk)
-    now = @stopwatch.read()
-    for number in inbox.add(chunk) { @meter.record_line(number, now) }
+    is_open = @receive(edit worker, edit chunk)
+    now = @stopwatch.latest
     if @meter.ledger.answered == @meter.ledger.timetable.total() { return }
     if not is_open { @hung_up = true }
     if @next_due() is some(due) { @lag.record_next(due, now) }
@@ -91,10 +107,32 @@ pub fn Feeder.feed(edit self, edit worker: Worker, deadline: Duration) {
   }
 }
 
-fn Feeder.send_due(edit self, edit worker: Worker) -> Sending {
-  proved require @outbox.written == worker.written
+// Reads into `chunk` and records its lines. Returns false at the end of the output.
+fn Feeder.receive(edit self, edit worker: Worker, edit chunk: List<u8>) -> Bool {
+  proved require @agrees_with(worker)
 
-  claim @outbox.written == worker.written
+  claim @agrees_with(worker)
+  claim last Stopwatch.read returned now and now == @stopwatch.latest
+
+  spec before = worker.output_read
+  spec middle = @inbox.unfinished
+  is_open = worker.read(edit chunk)
+  now = @stopwatch.read()
+  numbers = @inbox.add(chunk)
+  proof readings_join(before, @meter.lines, middle, chunk, numbers, @inbox.unfinished)
+  for index, number in numbers {
+    invariant @meter.lines == old @meter.lines + numbers[..index]
+
+    @meter.record_line(number, now)
+  }
+
+  is_open
+}
+
+fn Feeder.send_due(edit self, edit worker: Worker) -> Sending {
+  proved require @agrees_with(worker)
+
+  claim @agrees_with(worker)
   claim before Worker.write(to, bytes) {
     (old self).are_due(to.written + bytes, old @stopwatch.latest)
   }

@@ -111,6 +111,62 @@ pub spec fn reads_as(line: [u8], found: Int?) -> Bool {
   every number: Int { (found == number) == is_reply_to(line, number) }
 }
 
+// `numbers` has what each whole line of the output reads as, and `unfinished` is the rest.
+pub spec fn is_reading_of(output: [u8], numbers: [Int?], unfinished: [u8]) -> Bool {
+  lines = output.parts('\n')
+  numbers.size == lines.size - 1
+    and unfinished == lines[numbers.size]
+    and every index, found in numbers { reads_as(lines[index], found) }
+}
+
+pub spec fn has_reply_to(output: [u8], number: Int) -> Bool {
+  lines = output.parts('\n')
+  any index in 0..lines.size - 1 { is_reply_to(lines[index], number) }
+}
+
+pub proof fn found_in_output(output: [u8], numbers: [Int?], unfinished: [u8], number: Int) {
+  require is_reading_of(output, numbers, unfinished) and numbers.has(number)
+  require Int.min_value() <= number <= Int.max_value()
+
+  claim has_reply_to(output, number)
+
+  if numbers.find(number) is some(index) { prove is_reply_to(output.parts('\n')[index], number) }
+}
+
+pub proof fn readings_join(
+  output: [u8],
+  numbers: [Int?],
+  middle: [u8],
+  chunk: [u8],
+  more: [Int?],
+  unfinished: [u8],
+) {
+  require is_reading_of(output, numbers, middle) and is_reading_of(middle + chunk, more, unfinished)
+
+  claim is_reading_of(output + chunk, numbers + more, unfinished)
+
+  last_line_goes_on(output, chunk)
+}
+
+proof fn last_line_goes_on(output: [u8], chunk: [u8]) {
+  decreases output.size
+
+  spec lines = output.parts('\n')
+  claim (output + chunk).parts('\n')
+    == lines[..lines.size - 1] + (lines[lines.size - 1] + chunk).parts('\n')
+
+  (first, after) = output.cut('\n')
+  cut_is(output, '\n')
+  if after is some(rest) {
+    last_line_goes_on(rest, chunk)
+    parts_join(first, '\n', rest)
+    parts_join(first, '\n', rest + chunk)
+    prove output + chunk == first + ['\n'] + (rest + chunk)
+  } else {
+    parts_one(output, '\n')
+  }
+}
+
 pub fn Inbox.new() -> Inbox {
   claim result.unfinished.is_empty()
 
@@ -120,10 +176,9 @@ pub fn Inbox.new() -> Inbox {
 // Returns the number that each line starts with, for the lines that `chunk` completes.
 pub fn Inbox.add(edit self, chunk: [u8]) -> List<Int?> {
   // Each whole line is read once and in order, however long it is and wherever the chunks end.
-  spec lines = (old @unfinished + chunk).parts('\n')
-  claim result.size == lines.size - 1 and @unfinished == lines[result.size]
-  claim every index, found in result { reads_as(lines[index], found) }
+  claim is_reading_of(old @unfinished + chunk, result, @unfinished)
 
+  spec lines = (@unfinished + chunk).parts('\n')
   var rest = chunk, numbers = List<Int?>()
   loop {
     invariant numbers.size < lines.size

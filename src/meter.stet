@@ -12,11 +12,13 @@ pub type Meter {
   strays: Int = 0,
   delays: Delays,
   backlog: Backlog,
-  // The replies that counted, in the order that they came.
+  // The number that each line started with, and the replies that counted, in the order they came.
+  pub readonly lines: ProofOnly<List<Int?>> = proof_only([]),
   pub readonly replies: ProofOnly<List<Reply>> = proof_only([]),
 }
   claim 0 <= @on_time <= @ledger.answered
-  claim @replies.size == @ledger.answered
+  claim @replies.size == @ledger.answered and @lines.size == @ledger.answered + @strays
+  claim every reply in @replies { @lines.has(reply.number) }
   claim @on_time == count_within(@replies, @ledger.timetable, @target.max_delay)
   claim every number: Int {
     count_for(@replies, number)
@@ -63,13 +65,14 @@ pub data Measurements {
 
 pub fn Meter.new(timetable: Timetable, target: Target) -> Meter {
   claim result.ledger.timetable == timetable and result.target == target and result.ledger.sent == 0
+  claim result.lines.is_empty()
 
   Meter { target, ledger: Ledger(timetable), delays: Delays(), backlog: Backlog(timetable) }
 }
 
 pub fn Meter.record_sent(edit self, count: Size) {
   claim @on_time == old @on_time and @ledger.sent == old @ledger.sent + count
-  claim @replies == old @replies
+  claim @replies == old @replies and @lines == old @lines
 
   for _ in 0..count { @ledger.record_sent() }
 }
@@ -89,7 +92,7 @@ pub fn Meter.record_line(edit self, number: Int?, now: Duration) {
       old @replies
     }
 
-  claim @ledger.sent == old @ledger.sent
+  claim @ledger.sent == old @ledger.sent and @lines == old @lines + [number]
   claim @on_time
     == old @on_time + Int(
       number is some(n)
@@ -97,6 +100,7 @@ pub fn Meter.record_line(edit self, number: Int?, now: Duration) {
         and now - @ledger.timetable.due_at(n) <= @target.max_delay
     )
 
+  @lines = proof_only(@lines + [number])
   if number is some(n) and @ledger.record_reply(n, now) is some(delay) {
     if delay <= @target.max_delay { @on_time += 1 }
     @replies = proof_only(@replies + [Reply { number: n, read_at: now }])

@@ -2,7 +2,7 @@
 import tasks
 import ./feeder { Feeder }
 import ./ledger { Counts }
-import ./lines { Message }
+import ./lines { Message, found_in_output, has_reply_to }
 import ./meter { Measurements, Reply, count_within, meets_target, times_of }
 import ./timetable { Length, Rate, Timetable }
 import ./verdict { Target, Verdict, judge }
@@ -79,12 +79,23 @@ pub fn run(command: Command, plan: Plan, rate: Rate) -> Trial {
     }
   }
 
+  // Each reply that counted was a whole line of the worker's output.
+  claim if succeeds {
+    any Worker.finish(worker, _) returned _ {
+      every reply in result.replies { has_reply_to(worker.output_read, reply.number) }
+    }
+  }
+
   // A cancel here would look like a worker that can't be started.
   var worker = tasks.uncanceled(forever, () => Worker.start(command))
   _ = tasks.sleep(plan.startup)
 
   var feeder = Feeder(Timetable { rate, length: plan.length }, plan.target, plan.message)
   feeder.feed(edit worker, deadline: plan.length + plan.target.max_delay + plan.drain)
+  prove every reply in feeder.meter.replies { has_reply_to(worker.output_read, reply.number) } by {
+    found_in_output(worker.output_read, feeder.meter.lines, feeder.inbox.unfinished, reply.number)
+  }
+
   ending = worker.finish(plan.grace)
   if tasks.is_canceled() {
     fail Interrupted { rate, counts: feeder.meter.ledger.counts(), ending }

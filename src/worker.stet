@@ -10,8 +10,9 @@ pub type Worker {
   child: exec.Child,
   input: net.ConnId,
   output: net.ConnId,
-  // All that its input has taken.
+  // All that its input has taken, and all that has been read from its output.
   pub readonly written: ProofOnly<List<u8>> = proof_only([]),
+  pub readonly output_read: ProofOnly<List<u8>> = proof_only([]),
 }
 
 pub data CannotStart { reason: LogLine }
@@ -25,7 +26,7 @@ pub type Status = exited(Int) | killed(Int) | unkillable
 const read_bytes = 64 << 10
 
 pub fn Worker.start(command: Command) -> Worker {
-  claim if succeeds { result.written.is_empty() }
+  claim if succeeds { result.written.is_empty() and result.output_read.is_empty() }
 
   options = exec.Start {
     input: :pipe,
@@ -49,7 +50,7 @@ pub fn Worker.start(command: Command) -> Worker {
 
 // Returns how many of the bytes the pipe had room for, or none if the worker has closed its input.
 pub fn Worker.write(edit self, bytes: [u8]) -> Int? {
-  claim Net.write_some.calls.size == 1
+  claim Net.write_some.calls.size == 1 and @output_read == old @output_read
   claim every Net.write_some(_, offered) returned answer {
     offered == bytes and result == if answer is :sent(size) { some(size) } else { none }
   }
@@ -72,9 +73,19 @@ pub fn Worker.write(edit self, bytes: [u8]) -> Int? {
 
 // Replaces `chunk` with the output that has arrived, if any. Returns false at the end of the
 // output.
-pub fn Worker.read(self, edit chunk: List<u8>) -> Bool {
+pub fn Worker.read(edit self, edit chunk: List<u8>) -> Bool {
+  claim Net.read_some.calls.size == 1
+  claim before Net.read_some(_, into, _) { into.is_empty() }
+  claim every Net.read_some(_, into, _) returned answer {
+    chunk == into and result == (answer is :ok(_))
+  }
+
+  claim @output_read == old @output_read + chunk and @written == old @written
+
   chunk.clear()
-  Net.read_some(@output, edit chunk, read_bytes) is :ok(_)
+  is_open = Net.read_some(@output, edit chunk, read_bytes) is :ok(_)
+  @output_read = proof_only(@output_read + chunk)
+  is_open
 }
 
 // Waits up to `limit` for output, or for room in the pipe if `wants_room`. It may return sooner.
