@@ -64,7 +64,7 @@ type Sending = behind | pipe_full | next_at(Duration) | over
 // Each round reads once and writes once, so neither direction can starve the other. The worker's
 // input stays open throughout, since some workers drop their unfinished work when it ends.
 pub fn Feeder.feed(edit self, edit worker: Worker, deadline: Duration) {
-  proved require @agrees_with(worker)
+  proved require @agrees_with(worker) and deadline >= @meter.ledger.timetable.length
 
   claim @agrees_with(worker)
 
@@ -79,13 +79,40 @@ pub fn Feeder.feed(edit self, edit worker: Worker, deadline: Duration) {
       and after Worker.read returned _ { Stopwatch.read called }
   }
 
+  // It never waits past the deadline. Nor does it wait past the next request's time, unless that's
+  // for room in the pipe, or the worker has closed its input.
+  claim before Worker.wait(on, limit, wants_room) {
+    timetable = old @meter.ledger.timetable
+    sent = on.written.count_of('\n')
+    last Stopwatch.read returned now
+      and now + limit <= deadline
+      and (wants_room
+        or old @hung_up
+        or Worker.write returned none
+        or sent == timetable.total()
+        or (now + limit).micros() <= timetable.due_micros(sent + 1))
+  }
+
+  // Whatever the worker does, the first read that ends at or after the deadline is the last.
+  claim before Feeder.receive(_, _, _) {
+    every Feeder.receive(feeder, _, _) returned _ { feeder.stopwatch.latest < deadline }
+  }
+
+  // It doesn't give up early.
+  claim @meter.ledger.answered == @meter.ledger.timetable.total()
+    or @stopwatch.latest >= deadline
+    or Worker.read returned false
+    or may_go_on returned false
+
   claim never uses Net.write except [Worker.write]
   claim never uses Net.read except [Worker.read]
   claim never uses Stopwatch.new
 
   var chunk = List<u8>()
-  while tasks.yield_now() {
+  while may_go_on() {
     invariant @agrees_with(worker) and @has_setup_of(old self)
+    invariant not @hung_up or old @hung_up or Worker.write returned none
+    invariant every Feeder.receive(feeder, _, _) returned _ { feeder.stopwatch.latest < deadline }
 
     is_open = @receive(edit worker, edit chunk)
     now = @stopwatch.latest
@@ -107,12 +134,16 @@ pub fn Feeder.feed(edit self, edit worker: Worker, deadline: Duration) {
   }
 }
 
+// Lets other tasks run, and returns false if this one has been canceled.
+fn may_go_on() -> Bool { tasks.yield_now() }
+
 // Reads into `chunk` and records its lines. Returns false at the end of the output.
 fn Feeder.receive(edit self, edit worker: Worker, edit chunk: List<u8>) -> Bool {
   proved require @agrees_with(worker)
 
   claim @agrees_with(worker)
   claim last Stopwatch.read returned now and now == @stopwatch.latest
+  claim @hung_up == old @hung_up and (result or Worker.read returned false)
 
   spec before = worker.output_read
   spec middle = @inbox.unfinished
@@ -135,6 +166,14 @@ fn Feeder.send_due(edit self, edit worker: Worker) -> Sending {
   claim @agrees_with(worker)
   claim before Worker.write(to, bytes) {
     (old self).are_due(to.written + bytes, old @stopwatch.latest)
+  }
+
+  claim not @hung_up or old @hung_up or Worker.write returned none
+  claim match result {
+    :next_at(due) => due.micros() == @meter.ledger.timetable.due_micros(@meter.ledger.sent + 1)
+      and due < @meter.ledger.timetable.length
+    :over => @hung_up or @meter.ledger.sent == @meter.ledger.timetable.total()
+    :behind | :pipe_full => true
   }
 
   if @hung_up { return :over }

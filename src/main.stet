@@ -8,7 +8,7 @@ import ./lines { Message }
 import ./meter { meets_target }
 import ./report
 import ./search { Outcome, Precision, Range, Search }
-import ./timetable { Length, Rate, Timetable }
+import ./timetable { Length, Pause, Rate, Timetable }
 import ./trial { Interrupted, Plan }
 import ./verdict { Percentile, Target }
 import ./worker { CannotStart }
@@ -29,8 +29,6 @@ data Options {
   drain: Pause = 1s,  // time for late replies, after the timetable and --max-delay
   grace: Pause = 1s,  // time for the worker to exit, before SIGTERM and again before SIGKILL
 } where from <= max, "--from is above --max"
-
-type Pause = Duration where it >= 0s, "can't be negative"
 
 Options is cli.Cli {
   worker as "WORKER",
@@ -53,6 +51,16 @@ claim before report.summary(search) {
         tried == rate and done.verdict.passes() and meets_target(done.replies, timetable, target)
       }
     }
+  }
+}
+
+// Every trial runs as the command line says.
+claim before trial.run(_, plan, rate) {
+  any cli.read<Options> returned options {
+    rate <= options.max
+      and (plan.length, plan.message) == (options.duration, options.message)
+      and (plan.target.max_delay, plan.target.percentile) == (options.max_delay, options.percentile)
+      and (plan.startup, plan.drain, plan.grace) == (options.startup, options.drain, options.grace)
   }
 }
 

@@ -5,6 +5,8 @@
 pub type Rate = Int where 1 <= it <= 100_000_000
 pub type Length = Duration where 0s < it <= 24h, "has to be above 0s and at most 24h"
 
+pub type Pause = Duration where it >= 0s, "can't be negative"
+
 const micros_per_second = 1_000_000
 
 // `rate` is in requests a second.

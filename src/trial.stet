@@ -4,7 +4,7 @@ import ./feeder { Feeder }
 import ./ledger { Counts }
 import ./lines { Message, found_in_output, has_reply_to }
 import ./meter { Measurements, Reply, count_within, meets_target, times_of }
-import ./timetable { Length, Rate, Timetable }
+import ./timetable { Length, Pause, Rate, Timetable }
 import ./verdict { Target, Verdict, judge }
 import ./worker { Ending, Worker }
 
@@ -14,9 +14,9 @@ pub data Plan {
   length: Length,
   target: Target,
   message: Message?,
-  startup: Duration,
-  drain: Duration,
-  grace: Duration,
+  startup: Pause,
+  drain: Pause,
+  grace: Pause,
 }
 
 // `hung_up` means that the worker closed one of its pipes while it still had requests to answer.
@@ -63,9 +63,15 @@ pub fn run(command: Command, plan: Plan, rate: Rate) -> Trial {
     result.measurements.evidence.backlog.are_true(timetable, times_of(result.replies))
   }
 
+  // Each trial starts one worker of its own, and finishes it even if it's interrupted.
+  claim Worker.start.calls.size == 1
+  claim after Worker.start returned _ { Worker.finish called }
+
   // The worker is only written to by `feed`, on this trial's timetable and with the plan's message.
-  claim before Feeder.feed(feeder, _, _) {
-    feeder.meter.ledger.timetable == timetable and feeder.outbox.message == plan.message
+  claim before Feeder.feed(feeder, _, deadline) {
+    feeder.meter.ledger.timetable == timetable
+      and feeder.outbox.message == plan.message
+      and deadline == plan.length + plan.target.max_delay + plan.drain
   }
 
   claim Feeder.new.calls.size <= 1

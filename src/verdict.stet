@@ -1,12 +1,13 @@
 // Decides whether a worker sustained a rate.
 import ./backlog { Levels }
 import ./ledger { Counts }
+import ./timetable { Length }
 
 pub type Thousandths = Decimal(3)
 pub type Percentile = Thousandths where 0 < it <= 100
 
 // `percentile` percent of the requests have to be answered within `max_delay`.
-pub data Target { percentile: Percentile, max_delay: Duration }
+pub data Target { percentile: Percentile, max_delay: Length }
 
 // `on_time` is how many requests were answered within the target's delay.
 pub data Evidence { counts: Counts, on_time: Int, backlog: Levels }
