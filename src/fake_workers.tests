@@ -58,6 +58,14 @@ fn serve(name: Str, count: Int, reply: [u8]) {
     "takes-10ms-and-pauses-at-200" => {
       _ = tasks.sleep(if count == 200 { 310ms } else { 10ms })
     }
+    "pauses-and-answers-at-100" => {
+      if count == 1 { _ = tasks.sleep(1s) }
+      if count == 100 {
+        io.write_stdout(List.filled_by(100, index => "{index + 1}\n").join(""))
+      }
+
+      return
+    }
     "drops-7" => if count == 7 { return }
     "crashes-at-7" => if count == 7 { fail Crash {} }
     "stutters" => return io.write_stdout(concat(["working\n", reply, reply]))

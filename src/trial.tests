@@ -53,6 +53,22 @@ test "time spent behind a full pipe counts as delay" with scenarios {
   })
 }
 
+test "sending resumes when the pipe has room, even if no reply says so" with scenarios {
+  with_workers(() => {
+    trial = trial_of("pauses-and-answers-at-100", 50, bulky)
+    expect trial.counts() == Counts { answered: 100, unanswered: 0, unsent: 0 }
+    expect trial.measurements.slowest == 1980ms
+  })
+}
+
+// Five fall due in each tick of the simulated clock, and a write holds only one.
+test "requests that take several writes go without a wait between them" with scenarios {
+  with_workers(() => {
+    trial = trial_of("instant", 5000, Plan { ..bulky, length: 20ms })
+    expect trial.verdict.passes() and trial.measurements.slowest == 800us
+  })
+}
+
 test "a worker that's slightly too slow fails on its backlog alone" with scenarios {
   with_workers(() => {
     expect trial_of("takes-10ms", 103).verdict
@@ -92,6 +108,14 @@ test "repeated replies and chatter are counted apart" with scenarios {
     trial = trial_of("stutters", 10)
     expect trial.counts() == Counts { answered: 20, unanswered: 0, unsent: 0 }
     expect trial.verdict.passes() and trial.measurements.strays == 40
+  })
+}
+
+test "a trial takes its startup, timetable, delay, drain and grace in full" with scenarios {
+  with_workers(() => {
+    start = Clock.monotonic()
+    _ = trial_of("deaf", 1, Plan { ..plain, startup: 3ms, drain: 20ms, grace: 40s })
+    expect Clock.monotonic() - start == 3ms + 2s + 100ms + 20ms + 40s
   })
 }
 

@@ -1,4 +1,5 @@
 import exec { FakeExec, FakeStreams, Script, Scripts }
+import sim
 
 with Exec, Scripts = FakeExec.new(), Net = FakeStreams.new()
 
@@ -24,6 +25,19 @@ test "a worker that stays gets SIGTERM, and then SIGKILL" {
     == Ending { status: :killed(15), was_stopped: true }
   expect ending_of(Script { steps: [:sleep(1h)], ignores_signals: true })
     == Ending { status: :killed(9), was_stopped: true }
+}
+
+test "a worker has its whole grace before each signal" {
+  sim.set_max_delay(0ms)
+  start = Clock.monotonic()
+  _ = ending_of(Script { steps: [:sleep(1h)], ignores_signals: true })
+  expect Clock.monotonic() - start == 2s
+}
+
+test "a worker that survives SIGKILL is given up on" {
+  for _ in 0..2 { Exec.wait.answer_next(:timed_out) }
+  expect ending_of(Script { steps: [:sleep(1h)] })
+    == Ending { status: :unkillable, was_stopped: true }
 }
 
 test "output is read as it comes, and then its end" {

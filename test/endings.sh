@@ -50,6 +50,14 @@ one_trial 1 'FAIL 0 1 0 .* stopped: SIGTERM (replies missing, slow.*)' \
 one_trial 0 'pass 1 0 0 .* exit 0' sh -c 'setsid sleep 60 & echo $! > leftover; cat'
 is_gone leftover || fail "the worker's child outlived it"
 
+# So is one that ignores SIGTERM. It makes its file once it's ignoring that.
+rm leftover
+one_trial 0 'pass 1 0 0 .* exit 0' sh -c '
+  (trap "" TERM; exec sh -c "echo \$\$ > leftover; exec sleep 60") &
+  until [ -s leftover ]; do sleep 0.1; done
+  cat'
+is_gone leftover || fail "the worker's child outlived it by ignoring SIGTERM"
+
 # signal_during_trial SIGNAL EXIT_CODE
 signal_during_trial() {
   rm -f worker
