@@ -54,6 +54,14 @@ claim before report.summary(search) {
   }
 }
 
+// The search that's summed up had the command line's range and precision.
+claim before report.summary(search) {
+  any cli.read<Options> returned options {
+    (search.range.first, search.range.max, search.range.precision)
+      == (options.from, options.max, options.precision)
+  }
+}
+
 // Every trial runs as the command line says.
 claim before trial.run(_, plan, rate) {
   any cli.read<Options> returned options {

@@ -1,5 +1,5 @@
 // These tests run the real main on a simulated machine, against the workers in fake_workers.tests.
-import exec { Exec }
+import exec { Exec, Script }
 import sim
 import tasks
 import unix
@@ -33,6 +33,13 @@ test "it narrows in on a worker that can do 100 a second" with scenarios {
     expect run_command("--from 40 --duration 1s takes-10ms")
       == CommandResult { stdout: "{report}\n" }
     expect Exec.calls.count(words => words == ["takes-10ms"]) == 7
+  })
+}
+
+test "--precision decides when the search is close enough" with scenarios {
+  with_tool(() => {
+    expect run_command("--from 40 --duration 1s --precision 20 takes-10ms").stdout
+      .ends_with("Passed: 40  80  100\nFailed: 120  160\nRecommended: 100 requests a second\n")
   })
 }
 
@@ -216,6 +223,17 @@ test "whenever a signal comes, the worker's ending is reported" with scenarios {
   })
 }
 
+test "a signal leaves time for both graces of a worker that ignores SIGTERM" with scenarios {
+  with_tool(() => {
+    Exec.register("stubborn", Script { steps: [:sleep(24h)], ignores_signals: true })
+    process = start_command("--from 2 --grace 10s stubborn")
+    _ = tasks.sleep(1s)
+    process.signal(:int)
+    expect process.wait_for_exit(21s) == 130
+    expect process.stdout().contains("stopped: SIGKILL  (interrupted)\n")
+  })
+}
+
 // The machine freezes from 1.05s to 1.55s, and the seventh request is due at 1.1s.
 test "a failure that may be our own says so" with scenarios {
   with_tool(() => {
@@ -225,6 +243,31 @@ test "a failure that may be our own says so" with scenarios {
     expect process.wait_for_exit(1m) == 0
     expect process.stdout().contains("exit 0  (slow, breakrate itself fell 450ms behind)\n")
     expect process.stdout().count("breakrate itself") == 1
+  })
+}
+
+// The first row of a search in which the machine freezes for 500ms.
+fn row_after_freeze(command: Str, at: Duration) -> Text {
+  process = start_command(command)
+  _ = tasks.sleep(at)
+  main_host().pause(500ms)
+  _ = process.wait_for_exit(10m)
+  process.stdout().lines()[1]
+}
+
+test "our own lag is shown only if it's over half of --max-delay" with scenarios {
+  max_delay = each(899ms, 900ms)
+  with_tool(() => {
+    row = row_after_freeze("--from 10 --max 10 --max-delay {max_delay} instant", at: 1050ms)
+    expect row.contains("breakrate itself fell 450ms behind") == (max_delay == 899ms)
+  })
+}
+
+// The pipe is full for most of the worker's pause, which is over long before the freeze.
+test "a pipe that was full earlier doesn't excuse our own lag" with scenarios {
+  with_tool(() => {
+    command = "--from 100 --max 100 --precision 100 --message {"x".repeat(4000)} pauses-at-11"
+    expect row_after_freeze(command, at: 3005ms).contains("breakrate itself fell 495ms behind")
   })
 }
 

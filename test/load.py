@@ -6,6 +6,7 @@ It expects no particular speed of the machine.
 import os
 import subprocess
 import sys
+import time
 
 
 def search(options, *worker):
@@ -69,6 +70,25 @@ for line in sys.stdin:
     assert rows[0][2:5] == ["100", "0", "0"] and seconds(rows[0][5]) >= 2.5
 
 
+def no_request_arrives_early():
+    # The timetable can't begin until --startup after the program does. Only the first trial logs.
+    earliest_start = time.monotonic() + 0.3
+    search(
+        "--duration 1s --from 20 --max 20 --startup 300ms --max-delay 20s",
+        *python_worker("""
+log = open(os.devnull if os.path.exists("arrivals") else "arrivals", "w", buffering=1)
+for line in sys.stdin:
+    print(line.strip(), time.monotonic(), file=log)
+    print(line.strip())
+"""),
+    )
+
+    arrivals = [line.split() for line in open("arrivals")]
+    assert [int(number) for number, _ in arrivals] == list(range(1, 21))
+    for number, arrival in arrivals:
+        assert float(arrival) >= earliest_start + (int(number) - 1) / 20, number
+
+
 def replies_may_come_in_any_order():
     rows, _ = search(
         "--duration 1s --from 2 --max 2 --max-delay 20s",
@@ -90,5 +110,6 @@ def the_highest_rate_is_survived_and_our_own_limit_is_named():
 
 a_slow_worker_is_never_overrated()
 a_full_pipe_hides_no_delay()
+no_request_arrives_early()
 replies_may_come_in_any_order()
 the_highest_rate_is_survived_and_our_own_limit_is_named()
