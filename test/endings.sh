@@ -53,10 +53,11 @@ is_gone leftover || fail "the worker's child outlived it"
 # So is one that ignores SIGTERM. It makes its file once it's ignoring that.
 rm leftover
 one_trial 0 'pass 1 0 0 .* exit 0' sh -c '
-  (trap "" TERM; exec sh -c "echo \$\$ > leftover; exec sleep 60") &
+  (trap "" TERM; exec sh -c "echo \$\$ > leftover; sleep 30; touch spared") &
   until [ -s leftover ]; do sleep 0.1; done
   cat'
 is_gone leftover || fail "the worker's child outlived it by ignoring SIGTERM"
+[ ! -e spared ] || fail "the search waited for the worker's child"
 
 # signal_during_trial SIGNAL EXIT_CODE
 signal_during_trial() {
