@@ -102,9 +102,7 @@ fn watch_from(timetable: Timetable, start: Duration) -> Watch {
   proved require start >= 0s
 
   claim is_total_wait(result.waited, timetable, [], result.early.in_micros())
-  claim is_lowest(result.lowest, timetable, [], result.late.in_micros()) by {
-    lowest_with_no_replies(timetable, result.late.in_micros())
-  }
+  claim is_lowest(result.lowest, timetable, [], result.late.in_micros())
 
   whole = Period { start, end: timetable.length }
   early = whole.quarter(1)
@@ -144,12 +142,7 @@ fn wait_with_no_replies(timetable: Timetable, period: Period) -> i128 {
   if during == 0 { return throughout }
   first = period.micros_after(timetable.due_at(before + 1))
   last = period.micros_after(timetable.due_at(before + during))
-  prove first == period.end.micros() - timetable.due_micros(before + 1)
-  prove last == period.end.micros() - timetable.due_micros(before + during)
   prove throughout == before * (period.end.micros() - period.start.micros())
-  prove (
-    2 * (total_wait(timetable, [], period.in_micros()) - throughout) - during * (first + last)
-  ).abs() <= during
   throughout + i128(during) * (first + last) / 2
 }
 

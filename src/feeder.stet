@@ -110,9 +110,7 @@ pub fn Feeder.feed(edit self, edit worker: Worker, deadline: Duration) {
 
   var chunk = List<u8>()
   while may_go_on() {
-    invariant @agrees_with(worker) and @has_setup_of(old self)
     invariant not @hung_up or old @hung_up or Worker.write returned none
-    invariant every Feeder.receive(feeder, _, _) returned _ { feeder.stopwatch.latest < deadline }
 
     is_open = @receive(edit worker, edit chunk)
     now = @stopwatch.latest

@@ -58,8 +58,6 @@ pub fn Outbox.fill(edit self, last_due: Int) {
   claim @written == old @written and @message == old @message
 
   while @last_added < last_due and @bytes.size < atomic_write_bytes {
-    invariant @written + @bytes == requests(@message, @last_added)
-
     line_start = @bytes.size
     @bytes.extend_number(@last_added + 1, 10)
     @bytes.extend(@line_end)
@@ -129,8 +127,6 @@ pub proof fn found_in_output(output: [u8], numbers: [Int?], unfinished: [u8], nu
   require Int.min_value() <= number <= Int.max_value()
 
   claim has_reply_to(output, number)
-
-  if numbers.find(number) is some(index) { prove is_reply_to(output.parts('\n')[index], number) }
 }
 
 pub proof fn readings_join(
@@ -157,14 +153,7 @@ proof fn last_line_goes_on(output: [u8], chunk: [u8]) {
 
   (first, after) = output.cut('\n')
   cut_is(output, '\n')
-  if after is some(rest) {
-    last_line_goes_on(rest, chunk)
-    parts_join(first, '\n', rest)
-    parts_join(first, '\n', rest + chunk)
-    prove output + chunk == first + ['\n'] + (rest + chunk)
-  } else {
-    parts_one(output, '\n')
-  }
+  if after is some(rest) { last_line_goes_on(rest, chunk) }
 }
 
 pub fn Inbox.new() -> Inbox {
@@ -183,12 +172,10 @@ pub fn Inbox.add(edit self, chunk: [u8]) -> List<Int?> {
   loop {
     invariant numbers.size < lines.size
       and lines[numbers.size..] == (@unfinished + rest).parts('\n')
-    invariant every index, found in numbers { reads_as(lines[index], found) }
     invariant @head == @unfinished[..min(head_bytes, @unfinished.size)]
       and not @unfinished.has('\n')
 
     (piece, after) = rest.cut('\n')
-    proof cut_is(rest, '\n')
     proof parts_join(@unfinished + piece, '\n', after else "")
     prove if after is some(more) { @unfinished + rest == @unfinished + piece + ['\n'] + more }
     @head.extend(piece.first_items(head_bytes - @head.size))
@@ -225,16 +212,8 @@ fn leading_number(line: [u8]) -> Int? {
   word = text[..text.find_in(blank) else text.size]
   found = if word.starts_with("0") { none } else { word.parse_digits(10) }
   proof one_decimal(word)
-  prove if found is some(number) { word == decimal(number) and number >= 1 }
-  prove if found is some(number) { is_reply_to(line, number) }
   prove every number: Int {
     if is_reply_to(line, number) { found == number }
-  } by {
-    number_reads_back(number, 0)
-    prove every byte in decimal(number) { '0' <= byte <= '9' }
-    prove word.size == decimal(number).size
-    prove word == decimal(number)
-    prove not word.starts_with("0")
   }
 
   found

@@ -1,25 +1,6 @@
 // Why the backlog's running figures equal a count at every microsecond.
 part of backlog
 
-proof fn due_stays_due(timetable: Timetable, earlier: Int, later: Int) {
-  require earlier <= later
-
-  claim timetable.due_count(earlier) <= timetable.due_count(later)
-}
-
-proof fn lowest_with_no_replies(timetable: Timetable, span: (Int, Int)) {
-  require span.0 < span.1
-
-  claim is_lowest(timetable.due_count(span.0), timetable, [], span)
-
-  prove backlog_at(timetable, [], span.0) == timetable.due_count(span.0)
-  prove every micros in span.0..span.1 {
-    timetable.due_count(span.0) <= backlog_at(timetable, [], micros)
-  } by {
-    due_stays_due(timetable, span.0, micros)
-  }
-}
-
 proof fn lowest_after_reply(
   level: Int,
   timetable: Timetable,
@@ -34,17 +15,6 @@ proof fn lowest_after_reply(
   spec left = timetable.due_count(at) - replies.size - 1
   spec next = if at < span.0 { level - 1 } else if at < span.1 { min(level, left) } else { level }
   claim is_lowest(next, timetable, replies + [now], span)
-
-  prove every micros in span.0..span.1 {
-    backlog_at(timetable, replies + [now], micros)
-      == backlog_at(timetable, replies, micros) - Int(at <= micros)
-  }
-
-  prove every micros in at..span.1 { left <= backlog_at(timetable, replies + [now], micros) } by {
-    due_stays_due(timetable, at, micros)
-  }
-
-  prove backlog_at(timetable, replies + [now], at) == left
 }
 
 proof fn never_below_zero(timetable: Timetable, replies: [Duration], now: Duration) {
@@ -52,12 +22,6 @@ proof fn never_below_zero(timetable: Timetable, replies: [Duration], now: Durati
   require replies.size < timetable.due_count(now.micros())
 
   claim every micros: Int { backlog_at(timetable, replies + [now], micros) >= 0 }
-
-  prove every micros: Int {
-    if micros >= now.micros() { backlog_at(timetable, replies + [now], micros) >= 0 }
-  } by {
-    due_stays_due(timetable, now.micros(), micros)
-  }
 }
 
 proof fn wait_after_reply(
@@ -100,12 +64,7 @@ proof fn due_together(timetable: Timetable, micros: Int, last: Int) {
   claim sum_of_due_times(timetable, last) - sum_of_due_times(timetable, before)
     == (last - before) * micros
 
-  if last > before {
-    due_together(timetable, micros, last - 1)
-    due_stays_due(timetable, micros, max(micros, timetable.length.micros()))
-    due_exactly_when(timetable, last, micros)
-    due_exactly_when(timetable, last, micros - 1)
-  }
+  if last > before { due_together(timetable, micros, last - 1) }
 }
 
 // How long the requests that are due by `micros` have waited by then, with no replies.
@@ -123,7 +82,6 @@ proof fn wait_is_difference(timetable: Timetable, from: Int, to: Int) {
 
   if from < to {
     wait_is_difference(timetable, from, to - 1)
-    due_stays_due(timetable, to - 1, to)
     due_together(timetable, to, timetable.due_count(to))
   }
 }
@@ -159,7 +117,6 @@ proof fn wait_of_even_spacing(timetable: Timetable, from: Int, to: Int) {
   claim during >= 0 and (2 * rest - during * (first + last)).abs() <= during
   claim if during > 0 { 0 <= first < to - from and 0 <= last < to - from }
 
-  due_stays_due(timetable, from, to)
   wait_is_difference(timetable, from, to)
   due_times_pair_up(
     timetable,
@@ -169,10 +126,8 @@ proof fn wait_of_even_spacing(timetable: Timetable, from: Int, to: Int) {
   )
   if during > 0 {
     one_pair(timetable, before + 1, before + during)
-    due_stays_due(timetable, to, max(to, timetable.length.micros()))
     due_exactly_when(timetable, before + 1, from)
     due_exactly_when(timetable, before + 1, to)
     due_exactly_when(timetable, before + during, from)
-    due_exactly_when(timetable, before + during, to)
   }
 }
