@@ -1,5 +1,6 @@
 // The lines that go to the worker and come back. A request is its number, and then a space and the
 // message if there is one. A reply is any line whose first word is that number.
+part proofs/lines
 
 pub type Message = Text where not it.contains("\n"), "has to be one line"
 
@@ -20,14 +21,6 @@ pub spec fn requests(message: Message?, count: Int) -> [u8] {
 
   if count <= 0 { return [] }
   requests(message, count - 1) + decimal(count) + tail_of(message)
-}
-
-pub proof fn later_requests_follow(message: Message?, fewer: Int, more: Int) {
-  require fewer <= more
-
-  about requests(message, fewer), requests(message, more)
-
-  claim requests(message, fewer).is_prefix_of(requests(message, more))
 }
 
 // The requests that are next to be written. It holds one write's worth, however many are due.
@@ -122,40 +115,6 @@ pub spec fn has_reply_to(output: [u8], number: Int) -> Bool {
   any index in 0..lines.size - 1 { is_reply_to(lines[index], number) }
 }
 
-pub proof fn found_in_output(output: [u8], numbers: [Int?], unfinished: [u8], number: Int) {
-  require is_reading_of(output, numbers, unfinished) and numbers.has(number)
-  require Int.min_value() <= number <= Int.max_value()
-
-  claim has_reply_to(output, number)
-}
-
-pub proof fn readings_join(
-  output: [u8],
-  numbers: [Int?],
-  middle: [u8],
-  chunk: [u8],
-  more: [Int?],
-  unfinished: [u8],
-) {
-  require is_reading_of(output, numbers, middle) and is_reading_of(middle + chunk, more, unfinished)
-
-  claim is_reading_of(output + chunk, numbers + more, unfinished)
-
-  last_line_goes_on(output, chunk)
-}
-
-proof fn last_line_goes_on(output: [u8], chunk: [u8]) {
-  decreases output.size
-
-  spec lines = output.parts('\n')
-  claim (output + chunk).parts('\n')
-    == lines[..lines.size - 1] + (lines[lines.size - 1] + chunk).parts('\n')
-
-  (first, after) = output.cut('\n')
-  cut_is(output, '\n')
-  if after is some(rest) { last_line_goes_on(rest, chunk) }
-}
-
 pub fn Inbox.new() -> Inbox {
   claim result.unfinished.is_empty()
 
@@ -186,18 +145,6 @@ pub fn Inbox.add(edit self, chunk: [u8]) -> List<Int?> {
     numbers.push(number)
     @head.clear()
     @unfinished = proof_only([])
-  }
-}
-
-proof fn head_is_enough(line: [u8], found: Int?) {
-  require reads_as(line[..min(head_bytes, line.size)], found)
-
-  claim reads_as(line, found)
-
-  prove every number: Int {
-    is_reply_to(line[..min(head_bytes, line.size)], number) == is_reply_to(line, number)
-  } by {
-    if number >= 1 { number_reads_back(number, 0) }
   }
 }
 
