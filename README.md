@@ -57,13 +57,35 @@ Within the first two limits, a worker that never queues or pauses fails fewer th
 **If a worker is beyond a limit, or a verdict changes from run to run, raise `--duration`.** Every limit eases with it: real growth adds up, and wobble doesn't. Twice the quickest delay plus fifteen times the delays' range is enough for the first two. To check one rate, give it as both `--from` and `--max`, and read the first row.
 
 ## What's proved
-- The timetable spaces requests evenly, to the microsecond, and doesn't drift.
-- Given the time that a reply was read, its delay is measured from when its request was due, and it's on time exactly if that's within the limit.
-- A trial's answered, unanswered and unsent requests add up to its timetable's. Only a request that's recorded as sent can be answered, and only once.
-- Given a trial's measurements, it passes exactly if none of the three faults above applies.
-- The recommended rate is one whose trial was run and passed, and every trial that failed was at a higher rate. The search never picks a rate twice.
+**The timetable**
+- It spaces requests evenly, to the microsecond, and doesn't drift. Once a trial has begun, nothing moves its start or changes its rate.
+- No request goes early, or any part of one. What's written to the worker is the requests' lines, in order and each once, and only those that were due when the clock was last read.
+- A trial never asks to sleep past the next request's time, unless it's waiting for room in the pipe or the worker has closed its input.
+
+**Replies and counts**
+- Each whole line that's read is looked at once, in order, however long it is and however the output was split. It answers a request exactly if it starts with the number as it was sent, followed by a space, a tab or the line's end, and that request was sent and has no reply yet.
+- A reply's delay runs from when its request was due to a reading of the clock just after the reply was read. It's never negative.
+- A trial's answered, unanswered and unsent requests add up to its timetable's. A request counts as sent exactly if the pipe took its newline, and is answered at most once.
+
+**Verdicts**
+- A trial's count of replies on time is exactly those whose delay was within `--max-delay`.
+- The backlog's low point is the least of its sizes at every microsecond of the watch's last quarter, with every counted reply taken off. Its average in the second quarter is right too, but for rounding: before it's rounded down, it may be off by a microsecond's wait for each request that falls due in that quarter. That's about a thousandth of a request at 1,000 a second, and one request at a million.
+- A trial passes exactly if none of the three faults above applies to those figures.
+
+**The search**
+- The recommended rate is one whose trial was run and passed. Every request of its `--duration` had one reply, and `--percentile` percent of them were within `--max-delay`. Every trial that failed was at a higher rate.
+- The search runs at most 54 trials, however erratic their results, and never picks a rate twice or one above `--max`. Unless it's interrupted or hits an error, it goes on until it's within `--precision` or has no rate left to try.
+- Each trial starts a worker of its own, and goes through the steps to stop it, even after a signal.
+- While it feeds a worker, a trial never asks to sleep past its deadline, which is `--max-delay` plus `--drain` after the timetable. Its first read at or after the deadline is its last. It stops feeding sooner only if every request is answered, the worker's output ends or it's interrupted.
+
+### Where the proofs stop
+- They start from the options as parsed, and end at the figures that are handed to the report.
+- They take the clock, and what the system says a read or a write did, on trust. They don't say how soon a sleep really ends. So a request can go late, and a last read that's late can take replies from after the deadline.
+- They bound the number of trials and what each asks to wait for. That a trial really ends also needs the clock to advance and the worker to be stopped, which is only tested.
+- They say nothing of a run that crashes, as it would if memory ran out.
+- That the clock never goes backward is checked at each reading, and the program would crash if it did.
 
 ## What's only tested
-Everything that touches the system is only tested: reading the clock, sending on time, telling when a line has been written, and stopping workers and their children. So are reading a reply's number, finding the backlog's average and its low point, the printed percentiles, the text of the report, and that the search ends.
+Parsing the options, `--startup`, waking on time or when a pipe is ready, and stopping workers and their children are only tested. So are signals, exit codes, the printed percentiles, the remarks `hung up early` and `breakrate itself fell … behind`, and the text of the report. So is whether the backlog rule, whose arithmetic is proved, tells growth from wobble.
 
 The tests in src/ run the whole program in simulated time, with faults, and compare it with plain models. They also draw workers within the backlog rule's limits, and check that those with no queue pass and those that are 10% or more too slow fail. The odds above are estimates from simulated trials. The scripts in test/ use real processes, pipes and signals.
