@@ -271,6 +271,23 @@ test "a pipe that was full earlier doesn't excuse our own lag" with scenarios {
   })
 }
 
+// The timetable starts 500ms in, so its deadline is at 1.6s. The last reply comes at 2.41s, while
+// only breakrate is stopped.
+test "a reply after the deadline is missing, even if we wake too late to stop" with scenarios {
+  with_tool(() => {
+    process =
+      start_command("--from 11 --max 11 --duration 1s --percentile 90 --drain 0s pauses-at-11")
+    _ = tasks.sleep(1500ms)
+    process.signal(:stop)
+    _ = tasks.sleep(1s)
+    process.signal(:cont)
+    expect process.wait_for_exit(1m) == 0
+    expect process.stdout().lines()[1].words().list().join(" ")
+      == "11 FAIL 10 1 0 0.455ms 0.819ms never +0 exit 0 "
+        + "(replies missing, breakrate itself fell 900ms behind)"
+  })
+}
+
 test "whatever fails, every row adds up, and only a rate that passed is recommended"
     with scenarios {
   scenarios.run(main, autostart: false, other_programs: name => fake_workers.play(name), () => {
