@@ -58,6 +58,13 @@ pub fn run(command: Command, plan: Plan, rate: Rate) -> Trial {
     meets_target(result.replies, timetable, plan.target)
   }
 
+  // However late we wake, the worker gets no more time than the plan allows.
+  claim if succeeds {
+    every reply in result.replies {
+      reply.read_at <= plan.length + plan.target.max_delay + plan.drain
+    }
+  }
+
   // The backlog is measured from all of the replies that counted, and from nothing else.
   claim if succeeds {
     result.measurements.evidence.backlog.are_true(timetable, times_of(result.replies))
