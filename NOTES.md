@@ -14,11 +14,11 @@ None.
 ## Other rules
 - Each rate is tried once. If the first fails, the search halves it, as far as 1 a second. It ends when the slowest failure is within `--precision` percent of the fastest pass, or is the next whole rate.
 - Rates go up to 100,000,000 a second and a timetable up to 24 hours, which keeps the arithmetic exact. `--max-delay` has the same limit as a timetable.
-- A trial ends at its last reply, when the worker closes its output, or `--max-delay` plus `--drain` after the timetable does. Until then overdue requests are still sent, and the worker's input stays open. Later replies don't count.
+- A trial ends at its last reply, when the worker closes its output, or `--max-delay` plus `--drain` after the timetable does. Until then overdue requests are still sent, and the worker's input stays open. A line that's read any later is neither a reply nor a stray, even if it was breakrate that woke late.
 - A request is sent once the pipe has taken its newline, and a reply counts once its newline has been read.
 - A reply's number has to be spelled as it was sent, and be followed by a space, a tab or the end of the line, which is LF or CR LF. Any other line is a *stray*, as is a second reply or one to a request that wasn't sent. Strays are counted and shown, and don't fail a rate.
 - Printed delays are percentiles of all the requests, rounded up to three digits, and `never` if that request had no reply. Verdicts use the exact delays.
 - `hung up early` means that the worker closed its input or its output with requests still to answer.
-- `breakrate itself fell … behind` is shown if that was by more than half of `--max-delay`, leaving out time when the pipe was full. It doesn't change the verdict.
+- `breakrate itself fell … behind` is shown if it was late by more than half of `--max-delay`, either for a request, leaving out time when the pipe was full, or for the trial's deadline. It doesn't change the verdict.
 - The worker's standard error is passed through. Any process that it leaves behind is killed when it ends.
 - After SIGINT, SIGTERM or SIGHUP, the unfinished trial is shown but not judged, and the program ends by that signal.

@@ -63,7 +63,7 @@ Within the first two limits, a worker that never queues or pauses fails fewer th
 - A trial never asks to sleep past the next request's time, unless it's waiting for room in the pipe or the worker has closed its input.
 
 **Replies and counts**
-- Each whole line that's read is looked at once, in order, however long it is and however the output was split. It answers a request exactly if it starts with the number as it was sent, followed by a space, a tab or the line's end, and that request was sent and has no reply yet.
+- Each whole line that's read is looked at once, in order, however long it is and however the output was split. It answers a request exactly if it starts with the number as it was sent, followed by a space, a tab or the line's end, that request was sent and has no reply yet, and the trial's deadline hasn't passed.
 - A reply's delay runs from when its request was due to a reading of the clock just after the reply was read. It's never negative.
 - A trial's answered, unanswered and unsent requests add up to its timetable's. A request counts as sent exactly if the pipe took its newline, and is answered at most once.
 
@@ -80,7 +80,7 @@ Within the first two limits, a worker that never queues or pauses fails fewer th
 
 ### Where the proofs stop
 - They start from the options as parsed, and end at the figures that are handed to the report.
-- They take the clock, and what the system says a read or a write did, on trust. They don't say how soon a sleep really ends. So a request can go late, and a last read that's late can take replies from after the deadline.
+- They take the clock, and what the system says a read or a write did, on trust. They don't say how soon a sleep really ends. So a request can go late, and a reply can be read late, even too late to count.
 - They bound the number of trials and what each asks to wait for. That a trial really ends also needs the clock to advance and the worker to be stopped, which is only tested.
 - They say nothing of a run that crashes, as it would if memory ran out.
 - That the clock never goes backward is checked at each reading, and the program would crash if it did.

@@ -28,17 +28,24 @@ spec fn Feeder.has_setup_of(self, other: Feeder) -> Bool {
   @stopwatch.start == other.stopwatch.start
     and @meter.ledger.timetable == other.meter.ledger.timetable
     and @meter.target == other.meter.target
+    and @meter.deadline == other.meter.deadline
     and @outbox.message == other.outbox.message
 }
 
 // The timetable starts now.
-pub fn Feeder.new(timetable: Timetable, target: Target, message: Message?) -> Feeder {
+pub fn Feeder.new(
+  timetable: Timetable,
+  target: Target,
+  message: Message?,
+  deadline: Duration,
+) -> Feeder {
   claim result.meter.ledger.timetable == timetable and result.meter.target == target
+  claim result.meter.deadline == deadline
   claim result.outbox.message == message and result.outbox.written.is_empty()
   claim result.meter.lines.is_empty() and result.inbox.unfinished.is_empty()
 
   Feeder {
-    meter: Meter(timetable, target),
+    meter: Meter(timetable, target, deadline),
     outbox: Outbox(message),
     inbox: Inbox(),
     lag: Lag(),
@@ -63,8 +70,8 @@ type Sending = behind | pipe_full | next_at(Duration) | over
 
 // Each round reads once and writes once, so neither direction can starve the other. The worker's
 // input stays open throughout, since some workers drop their unfinished work when it ends.
-pub fn Feeder.feed(edit self, edit worker: Worker, deadline: Duration) {
-  proved require @agrees_with(worker) and deadline >= @meter.ledger.timetable.length
+pub fn Feeder.feed(edit self, edit worker: Worker) {
+  proved require @agrees_with(worker) and @meter.deadline >= @meter.ledger.timetable.length
 
   claim @agrees_with(worker)
 
@@ -85,7 +92,7 @@ pub fn Feeder.feed(edit self, edit worker: Worker, deadline: Duration) {
     timetable = old @meter.ledger.timetable
     sent = on.written.count_of('\n')
     last Stopwatch.read returned now
-      and now + limit <= deadline
+      and now + limit <= old @meter.deadline
       and (wants_room
         or old @hung_up
         or Worker.write returned none
@@ -95,12 +102,12 @@ pub fn Feeder.feed(edit self, edit worker: Worker, deadline: Duration) {
 
   // Whatever the worker does, the first read that ends at or after the deadline is the last.
   claim before Feeder.receive(_, _, _) {
-    every Feeder.receive(feeder, _, _) returned _ { feeder.stopwatch.latest < deadline }
+    every Feeder.receive(feeder, _, _) returned _ { feeder.stopwatch.latest < old @meter.deadline }
   }
 
   // It doesn't give up early.
   claim @meter.ledger.answered == @meter.ledger.timetable.total()
-    or @stopwatch.latest >= deadline
+    or @stopwatch.latest >= @meter.deadline
     or Worker.read returned false
     or may_go_on returned false
 
@@ -117,14 +124,15 @@ pub fn Feeder.feed(edit self, edit worker: Worker, deadline: Duration) {
     if @meter.ledger.answered == @meter.ledger.timetable.total() { return }
     if not is_open { @hung_up = true }
     if @next_due() is some(due) { @lag.record_next(due, now) }
-    if not is_open or now >= deadline { return }
+    @lag.record_deadline(@meter.deadline, now)
+    if not is_open or now >= @meter.deadline { return }
 
     sending = @send_due(edit worker)
     if not chunk.is_empty() { continue }  // There may be more to read.
     wake_at = match sending {
       :behind => continue
       :next_at(due) => due
-      :pipe_full | :over => deadline
+      :pipe_full | :over => @meter.deadline
     }
 
     limit = wake_at - @stopwatch.read()

@@ -21,9 +21,9 @@ ClosingInput is Net {
 test "a worker that closes its input has hung up, and its replies still count" {
   Exec.register("worker", Script { steps: [:sleep(1s), :stdout("1\n"), :sleep(1h)] })
   var worker = Worker.start("worker")
-  var feeder =
-    Feeder(Timetable { rate: 2, length: 2s }, Target { percentile: 99, max_delay: 1s }, none)
-  with Net = ClosingInput {} { feeder.feed(edit worker, deadline: 3s) }
+  target = Target { percentile: 99, max_delay: 1s }
+  var feeder = Feeder(Timetable { rate: 2, length: 2s }, target, message: none, deadline: 3s)
+  with Net = ClosingInput {} { feeder.feed(edit worker) }
   expect feeder.hung_up
   expect feeder.meter.ledger.counts() == Counts { answered: 1, unanswered: 0, unsent: 3 }
 }

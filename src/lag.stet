@@ -17,6 +17,11 @@ pub fn Lag.record_next(edit self, due: Duration, now: Duration) {
   @worst = max(@worst, now - due - @excused)
 }
 
+// Replies that are read past the deadline are lost, and a full pipe is no excuse for missing it.
+pub fn Lag.record_deadline(edit self, deadline: Duration, now: Duration) {
+  @worst = max(@worst, now - deadline)
+}
+
 // The pipe counts as full until the next call of `record_next`.
 pub fn Lag.record_full_pipe(edit self, now: Duration) { @full_since = now }
 

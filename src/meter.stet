@@ -7,6 +7,7 @@ import ./verdict { Evidence, Percentile, Target, share_of }
 
 pub type Meter {
   pub readonly target: Target,
+  pub readonly deadline: Duration,
   pub readonly ledger: Ledger,
   pub readonly on_time: Int = 0,
   strays: Int = 0,
@@ -15,10 +16,12 @@ pub type Meter {
   // The number that each line started with, and the replies that counted, in the order they came.
   pub readonly lines: ProofOnly<List<Int?>> = proof_only([]),
   pub readonly replies: ProofOnly<List<Reply>> = proof_only([]),
+  lines_past_deadline: ProofOnly<List<Int?>> = proof_only([]),
 }
   claim 0 <= @on_time <= @ledger.answered
-  claim @replies.size == @ledger.answered and @lines.size == @ledger.answered + @strays
-  claim every reply in @replies { @lines.has(reply.number) }
+  claim @replies.size == @ledger.answered
+  claim @lines.size == @ledger.answered + @strays + @lines_past_deadline.size
+  claim every reply in @replies { @lines.has(reply.number) and reply.read_at <= @deadline }
   claim @on_time == count_within(@replies, @ledger.timetable, @target.max_delay)
   claim every number: Int {
     count_for(@replies, number)
@@ -27,7 +30,9 @@ pub type Meter {
   // Every reply that counted has reached the backlog, with the time that it was read.
   claim @backlog.timetable == @ledger.timetable and @backlog.replies == times_of(@replies)
   claim every method {
-    @ledger.timetable == old @ledger.timetable and @target == old @target
+    @ledger.timetable == old @ledger.timetable
+      and @target == old @target
+      and @deadline == old @deadline
   }
 
 pub data Reply { number: Int, read_at: Duration }
@@ -63,11 +68,17 @@ pub data Measurements {
   strays: Int,
 }
 
-pub fn Meter.new(timetable: Timetable, target: Target) -> Meter {
+pub fn Meter.new(timetable: Timetable, target: Target, deadline: Duration) -> Meter {
   claim result.ledger.timetable == timetable and result.target == target and result.ledger.sent == 0
-  claim result.lines.is_empty()
+  claim result.deadline == deadline and result.lines.is_empty()
 
-  Meter { target, ledger: Ledger(timetable), delays: Delays(), backlog: Backlog(timetable) }
+  Meter {
+    target,
+    deadline,
+    ledger: Ledger(timetable),
+    delays: Delays(),
+    backlog: Backlog(timetable),
+  }
 }
 
 pub fn Meter.record_sent(edit self, count: Size) {
@@ -77,7 +88,8 @@ pub fn Meter.record_sent(edit self, count: Size) {
   for _ in 0..count { @ledger.record_sent() }
 }
 
-// Records a line from the worker, given the number that it starts with.
+// Records a line from the worker, given the number that it starts with. One that's read after the
+// deadline is neither a reply nor a stray, since there's no telling whether it came before.
 pub fn Meter.record_line(edit self, number: Int?, now: Duration) {
   require now >= 0s
 
@@ -86,7 +98,7 @@ pub fn Meter.record_line(edit self, number: Int?, now: Duration) {
   proved require every reply in @replies { reply.read_at <= now }
 
   claim @replies
-    == if number is some(n) and (old @ledger).waiting.has(n) {
+    == if now <= @deadline and number is some(n) and (old @ledger).waiting.has(n) {
       old @replies + [Reply { number: n, read_at: now }]
     } else {
       old @replies
@@ -95,13 +107,16 @@ pub fn Meter.record_line(edit self, number: Int?, now: Duration) {
   claim @ledger.sent == old @ledger.sent and @lines == old @lines + [number]
   claim @on_time
     == old @on_time + Int(
-      number is some(n)
+      now <= @deadline
+        and number is some(n)
         and (old @ledger).waiting.has(n)
         and now - @ledger.timetable.due_at(n) <= @target.max_delay
     )
 
   @lines = proof_only(@lines + [number])
-  if number is some(n) and @ledger.record_reply(n, now) is some(delay) {
+  if now > @deadline {
+    @lines_past_deadline = proof_only(@lines_past_deadline + [number])
+  } else if number is some(n) and @ledger.record_reply(n, now) is some(delay) {
     if delay <= @target.max_delay { @on_time += 1 }
     @replies = proof_only(@replies + [Reply { number: n, read_at: now }])
     @delays.add(delay)

@@ -5,7 +5,8 @@ import ./verdict { Verdict, judge }
 
 // The four requests are due at 0ms, 250ms, 500ms and 750ms.
 fn all_sent() -> Meter {
-  var meter = Meter(Timetable { rate: 4, length: 1s }, Target { percentile: 75, max_delay: 100ms })
+  target = Target { percentile: 75, max_delay: 100ms }
+  var meter = Meter(Timetable { rate: 4, length: 1s }, target, deadline: 2s)
   meter.record_sent(4)
   meter
 }
@@ -49,9 +50,18 @@ test "missing replies don't flatter the percentiles, and stray lines don't stand
   }
 }
 
+test "a line counts at the deadline, and a microsecond later is neither a reply nor a stray" {
+  var meter = all_sent()
+  meter.record_line(1, 2s)
+  meter.record_line(2, 2s + 1us)
+  meter.record_line(none, 2s + 1us)
+  expect meter.ledger.counts() == Counts { answered: 1, unanswered: 3, unsent: 0 }
+  expect meter.strays == 0
+}
+
 // Judges a trial in which every request is answered, the nth at `reply_times[n - 1]`.
 fn verdict_on(timetable: Timetable, reply_times: [Duration]) -> Verdict {
-  var meter = Meter(timetable, Target { percentile: 100, max_delay: 24h })
+  var meter = Meter(timetable, Target { percentile: 100, max_delay: 24h }, deadline: 24h)
   meter.record_sent(reply_times.size)
   for index in List.filled_by(reply_times.size, i => i).sorted_by(i => reply_times[i]) {
     meter.record_line(index + 1, reply_times[index])

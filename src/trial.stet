@@ -75,10 +75,10 @@ pub fn run(command: Command, plan: Plan, rate: Rate) -> Trial {
   claim after Worker.start returned _ { Worker.finish called }
 
   // The worker is only written to by `feed`, on this trial's timetable and with the plan's message.
-  claim before Feeder.feed(feeder, _, deadline) {
+  claim before Feeder.feed(feeder, _) {
     feeder.meter.ledger.timetable == timetable
       and feeder.outbox.message == plan.message
-      and deadline == plan.length + plan.target.max_delay + plan.drain
+      and feeder.meter.deadline == plan.length + plan.target.max_delay + plan.drain
   }
 
   claim Feeder.new.calls.size <= 1
@@ -103,8 +103,9 @@ pub fn run(command: Command, plan: Plan, rate: Rate) -> Trial {
   var worker = tasks.uncanceled(forever, () => Worker.start(command))
   _ = tasks.sleep(plan.startup)
 
-  var feeder = Feeder(Timetable { rate, length: plan.length }, plan.target, plan.message)
-  feeder.feed(edit worker, deadline: plan.length + plan.target.max_delay + plan.drain)
+  deadline = plan.length + plan.target.max_delay + plan.drain
+  var feeder = Feeder(Timetable { rate, length: plan.length }, plan.target, plan.message, deadline)
+  feeder.feed(edit worker)
   prove every reply in feeder.meter.replies { has_reply_to(worker.output_read, reply.number) } by {
     found_in_output(worker.output_read, feeder.meter.lines, feeder.inbox.unfinished, reply.number)
   }
