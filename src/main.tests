@@ -154,6 +154,13 @@ test "a crash is shown beside its rate" with scenarios {
   })
 }
 
+test "a crash isn't shown as our doing, even with no grace" with scenarios {
+  with_tool(() => {
+    result = run_command("--from 7 --duration 1s --grace 0s crashes-at-7")
+    expect result.stdout.contains("  exit 3  (replies missing, slow, hung up early)\n")
+  })
+}
+
 test "a bad command line starts nothing" with scenarios {
   options = each(
     "--from 0",
