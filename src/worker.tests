@@ -15,6 +15,23 @@ test "a worker that ends with its input isn't signaled" {
   expect Exec.signals.is_empty()
 }
 
+type Millis = Int where 0 <= it <= 2000
+
+test "a worker that's gone before its grace is up ended by itself" (
+  life: Millis,
+  trial: Millis,
+  grace: Millis,
+) {
+  sim.set_max_delay(0ms)
+  Exec.register("worker", Script { steps: [:sleep(life * 1ms)], code: 3 })
+  worker = Worker.start("worker")
+  _ = tasks.sleep(trial * 1ms)
+  ending = worker.finish(grace * 1ms)
+  if life < trial + grace {
+    expect ending == Ending { status: :exited(3), was_stopped: false } and Exec.signals.is_empty()
+  }
+}
+
 test "a worker can write more than a pipe holds as it ends" {
   expect ending_of(Script { steps: [:read_to_end, :stdout("bye\n".repeat(50_000))] })
     == Ending { status: :exited(0), was_stopped: false }
