@@ -20,5 +20,6 @@ None.
 - Printed delays are percentiles of all the requests, rounded up to three digits, and `never` if that request had no reply. Verdicts use the exact delays.
 - `hung up early` means that the worker closed its input or its output with requests still to answer.
 - `breakrate itself fell … behind` is shown if it was late by more than half of `--max-delay`, either for a request, leaving out time when the pipe was full, or for the trial's deadline. It doesn't change the verdict.
+- A worker has at least 10ms to exit before SIGTERM, even with `--grace 0s`, so that a crash isn't shown as `stopped`.
 - The worker's standard error is passed through. Any process that it leaves behind is killed when it ends.
 - After SIGINT, SIGTERM or SIGHUP, the unfinished trial is shown but not judged, and the program ends by that signal.

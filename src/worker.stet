@@ -110,8 +110,12 @@ pub fn Worker.finish(take self, grace: Duration) -> Ending {
   })
 }
 
+// A worker's exit is reported a moment after its pipes close, so even one that has crashed needs a
+// short wait.
+const least_grace = 10ms
+
 fn wait_or_stop(child: exec.Child, grace: Duration) -> Ending {
-  var result = tasks.limit_waits(grace, () => exec.wait_for_end(child))
+  var result = tasks.limit_waits(max(grace, least_grace), () => exec.wait_for_end(child))
   was_stopped = result is :timed_out
   if was_stopped { result = exec.stop(child, :term, grace) }
   status: Status = match result {
