@@ -1,4 +1,5 @@
-import exec
+import exec { Exec, FakeExec, FakeStreams, Script, ScriptStep, Scripts }
+import net { Net }
 import sim
 import server/scenarios
 import ./fake_workers
@@ -117,6 +118,34 @@ test "a trial takes its startup, timetable, delay, drain and grace in full" with
     _ = trial_of("deaf", 1, Plan { ..plain, startup: 3ms, drain: 20ms, grace: 40s })
     expect Clock.monotonic() - start == 3ms + 2s + 100ms + 20ms + 40s
   })
+}
+
+// Runs a trial of one request. The worker prints its log, takes `load` to get ready, and then takes
+// 10ms to answer. It's a Script, since a scene's program never waits for room in its output.
+fn trial_after_log(log: Str, load: Duration) -> Trial {
+  steps: List<ScriptStep> = [
+    :stdout(log),
+    :sleep(load),
+    :read_until("1\n"),
+    :sleep(10ms),
+    :stdout("1\n"),
+  ]
+  sim.set_max_delay(0ms)
+  with Exec, Scripts = FakeExec.new(), Net = FakeStreams.new() {
+    Exec.register("worker", Script { steps })
+    trial_of("worker", 1, Plan { ..plain, length: 1s })
+  }
+}
+
+test "a worker that logs more than a pipe holds is ready after the startup" {
+  trial = trial_after_log("loading a template\n".repeat(10_000), load: 400ms)
+  expect trial.measurements.slowest == 10ms and trial.verdict.passes()
+  expect trial.measurements.strays == 10_000
+}
+
+test "a line that's logged during the startup answers nothing" {
+  trial = trial_after_log("loading a template\n".repeat(10_000) + "1 was skipped\n", load: 0s)
+  expect trial.measurements.slowest == 10ms and trial.measurements.strays == 10_001
 }
 
 type ModestRate = Int where 1 <= it <= 250
