@@ -1,4 +1,5 @@
 // Runs one trial: starts a worker, feeds it at one rate, and stops it.
+import clock { Timer }
 import tasks
 import ./feeder { Feeder }
 import ./ledger { Counts }
@@ -83,6 +84,10 @@ pub fn run(command: Command, plan: Plan, rate: Rate) -> Trial {
 
   claim Feeder.new.calls.size <= 1
   claim never uses Net.write except [Feeder.feed]
+
+  // It only sleeps where it's watching the worker's output, so the worker is never stuck on that.
+  claim never uses Timer except [Worker.wait]
+  claim never uses tasks.Tasks.sleep except [Worker.finish, feeder.may_go_on]
 
   // The requests that count as sent are those whose newline the pipe took.
   claim if succeeds {

@@ -4,6 +4,7 @@ import sim
 import server/scenarios
 import ./fake_workers
 import ./ledger { Counts }
+import ./meter { Measurements }
 
 const plain = Plan {
   length: 2s,
@@ -146,6 +147,19 @@ test "a worker that logs more than a pipe holds is ready after the startup" {
 test "a line that's logged during the startup answers nothing" {
   trial = trial_after_log("loading a template\n".repeat(10_000) + "1 was skipped\n", load: 0s)
   expect trial.measurements.slowest == 10ms and trial.measurements.strays == 10_001
+}
+
+type LogLines = Int where 0 <= it <= 3000
+type LoadMs = Int where 0 <= it < 500
+
+// The lines have 100 bytes each, and count down to 1, so they look like replies.
+test "what a worker does in the startup changes only the count of strays" (
+  lines: LogLines,
+  load: LoadMs,
+) {
+  log = List.filled_by(lines, index => "{lines - index} to go".pad_end(99) + "\n").join("")
+  quiet = trial_after_log("", load: 0s).measurements
+  expect trial_after_log(log, load * 1ms).measurements == Measurements { ..quiet, strays: lines }
 }
 
 type ModestRate = Int where 1 <= it <= 250
