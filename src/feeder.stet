@@ -5,7 +5,7 @@ import ./lag { Lag }
 import ./lines { Inbox, Message, Outbox, is_reading_of, readings_join, requests }
 import ./meter { Meter }
 import ./stopwatch { Stopwatch }
-import ./timetable { Timetable }
+import ./timetable { Pause, Timetable }
 import ./verdict { Target }
 import ./worker { Worker }
 
@@ -32,15 +32,17 @@ spec fn Feeder.has_setup_of(self, other: Feeder) -> Bool {
     and @outbox.message == other.outbox.message
 }
 
-// The timetable starts now.
+// The timetable starts after `startup`. Until then nothing is due, so `feed` only reads.
 pub fn Feeder.new(
   timetable: Timetable,
   target: Target,
   message: Message?,
+  startup: Pause,
   deadline: Duration,
 ) -> Feeder {
   claim result.meter.ledger.timetable == timetable and result.meter.target == target
   claim result.meter.deadline == deadline
+  claim last Clock.monotonic returned time and result.stopwatch.start == time + startup
   claim result.outbox.message == message and result.outbox.written.is_empty()
   claim result.meter.lines.is_empty() and result.inbox.unfinished.is_empty()
 
@@ -49,7 +51,7 @@ pub fn Feeder.new(
     outbox: Outbox(message),
     inbox: Inbox(),
     lag: Lag(),
-    stopwatch: Stopwatch(),
+    stopwatch: Stopwatch(lead: startup),
   }
 }
 

@@ -22,7 +22,8 @@ test "a worker that closes its input has hung up, and its replies still count" {
   Exec.register("worker", Script { steps: [:sleep(1s), :stdout("1\n"), :sleep(1h)] })
   var worker = Worker.start("worker")
   target = Target { percentile: 99, max_delay: 1s }
-  var feeder = Feeder(Timetable { rate: 2, length: 2s }, target, message: none, deadline: 3s)
+  var feeder =
+    Feeder(Timetable { rate: 2, length: 2s }, target, message: none, startup: 0s, deadline: 3s)
   with Net = ClosingInput {} { feeder.feed(edit worker) }
   expect feeder.hung_up
   expect feeder.meter.ledger.counts() == Counts { answered: 1, unanswered: 0, unsent: 3 }

@@ -38,8 +38,6 @@ pub fn Ledger.record_sent(edit self) {
 // Records a reply that arrived at `now`, and returns its delay. Returns none, and counts nothing,
 // if no request with that number is waiting.
 pub fn Ledger.record_reply(edit self, number: Int, now: Duration) -> Duration? {
-  require now >= 0s
-
   claim (result is not none) == (old @waiting).has(number)
   claim if result is some(delay) { delay == now - @timetable.due_at(number) }
   claim @answered == old @answered + Int(result is not none)

@@ -91,8 +91,6 @@ pub fn Meter.record_sent(edit self, count: Size) {
 // Records a line from the worker, given the number that it starts with. One that's read after the
 // deadline is neither a reply nor a stray, since there's no telling whether it came before.
 pub fn Meter.record_line(edit self, number: Int?, now: Duration) {
-  require now >= 0s
-
   // So no delay is negative.
   proved require @ledger.sent <= @ledger.timetable.due_by(now)
   proved require every reply in @replies { reply.read_at <= now }

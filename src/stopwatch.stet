@@ -1,13 +1,17 @@
-// A trial's own time, which is 0 when its first request is due.
+// A trial's own time, which is 0 when its first request is due, and negative before that.
 
-pub type Stopwatch { pub readonly start: MonotonicTime, pub readonly latest: Duration = 0s }
-  claim @latest >= 0s
+pub type Stopwatch { pub readonly start: MonotonicTime, pub readonly latest: Duration }
   claim every method { @start == old @start and @latest >= old @latest }
 
-pub fn Stopwatch.new() -> Stopwatch {
-  claim last Clock.monotonic returned time and result.start == time and result.latest == 0s
+// It reaches 0 after `lead`.
+pub fn Stopwatch.new(lead: Duration) -> Stopwatch {
+  claim last Clock.monotonic returned time
+    and result.start == time + lead
+    and result.latest == time - result.start
 
-  Stopwatch { start: Clock.monotonic() }
+  now = Clock.monotonic()
+  start = now + lead
+  Stopwatch { start, latest: now - start }
 }
 
 pub fn Stopwatch.read(edit self) -> Duration {

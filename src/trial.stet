@@ -83,6 +83,7 @@ pub fn run(command: Command, plan: Plan, rate: Rate) -> Trial {
   }
 
   claim Feeder.new.calls.size <= 1
+  claim before Feeder.new(_, _, _, startup, _) { startup == plan.startup }
   claim never uses Net.write except [Feeder.feed]
 
   // It only sleeps where it's watching the worker's output, so the worker is never stuck on that.
@@ -106,10 +107,14 @@ pub fn run(command: Command, plan: Plan, rate: Rate) -> Trial {
 
   // A cancel here would look like a worker that can't be started.
   var worker = tasks.uncanceled(forever, () => Worker.start(command))
-  _ = tasks.sleep(plan.startup)
+  var feeder = Feeder(
+    Timetable { rate, length: plan.length },
+    plan.target,
+    plan.message,
+    plan.startup,
+    deadline: plan.length + plan.target.max_delay + plan.drain,
+  )
 
-  deadline = plan.length + plan.target.max_delay + plan.drain
-  var feeder = Feeder(Timetable { rate, length: plan.length }, plan.target, plan.message, deadline)
   feeder.feed(edit worker)
   prove every reply in feeder.meter.replies { has_reply_to(worker.output_read, reply.number) } by {
     found_in_output(worker.output_read, feeder.meter.lines, feeder.inbox.unfinished, reply.number)

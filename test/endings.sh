@@ -46,6 +46,10 @@ one_trial 1 'FAIL 0 1 0 .* stopped: SIGTERM (replies missing, slow, .* stray lin
 one_trial 1 'FAIL 0 1 0 .* stopped: SIGTERM (replies missing, slow.*)' \
   --max-delay 1s --grace 1s cat /dev/zero
 
+# A log that overfills the pipe is read during --startup, so none of it is taken for a reply.
+one_trial 1 'FAIL 0 1 0 .* exit 0 (replies missing, slow.*, 20,001 stray lines)' \
+  --startup 3s --max-delay 1s sh -c 'yes loading | head -n 20000; echo 1 skipped; cat > got'
+
 # What a worker leaves behind is killed, even in a session of its own.
 one_trial 0 'pass 1 0 0 .* exit 0' sh -c 'setsid sleep 60 & echo $! > leftover; cat'
 is_gone leftover || fail "the worker's child outlived it"
