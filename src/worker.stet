@@ -90,6 +90,8 @@ pub fn Worker.read(edit self, edit chunk: List<u8>) -> Bool {
 
 // Waits up to `limit` for output, or for room in the pipe if `wants_room`. It may return sooner.
 pub fn Worker.wait(self, limit: Duration, wants_room: Bool) {
+  claim before Timer.sleep(time) { time == limit }
+
   inputs: List<net.ConnId> = if wants_room { [@input] } else { [] }
 
   // A Timer is accurate to microseconds, where a time limit on the wait would add up to a
