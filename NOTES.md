@@ -1,7 +1,14 @@
 # Notes
 
 ## Open questions about the spec
-None.
+1. **Should a failure that may be breakrate's own always say so?** Today the remark goes by the rule below, which misses three cases. Each can make the recommended rate too low. The alternative is to wake several times in each `--max-delay` to look for stalls, and to show any lag that's big enough to make the backlog grow.
+   - A stall that's over before the next request is due. At 1 a second, a stall of 600ms made a worker that takes 80ms `slow`.
+   - A stall while the pipe is full.
+   - A rate that's beyond breakrate, under a lax `--max-delay`. With 5s and a 4,000-byte message, `cat` failed 400,000 a second for `backlog growing` alone.
+2. **Should a worker be spared half a request?** Today, if a request is over 4,096 bytes and the trial ends with the pipe full, the worker's input may end partway through it. A worker that parsed 9 KB of JSON crashed on that, and was shown as `exit 1`. That trial has already failed. The alternative is to finish the line during `--grace`, which delivers a request that was counted as unsent.
+3. **Should a trial that's too short for the backlog rule say so?** Today only README.md gives the limits. With `--max-delay 5s`, a worker that can do 1.5 a second passes 2, which is then recommended. With `--max-delay 3s`, one pause of 1.6s near the end fails a worker that keeps up. The alternative is a remark, or a longer trial, when there are few requests or the delays are long.
+4. **Should a trial give up when too many requests are unanswered?** Today it keeps each, at about 30 bytes, so a worker that dropped 20 million cost 580 MB, and a long trial could run out of memory. The alternative is to end it at a limit, and count the rest as unsent.
+5. **Should the summary be printed if the worker can't be started partway through a search?** Today the rows so far stay, and it exits with 2 and recommends nothing. The alternative is to sum up, as after a signal.
 
 ## Rules that must always hold
 1. Delay is measured from when a request was due, even if a full pipe held it back.

@@ -35,7 +35,7 @@ A trial's timetable lasts `--duration` (5s). The rate fails for any of these:
 
 The `worker` column says how the worker ended. After a trial its input is closed, and if it's still running after `--grace` (1s) it's `stopped`, by SIGTERM and then SIGKILL. Its ending doesn't change the verdict, so a worker that answers everything in time and then crashes has passed.
 
-A row that says `breakrate itself fell … behind` may not be the worker's fault: the machine stalled, or the rate was beyond this program. It fed `cat` about ten million requests a second on a four-core machine.
+A row that says `breakrate itself fell … behind` may not be the worker's fault: the machine stalled, or the rate was beyond this program. Not every stall is noticed, so use a quiet machine. The program fed `cat` about ten million requests a second on a four-core machine.
 
 ## The backlog rule
 The backlog is the requests that are due and have no reply. It's *watched* from the first reply, or from halfway through the timetable if that's sooner, to the timetable's end.
@@ -86,6 +86,6 @@ Within the first two limits, a worker that never queues or pauses fails fewer th
 - That the clock never goes backward is checked at each reading, and the program would crash if it did.
 
 ## What's only tested
-Parsing the options, `--startup`, waking on time or when a pipe is ready, and stopping workers and their children are only tested. So are signals, exit codes, the printed percentiles, the remarks `hung up early` and `breakrate itself fell … behind`, and the text of the report. So is whether the backlog rule, whose arithmetic is proved, tells growth from wobble.
+Parsing the options, starting the named worker, reading its output during `--startup`, telling when the pipe is full, waking on time or when a pipe is ready, and stopping workers and their children are only tested. So are signals, exit codes, the printed percentiles, the remarks `hung up early` and `breakrate itself fell … behind`, and the text of the report. So is whether the backlog rule, whose arithmetic is proved, tells growth from wobble.
 
 The tests in src/ run the whole program in simulated time, with faults, and compare it with plain models. They also draw workers within the backlog rule's limits, and check that those with no queue pass and those that are 10% or more too slow fail. The odds above are estimates from simulated trials. The scripts in test/ use real processes, pipes and signals.
