@@ -15,6 +15,10 @@ pub fn play(name: Str) -> u8 {
     return 0
   }
 
+  if name == "parses" {
+    return parse() catch _ { 3 }
+  }
+
   var count = 0
   io.each_stdin_line(line => {
     count += 1
@@ -43,6 +47,26 @@ fn look_up() {
       Console.print("{number}")
     },
   )
+}
+
+// `parses PAUSE WORK` reads nothing for PAUSE milliseconds, and then takes WORK over each request.
+// When its input ends it logs how many it has read, and exits with 1 if there's part of another.
+fn parse() -> u8 {
+  [pause, work] = Env.args().filter_map(arg => arg.to_int()) else panic("bad arguments")
+  _ = tasks.sleep(pause * 1ms)
+  var unread = List<u8>(), count = 0
+  while io.read_stdin_chunk() is some(chunk) {
+    unread.extend(chunk)
+    while unread.find('\n') is some(end) {
+      count += 1
+      _ = tasks.sleep(work * 1ms)
+      io.write_stdout(concat([unread[..end].cut(' ').0, "\n"]))
+      unread.remove_range(0, end + 1)
+    }
+  }
+
+  io.print_error("read {count}")
+  if unread.is_empty() { 0 } else { 1 }
 }
 
 type Crash {}

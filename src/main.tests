@@ -161,6 +161,88 @@ test "a crash isn't shown as our doing, even with no grace" with scenarios {
   })
 }
 
+fn long_message(bytes: Int) -> Text { "--message {"x".repeat(bytes)}" }
+
+// The first row's answered, unanswered and unsent requests.
+fn first_counts(report: Str) -> List<Int> {
+  words = report.lines()[1].replace(",", "").words().list().map(word => word.to_int())
+  words[2..5].map(count => count else panic("it isn't a count"))
+}
+
+test "a worker that's behind when its trial ends reads only whole requests" with scenarios {
+  with_tool(() => {
+    result = run_command("--from 200 --max 200 --precision 100 {long_message(9000)} parses 0 10")
+    expect result.stdout.lines()[1].ends_with("  exit 0  (replies missing, slow, backlog growing)")
+    counts = first_counts(result.stdout)
+    expect counts.sum() == 1000
+    expect result.stderr.lines()[0] == "read {counts[0] + counts[1]}"
+  })
+}
+
+test "so does one that's behind when a signal comes" with scenarios {
+  with_tool(() => {
+    process = start_command("--from 200 --max 200 {long_message(9000)} parses 0 10")
+    _ = tasks.sleep(3s)
+    process.signal(:int)
+    expect process.wait_for_exit(1s) == 130
+    expect process.stdout().lines()[1].ends_with("  exit 0  (interrupted)")
+    counts = first_counts(process.stdout())
+    expect counts.sum() == 1000
+    expect process.stderr() == "read {counts[0] + counts[1]}\n"
+  })
+}
+
+// Its request is more than a pipe holds. The trial ends 2.6s in, and the grace lasts until 3.6s.
+fn one_huge_request(worker: Str) -> Text {
+  "--from 1 --max 1 --duration 1s {long_message(100_000)} {worker}"
+}
+
+test "a request that's finished in the grace is unanswered, even if a reply follows"
+    with scenarios {
+  with_tool(() => {
+    result = run_command(one_huge_request("parses 3000 0"))
+    expect first_counts(result.stdout) == [0, 1, 0] and result.exit_code == 1
+    expect result.stdout.ends_with("""
+        exit 0  (replies missing, slow)
+
+      Passed: none
+      Failed: 1
+      No rate passed, so none is recommended.
+
+      """)
+  })
+}
+
+test "a request that's unfinished when the grace runs out is unsent and cut off" with scenarios {
+  with_tool(() => {
+    start = Clock.monotonic()
+    result = run_command(one_huge_request("deaf"))
+    expect Clock.monotonic() - start == 3.6s and first_counts(result.stdout) == [0, 0, 1]
+    expect result.stdout.contains(
+      "  stopped: SIGTERM  (replies missing, slow, last request cut off)\n"
+    )
+  })
+}
+
+test "an interrupted row says so too" with scenarios {
+  with_tool(() => {
+    process = start_command(one_huge_request("deaf"))
+    _ = tasks.sleep(1s)
+    process.signal(:int)
+    expect process.wait_for_exit(1001ms) == 130 and first_counts(process.stdout()) == [0, 0, 1]
+    expect process.stdout().contains("  stopped: SIGTERM  (interrupted, last request cut off)\n")
+  })
+}
+
+test "a worker that exits in its grace had nothing cut off" with scenarios {
+  with_tool(() => {
+    Exec.register("leaves", Script { steps: [:sleep(3s)], code: 7 })
+    result = run_command(one_huge_request("leaves"))
+    expect first_counts(result.stdout) == [0, 0, 1]
+    expect result.stdout.contains("  exit 7  (replies missing, slow)\n")
+  })
+}
+
 test "a bad command line starts nothing" with scenarios {
   options = each(
     "--from 0",

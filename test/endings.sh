@@ -50,6 +50,27 @@ one_trial 1 'FAIL 0 1 0 .* stopped: SIGTERM (replies missing, slow.*)' \
 one_trial 1 'FAIL 0 1 0 .* exit 0 (replies missing, slow.*, 20,001 stray lines)' \
   --startup 3s --max-delay 1s sh -c 'yes loading | head -n 20000; echo 1 skipped; cat > got'
 
+# huge_request ROW GRACE SCRIPT: the trial ends after 1.1s, with part of its request in the pipe.
+huge_request() {
+  one_trial 1 "$1" --max-delay 100ms --drain 0s --grace "$2" \
+    --message "$(printf %0120000d 0)" sh -c "$3"
+}
+
+# The worker gets the rest, even if it has to be heard first or has closed its output.
+huge_request 'FAIL 0 1 0 .* exit 0 (replies missing, slow.*)' 20s 'sleep 3; seq 100000; tee got'
+[ "$(wc -c < got)" = 120003 ] || fail "the worker got $(wc -c < got) bytes"
+huge_request 'FAIL 0 1 0 .* exit 0 (replies missing, slow, hung up early.*)' 20s \
+  'head -c 1 > /dev/null; exec > got; sleep 1; cat'
+[ "$(wc -c < got)" = 120002 ] || fail "the worker got $(wc -c < got) more bytes"
+
+# A request is cut off only if the worker is still there for it when the grace runs out.
+huge_request 'FAIL 0 0 1 .* stopped: SIGTERM (.*, last request cut off)' 1s 'exec sleep 60'
+huge_request 'FAIL 0 0 1 .* exit 7 (replies missing, slow.*)' 20s 'sleep 3; exit 7'
+! grep -q 'cut off' out || fail "the worker had exited"
+huge_request 'FAIL 0 0 1 .* stopped: SIGTERM (replies missing, slow.*)' 4s \
+  'sleep 2; exec sleep 60 <&-'
+! grep -q 'cut off' out || fail "the worker had closed its input"
+
 # What a worker leaves behind is killed, even in a session of its own.
 one_trial 0 'pass 1 0 0 .* exit 0' sh -c 'setsid sleep 60 & echo $! > leftover; cat'
 is_gone leftover || fail "the worker's child outlived it"
