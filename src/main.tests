@@ -243,6 +243,34 @@ test "a worker that exits in its grace had nothing cut off" with scenarios {
   })
 }
 
+type Millis = Int where 0 <= it <= 2000
+type WorkMs = Int where 1 <= it <= 200
+type MessageKb = Int where 0 <= it <= 120
+
+// The trial's deadline is 1.1s in, unless the signal comes first.
+test "however a trial ends, its worker gets whole requests or its row says so" (
+  message_kb: MessageKb,
+  pause: Millis,
+  work: WorkMs,
+  grace: Millis,
+  signal_at: Millis,
+) with scenarios {
+  with_tool(() => {
+    options = "--from 20 --max 20 --duration 1s --startup 0s --drain 0s --grace {grace}ms"
+    process = start_command("{options} {long_message(message_kb * 1000 + 1)} parses {pause} {work}")
+    _ = tasks.sleep((signal_at + 1) * 1ms)
+    if process.stdout().is_empty() { process.signal(:int) }
+
+    expect process.wait_for_exit(1m) is not none
+    row = process.stdout().lines()[1]
+    counts = first_counts(process.stdout())
+    input = Exec.stdin_of(Exec.calls.size - 1)
+    expect counts.sum() == 20 and input.count("\n") == counts[0] + counts[1]
+    expect row.contains("last request cut off") == not (input.is_empty() or input.ends_with("\n"))
+    if not row.contains("stopped") { expect row.contains("exit 0") }
+  })
+}
+
 test "a bad command line starts nothing" with scenarios {
   options = each(
     "--from 0",
