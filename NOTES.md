@@ -5,28 +5,28 @@
    - A stall that's over before the next request is due. At 1 a second, a stall of 600ms made a worker that takes 80ms `slow`.
    - A stall while the pipe is full.
    - A rate that's beyond breakrate, under a lax `--max-delay`. With 5s and a 4,000-byte message, `cat` failed 400,000 a second for `backlog growing` alone.
-2. **Should a worker be spared half a request?** Today, if a request is over 4,096 bytes and the trial ends with the pipe full, the worker's input may end partway through it. A worker that parsed 9 KB of JSON crashed on that, and was shown as `exit 1`. That trial has already failed. The alternative is to finish the line during `--grace`, which delivers a request that was counted as unsent.
-3. **Should a trial that's too short for the backlog rule say so?** Today only README.md gives the limits. With `--max-delay 5s`, a worker that can do 1.5 a second passes 2, which is then recommended. With `--max-delay 3s`, one pause of 1.6s near the end fails a worker that keeps up. The alternative is a remark, or a longer trial, when there are few requests or the delays are long.
-4. **Should a trial give up when too many requests are unanswered?** Today it keeps each, at about 30 bytes, so a worker that dropped 20 million cost 580 MB, and a long trial could run out of memory. The alternative is to end it at a limit, and count the rest as unsent.
-5. **Should the summary be printed if the worker can't be started partway through a search?** Today the rows so far stay, and it exits with 2 and recommends nothing. The alternative is to sum up, as after a signal.
+2. **Should a trial that's too short for the backlog rule say so?** Today only README.md gives the limits. With `--max-delay 5s`, a worker that can do 1.5 a second passes 2, which is then recommended. With `--max-delay 3s`, one pause of 1.6s near the end fails a worker that keeps up. The alternative is a remark, or a longer trial, when there are few requests or the delays are long.
+3. **Should a trial give up when too many requests are unanswered?** Today it keeps each, at about 30 bytes, so a worker that dropped 20 million cost 580 MB, and a long trial could run out of memory. The alternative is to end it at a limit, and count the rest as unsent.
+4. **Should the summary be printed if the worker can't be started partway through a search?** Today the rows so far stay, and it exits with 2 and recommends nothing. The alternative is to sum up, as after a signal.
 
 ## Rules that must always hold
 1. Delay is measured from when a request was due, even if a full pipe held it back.
-2. Every request is counted once, as answered, unanswered or unsent.
+2. Every request is counted once, as answered, unanswered or unsent, and nothing that's read after a trial ends can help its rate pass.
 3. The recommended rate is one that was tried and passed, and nothing slower has failed.
 4. A rate never passes with a reply missing, too many replies late or a backlog that keeps growing. A worker that falls steadily further behind fails even while every reply is on time, and a backlog that only wobbles about one level doesn't fail a rate. README.md gives the rule that tells them apart, and its limits.
 5. The timetable is fixed: no request goes early, and a slow worker doesn't move it.
-6. Each trial has a fresh worker, and no worker can hang the search or outlive it.
+6. Each trial has a fresh worker, and no worker can hang the search or outlive it. One that won't read gets SIGTERM no later than one that does.
+7. A worker's input never ends partway through a request, unless its row says so or the worker went away first.
 
 ## Other rules
 - Each rate is tried once. If the first fails, the search halves it, as far as 1 a second. It ends when the slowest failure is within `--precision` percent of the fastest pass, or is the next whole rate.
 - Rates go up to 100,000,000 a second and a timetable up to 24 hours, which keeps the arithmetic exact. `--max-delay` has the same limit as a timetable.
 - A trial ends at its last reply, when the worker closes its output, or `--max-delay` plus `--drain` after the timetable does. Until then overdue requests are still sent, and the worker's input stays open. A line that's read any later is neither a reply nor a stray, even if it was breakrate that woke late.
-- A request is sent once the pipe has taken its newline, and a reply counts once its newline has been read.
+- A request is sent once the pipe has taken its newline, even during `--grace`, and a reply counts once its newline has been read.
 - A reply's number has to be spelled as it was sent, and be followed by a space, a tab or the end of the line, which is LF or CR LF. Any other line is a *stray*, as is a second reply or one to a request that wasn't sent. Strays are counted and shown, and don't fail a rate.
 - Printed delays are percentiles of all the requests, rounded up to three digits, and `never` if that request had no reply. Verdicts use the exact delays.
-- `hung up early` means that the worker closed its input or its output with requests still to answer.
+- `hung up early` means that the worker closed its input or its output during the trial, with requests still to answer.
 - `breakrate itself fell … behind` is shown if it was late by more than half of `--max-delay`, either for a request, leaving out time when the pipe was full, or for the trial's deadline. It doesn't change the verdict.
-- A worker has at least 10ms to exit before SIGTERM, even with `--grace 0s`, so that a crash isn't shown as `stopped`.
+- A worker has at least 10ms to take the rest of a request and exit before SIGTERM, even with `--grace 0s`, so that a crash isn't shown as `stopped`.
 - The worker's standard error is passed through. Any process that it leaves behind is killed when it ends.
 - After SIGINT, SIGTERM or SIGHUP, the unfinished trial is shown but not judged, and the program ends by that signal.

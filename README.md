@@ -35,6 +35,8 @@ A trial's timetable lasts `--duration` (5s). The rate fails for any of these:
 
 The `worker` column says how the worker ended. After a trial its input is closed, and if it's still running after `--grace` (1s) it's `stopped`, by SIGTERM and then SIGKILL. Its ending doesn't change the verdict, so a worker that answers everything in time and then crashes has passed.
 
+If a trial ends or is interrupted when the pipe has taken only part of a request, the worker is given the rest of that one before its input is closed. That time comes out of its `--grace`. The request is then unanswered, and a reply to it counts as nothing. If the grace runs out first, the request is unsent, and the row's last remark is `last request cut off`. A worker that exits or closes its input before then doesn't get that remark.
+
 A row that says `breakrate itself fell … behind` may not be the worker's fault: the machine stalled, or the rate was beyond this program. Not every stall is noticed, so use a quiet machine. The program fed `cat` about ten million requests a second on a four-core machine.
 
 ## The backlog rule
@@ -60,12 +62,14 @@ Within the first two limits, a worker that never queues or pauses fails fewer th
 **The timetable**
 - It spaces requests evenly, to the microsecond, and doesn't drift. Once a trial has begun, nothing moves its start or changes its rate.
 - No request goes early, or any part of one. What's written to the worker is the requests' lines, in order and each once, and only those that were due when the clock was last read.
-- A trial never asks to sleep past the next request's time, unless it's waiting for room in the pipe or the worker has closed its input.
+- While it feeds a worker, a trial never asks to sleep past the next request's time, unless it's waiting for room in the pipe or the worker has closed its input.
 
 **Replies and counts**
 - Each whole line that's read is looked at once, in order, however long it is and however the output was split. It answers a request exactly if it starts with the number as it was sent, followed by a space, a tab or the line's end, that request was sent and has no reply yet, and the trial's deadline hasn't passed.
 - A reply's delay runs from when its request was due to a reading of the clock just after the reply was read. It's never negative.
 - A trial's answered, unanswered and unsent requests add up to its timetable's. A request counts as sent exactly if the pipe took its newline, and is answered at most once.
+- After the feeding ends, nothing is written but the rest of a request that the pipe has part of, and nothing that's read counts as a reply.
+- What's been written to a worker ends with a whole request, unless its trial is marked as cut off, the worker closed its input, or it was seen to have ended before its input was closed.
 
 **Verdicts**
 - A trial's count of replies on time is exactly those whose delay was within `--max-delay`.
@@ -86,6 +90,6 @@ Within the first two limits, a worker that never queues or pauses fails fewer th
 - That the clock never goes backward is checked at each reading, and the program would crash if it did.
 
 ## What's only tested
-Parsing the options, starting the named worker, reading its output during `--startup`, telling when the pipe is full, waking on time or when a pipe is ready, and stopping workers and their children are only tested. So are signals, exit codes, the printed percentiles, the remarks `hung up early` and `breakrate itself fell … behind`, and the text of the report. So is whether the backlog rule, whose arithmetic is proved, tells growth from wobble.
+Parsing the options, starting the named worker, reading its output during `--startup`, telling when the pipe is full, waking on time or when a pipe is ready, giving up on a request only when `--grace` runs out, and stopping workers and their children are only tested. So are signals, exit codes, the printed percentiles, the remarks `hung up early` and `breakrate itself fell … behind`, and the text of the report. So is whether the backlog rule, whose arithmetic is proved, tells growth from wobble.
 
 The tests in src/ run the whole program in simulated time, with faults, and compare it with plain models. They also draw workers within the backlog rule's limits, and check that those with no queue pass and those that are 10% or more too slow fail. The odds above are estimates from simulated trials. The scripts in test/ use real processes, pipes and signals.

@@ -2,12 +2,12 @@
 import net { Net }
 import tasks
 import ./lag { Lag }
-import ./lines { Inbox, Message, Outbox, is_reading_of, readings_join, requests }
+import ./lines { Inbox, Message, Outbox, ends_mid_line, is_reading_of, readings_join, requests }
 import ./meter { Meter }
 import ./stopwatch { Stopwatch }
 import ./timetable { Pause, Timetable }
 import ./verdict { Target }
-import ./worker { Worker }
+import ./worker { Ending, Worker }
 
 pub type Feeder {
   pub readonly stopwatch: Stopwatch,
@@ -140,6 +140,26 @@ pub fn Feeder.feed(edit self, edit worker: Worker) {
     limit = wake_at - @stopwatch.read()
     if limit > 0s { worker.wait(limit, wants_room: sending is :pipe_full) }
   }
+}
+
+// Ends the worker, after giving it the rest of any request that it has only part of. What it prints
+// meanwhile never reaches the meter.
+pub fn Feeder.finish(edit self, edit worker: Worker, grace: Duration) -> Ending {
+  proved require @agrees_with(worker)
+
+  claim @agrees_with(worker) and @meter.replies == old @meter.replies
+  claim before Worker.write(to, bytes) {
+    (old self).are_due(to.written + bytes, old @stopwatch.latest)
+  }
+
+  // It writes nothing of a later request.
+  claim before Worker.write(to, bytes) {
+    ends_mid_line(to.written) and bytes.find('\n') == bytes.size - 1
+  }
+
+  (ending, written) = worker.finish(@outbox.rest_of_request(), grace)
+  @meter.record_sent(@outbox.remove_written(written))
+  ending
 }
 
 // Lets other tasks run, and returns false if this one has been canceled.

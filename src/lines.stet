@@ -4,8 +4,8 @@ part proofs/lines
 
 pub type Message = Text where not it.contains("\n"), "has to be one line"
 
-// Linux takes a write of this size to a pipe either whole or not at all (PIPE_BUF). So unless one
-// request is longer than this, a worker is never left with half a line when its trial ends.
+// Linux takes a write of this size to a pipe either whole or not at all (PIPE_BUF). So only a
+// request that's longer than this can be half written when its trial ends.
 const atomic_write_bytes = 4096
 
 // What follows a request's number.
@@ -23,17 +23,20 @@ pub spec fn requests(message: Message?, count: Int) -> [u8] {
   requests(message, count - 1) + decimal(count) + tail_of(message)
 }
 
+pub spec fn ends_mid_line(bytes: [u8]) -> Bool { bytes.last() is some(byte) and byte != '\n' }
+
 // The requests that are next to be written. It holds one write's worth, however many are due.
 pub type Outbox {
   pub readonly bytes: List<u8> = [],
   pub readonly last_added: Int = 0,
+  is_mid_request: Bool = false,
   line_end: Text,
   pub readonly message: ProofOnly<Message?>,
   pub readonly written: ProofOnly<List<u8>> = proof_only([]),
 }
   // No request is skipped, repeated or garbled, however little each write takes.
   claim @last_added >= 0 and @written + @bytes == requests(@message, @last_added)
-  claim @line_end == tail_of(@message)
+  claim @line_end == tail_of(@message) and @is_mid_request == ends_mid_line(@written)
 
 pub fn Outbox.new(message: Message?) -> Outbox {
   claim result.message == message and result.last_added == 0
@@ -70,9 +73,20 @@ pub fn Outbox.remove_written(edit self, size: Int) -> Int {
   claim @last_added == old @last_added and @message == old @message
 
   completed = @bytes[..size].count(byte => byte == '\n')
+  if size > 0 { @is_mid_request = @bytes[size - 1] != '\n' }
   @written = proof_only(@written + @bytes[..size])
   @bytes.remove_range(0, size)
   completed
+}
+
+// What's left of a request that the pipe has taken only part of. It's empty if there's none.
+pub fn Outbox.rest_of_request(self) -> [u8] {
+  claim result.is_prefix_of(@bytes) and not ends_mid_line(@written + result)
+  claim if ends_mid_line(@written) { result.count_of('\n') == 1 } else { result.is_empty() }
+
+  if not @is_mid_request { return @bytes[..0] }
+  end = @bytes.find('\n') else panic("a request ends with a newline")
+  @bytes[..end + 1]
 }
 
 // An Int has at most 19 digits. The next two bytes show whether the number ends there, so the rest

@@ -9,6 +9,17 @@ test "a request counts as written only once its newline is" {
   expect outbox.remove_written(10) == 2
 }
 
+test "the rest of a request has nothing of the next" {
+  var outbox = Outbox("seat 4")
+  outbox.fill(3)
+  expect outbox.rest_of_request() == ""
+  _ = outbox.remove_written(3)
+  _ = outbox.remove_written(0)
+  expect outbox.rest_of_request() == "eat 4\n"
+  _ = outbox.remove_written(6)
+  expect outbox.rest_of_request() == ""
+}
+
 test "a write has whole lines, and is atomic unless it's one long line" {
   message = "x".repeat(each(0, 30, 2045, 4093, 10_000))
   var outbox = Outbox(message), written = List<u8>(), count = 0

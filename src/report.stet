@@ -27,11 +27,7 @@ pub fn row(trial: Trial) -> Text {
     (if growth < 0 { "" } else { "+" }) + growth.with_commas(),
   ]
 
-  notes = remarks(trial)
-  line(
-    figures,
-    ending_text(trial.ending) + if notes.is_empty() { "" } else { "  ({notes.join(", ")})" },
-  )
+  line(figures, last_column(trial.ending, remarks(trial)))
 }
 
 pub fn interrupted_row(trial: Interrupted) -> Text {
@@ -48,7 +44,12 @@ pub fn interrupted_row(trial: Interrupted) -> Text {
     "-",
   ]
 
-  line(figures, "{ending_text(trial.ending)}  (interrupted)")
+  line(figures, last_column(trial.ending, ["interrupted"]))
+}
+
+fn last_column(ending: Ending, take notes: List<Text>) -> Text {
+  if ending.was_cut_off { notes.push("last request cut off") }
+  ending_text(ending) + if notes.is_empty() { "" } else { "  ({notes.join(", ")})" }
 }
 
 // Rows are printed as they come, so the columns can't be fitted to them.

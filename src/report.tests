@@ -20,13 +20,14 @@ test "each figure is in its own column, and every remark is shown" {
     verdict: Verdict { has_missing: true, is_slow: true, is_growing: false },
     hung_up: true,
     own_lag: 60_001us,
-    ending: Ending { status: :exited(4), was_stopped: false },
+    ending: Ending { status: :exited(4), was_stopped: true, was_cut_off: true },
     replies: proof_only([]),
   }
 
   expect row(trial).words().list().join(" ")
-    == "2,000 FAIL 9,950 30 20 1ms 1.5s never -7 exit 4 "
-      + "(replies missing, slow, hung up early, breakrate itself fell 61ms behind, 1 stray line)"
+    == "2,000 FAIL 9,950 30 20 1ms 1.5s never -7 stopped: exit 4 "
+      + "(replies missing, slow, hung up early, breakrate itself fell 61ms behind, 1 stray line, "
+      + "last request cut off)"
 }
 
 fn shown(status: Status, was_stopped: Bool) -> Text { ending_text(Ending { status, was_stopped }) }

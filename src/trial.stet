@@ -3,11 +3,11 @@ import clock { Timer }
 import tasks
 import ./feeder { Feeder }
 import ./ledger { Counts }
-import ./lines { Message, found_in_output, has_reply_to }
+import ./lines { Message, ends_mid_line, found_in_output, has_reply_to }
 import ./meter { Measurements, Reply, count_within, meets_target, times_of }
 import ./timetable { Length, Pause, Rate, Timetable }
 import ./verdict { Target, Verdict, judge }
-import ./worker { Ending, Worker }
+import ./worker { Ending, Worker, went_away_first }
 
 // What all the trials have in common. `startup` comes before the timetable, and `drain` after the
 // last reply would be late. `grace` is for `Worker.finish`.
@@ -66,6 +66,11 @@ pub fn run(command: Command, plan: Plan, rate: Rate) -> Trial {
     }
   }
 
+  // Nothing that's read after the feeding ends can count.
+  claim if succeeds {
+    any Feeder.feed(feeder, _) returned _ { result.replies == feeder.meter.replies }
+  }
+
   // The backlog is measured from all of the replies that counted, and from nothing else.
   claim if succeeds {
     result.measurements.evidence.backlog.are_true(timetable, times_of(result.replies))
@@ -75,7 +80,8 @@ pub fn run(command: Command, plan: Plan, rate: Rate) -> Trial {
   claim Worker.start.calls.size == 1
   claim after Worker.start returned _ { Worker.finish called }
 
-  // The worker is only written to by `feed`, on this trial's timetable and with the plan's message.
+  // The worker is only written to by its feeder, on this trial's timetable and with the plan's
+  // message.
   claim before Feeder.feed(feeder, _) {
     feeder.meter.ledger.timetable == timetable
       and feeder.outbox.message == plan.message
@@ -84,7 +90,7 @@ pub fn run(command: Command, plan: Plan, rate: Rate) -> Trial {
 
   claim Feeder.new.calls.size <= 1
   claim before Feeder.new(_, _, _, startup, _) { startup == plan.startup }
-  claim never uses Net.write except [Feeder.feed]
+  claim never uses Net.write except [Feeder.feed, Feeder.finish]
 
   // It only sleeps where it's watching the worker's output, so the worker is never stuck on that.
   claim never uses Timer except [Worker.wait]
@@ -92,15 +98,22 @@ pub fn run(command: Command, plan: Plan, rate: Rate) -> Trial {
 
   // The requests that count as sent are those whose newline the pipe took.
   claim if succeeds {
-    any Worker.finish(worker, _) returned _ {
+    any Worker.finish(worker, _, _) returned _ {
       result.measurements.evidence.counts.unsent
         == timetable.total() - worker.written.count_of('\n')
     }
   }
 
+  // A worker's input never ends partway through a request, unless its ending says so or the worker
+  // went away first.
+  claim went_away_first()
+    or every Feeder.finish(_, worker, _) returned ending {
+      if ends_mid_line(worker.written) { ending.was_cut_off }
+    }
+
   // Each reply that counted was a whole line of the worker's output.
   claim if succeeds {
-    any Worker.finish(worker, _) returned _ {
+    any Worker.finish(worker, _, _) returned _ {
       every reply in result.replies { has_reply_to(worker.output_read, reply.number) }
     }
   }
@@ -120,7 +133,7 @@ pub fn run(command: Command, plan: Plan, rate: Rate) -> Trial {
     found_in_output(worker.output_read, feeder.meter.lines, feeder.inbox.unfinished, reply.number)
   }
 
-  ending = worker.finish(plan.grace)
+  ending = feeder.finish(edit worker, plan.grace)
   if tasks.is_canceled() {
     fail Interrupted { rate, counts: feeder.meter.ledger.counts(), ending }
   }

@@ -93,7 +93,9 @@ test "a worker that never reads leaves requests unsent, and is stopped on time" 
     expect Clock.monotonic() - start == 500ms + 2s + 100ms + 1s + 1s
     expect trial.counts() == Counts { answered: 0, unanswered: 16, unsent: 184 }
     expect trial.own_lag is none
-    expect trial.ending == Ending { status: :killed(15), was_stopped: true }
+
+    // A simulated pipe takes part of the 17th request, where a real one would take none of it.
+    expect trial.ending == Ending { status: :killed(15), was_stopped: true, was_cut_off: true }
   })
 }
 

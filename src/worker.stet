@@ -17,8 +17,9 @@ pub type Worker {
 
 pub data CannotStart { reason: LogLine }
 
-// `was_stopped` means that it outstayed the end of its input, and was sent SIGTERM.
-pub data Ending { status: Status, was_stopped: Bool }
+// `was_stopped` means that it outstayed its grace, and was sent SIGTERM. `was_cut_off` means that
+// the grace ran out before its input had taken all of its last request.
+pub data Ending { status: Status, was_stopped: Bool, was_cut_off: Bool = false }
 
 // A worker is `unkillable` if it was still there after SIGKILL, as on a disk that has hung.
 pub type Status = exited(Int) | killed(Int) | unkillable
@@ -102,22 +103,48 @@ pub fn Worker.wait(self, limit: Duration, wants_room: Bool) {
   )
 }
 
-// Closes the worker's input. If it hasn't ended after `grace` it gets SIGTERM, and after `grace`
-// again SIGKILL. This goes the same way in a canceled task.
-pub fn Worker.finish(take self, grace: Duration) -> Ending {
+// Writes `rest` and closes the worker's input. If it hasn't ended `grace` after this call began, it
+// gets SIGTERM, and after `grace` again SIGKILL. This goes the same way in a canceled task. Also
+// returns how much of `rest` the pipe took.
+pub fn Worker.finish(edit self, rest: [u8], grace: Duration) -> (Ending, Int) {
+  claim 0 <= result.1 <= rest.size and @written == old @written + rest[..result.1]
+  claim @output_read == old @output_read
+  claim before Worker.write(to, bytes) {
+    to.written + bytes == old @written + rest and Net.close never called
+  }
+
+  claim result.1 == rest.size or result.0.was_cut_off or went_away_first()
+  claim if result.0.was_cut_off { result.1 < rest.size }
+
   output = @output
-  Net.close(@input)
   tasks.uncanceled(forever, () => {
-    tasks.cancel_when(() => wait_or_stop(@child, grace), () => discard(output))
+    tasks.cancel_when(() => @wait_or_stop(rest, grace), () => discard(output))
   })
+}
+
+// The worker closed its own input, or was seen to have ended before we closed that.
+pub spec fn went_away_first() -> Bool {
+  Worker.write returned none
+    or ((any exec.wait_for_end returned end { end is :exited(_) | :killed(_) })
+      and after Net.close returned _ { exec.wait_for_end never called })
 }
 
 // A worker's exit is reported a moment after its pipes close, so even one that has crashed needs a
 // short wait.
 const least_grace = 10ms
 
-fn wait_or_stop(child: exec.Child, grace: Duration) -> Ending {
-  var result = tasks.limit_waits(max(grace, least_grace), () => exec.wait_for_end(child))
+fn Worker.wait_or_stop(edit self, rest: [u8], grace: Duration) -> (Ending, Int) {
+  child = @child.id()
+  var size = 0, was_cut_off = false
+  var result = tasks.limit_waits(max(grace, least_grace), () => {
+    // A worker's input can outlast it, so a failed write isn't the only sign that it has gone.
+    (written, early) = tasks.race(() => @write_all(rest), () => exec.wait_for_end(child))
+    Net.close(@input)
+    size = written.size
+    was_cut_off = written.was_canceled and early is :timed_out
+    if early is :timed_out { exec.wait_for_end(child) } else { early }
+  })
+
   was_stopped = result is :timed_out
   if was_stopped { result = exec.stop(child, :term, grace) }
   status: Status = match result {
@@ -127,7 +154,22 @@ fn wait_or_stop(child: exec.Child, grace: Duration) -> Ending {
     :gone => panic("nothing else waits for the worker")
   }
 
-  Ending { status, was_stopped }
+  (Ending { status, was_stopped, was_cut_off }, size)
+}
+
+data Written { size: Int, was_canceled: Bool }
+
+// Writes until there's nothing left, the worker closes its input or this task is canceled.
+fn Worker.write_all(edit self, bytes: [u8]) -> Written {
+  var size = 0
+  while size < bytes.size {
+    // The write follows even a canceled wait, so that a closed input is seen however late we wake.
+    _ = Net.wait_for_any([], [@input])
+    size += @write(bytes[size..]) else break
+    if size < bytes.size and tasks.is_canceled() { return Written { size, was_canceled: true } }
+  }
+
+  Written { size, was_canceled: false }
 }
 
 // Reads until it's canceled. Otherwise a worker with more to say would block or die of SIGPIPE,

@@ -1,11 +1,12 @@
-import exec { FakeExec, FakeStreams, Script, Scripts }
+import exec { FakeExec, FakeStreams, Script, ScriptStep, Scripts }
 import sim
 
 with Exec, Scripts = FakeExec.new(), Net = FakeStreams.new()
 
 fn ending_of(script: Script) -> Ending {
   Exec.register("worker", script)
-  Worker.start("worker").finish(1s)
+  var worker = Worker.start("worker")
+  worker.finish("", 1s).0
 }
 
 test "a worker that ends with its input isn't signaled" {
@@ -24,9 +25,9 @@ test "a worker that's gone before its grace is up ended by itself" (
 ) {
   sim.set_max_delay(0ms)
   Exec.register("worker", Script { steps: [:sleep(life * 1ms)], code: 3 })
-  worker = Worker.start("worker")
+  var worker = Worker.start("worker")
   _ = tasks.sleep(trial * 1ms)
-  ending = worker.finish(grace * 1ms)
+  (ending, _) = worker.finish("", grace * 1ms)
   if life < trial + grace {
     expect ending == Ending { status: :exited(3), was_stopped: false } and Exec.signals.is_empty()
   }
@@ -51,8 +52,71 @@ test "a worker has its whole grace before each signal" {
   expect Clock.monotonic() - start == 2s
 }
 
+// The rest is more than a pipe holds, and so is what the worker prints before it reads.
+test "the rest of a request is written within the grace, and doesn't put off a signal" (
+  pause: Millis,
+  grace: Millis,
+) {
+  sim.set_max_delay(0ms)
+  rest = "x".repeat(100_000) + "\n"
+  steps: List<ScriptStep> = [:sleep(pause * 1ms), :stdout(rest), :read_to_end, :sleep(1h)]
+  Exec.register("worker", Script { steps })
+  var worker = Worker.start("worker")
+  start = Clock.monotonic()
+  (ending, written) = worker.finish(rest, grace * 1ms)
+  allowed = max(grace, 10)
+  expect Clock.monotonic() - start == allowed * 1ms and ending.was_stopped
+  expect Exec.stdin_of(0) == rest[..written] and ending.was_cut_off == (written < rest.size)
+  if pause != allowed { expect ending.was_cut_off == (pause > allowed) }
+}
+
+// A worker's input that's full until it's closed.
+type FullInput { closes_at: MonotonicTime }
+
+FullInput is Net {
+  fn wait_for_any(self, _to_read: [net.ConnId], _to_write: [net.ConnId]) -> Net.wait_for_any {
+    _ = tasks.sleep(@closes_at - Clock.monotonic())
+    :ready([0])
+  }
+
+  fn write_some(self, _c: net.Conn, _bytes: [u8]) -> Net.write_some {
+    if Clock.monotonic() < @closes_at { :sent(0) } else { :closed }
+  }
+
+  forward read_some, listen, listen_as, accept, connect, connect_public, read, write
+  forward write_pieces, write_counted, peek, wait_for_close, bytes_written, unacked_bytes, peer_key
+  forward cancel_on_close, shutdown, cancel_holder, close, reset_on_close, is_open, keep_open
+  forward attach_to_task
+}
+
+// The worker has the rest of a request to take, and a full input.
+fn ending_with(closes_after: Duration, script: Script) -> Ending {
+  sim.set_max_delay(0ms)
+  Exec.register("worker", script)
+  var worker = Worker.start("worker")
+  with Net = FullInput { closes_at: Clock.monotonic() + closes_after } {
+    worker.finish("x\n", 1s).0
+  }
+}
+
+// As when a process that we can't kill holds its input.
+test "a worker that exits isn't waited for, even if its input stays open" {
+  start = Clock.monotonic()
+  expect ending_with(1h, Script { steps: [:sleep(400ms)], code: 7 })
+    == Ending { status: :exited(7), was_stopped: false }
+  expect Clock.monotonic() - start == 400ms
+}
+
+test "a worker that closes its input in its grace has nothing cut off" {
+  closes_after = each(0s, 999ms, 1s, 1001ms)
+  start = Clock.monotonic()
+  expect ending_with(closes_after, Script { steps: [:sleep(1h)] })
+    == Ending { status: :killed(15), was_stopped: true, was_cut_off: closes_after > 1s }
+  expect Clock.monotonic() - start == 1s
+}
+
 test "a worker that survives SIGKILL is given up on" {
-  for _ in 0..2 { Exec.wait.answer_next(:timed_out) }
+  for _ in 0..3 { Exec.wait.answer_next(:timed_out) }
   expect ending_of(Script { steps: [:sleep(1h)] })
     == Ending { status: :unkillable, was_stopped: true }
 }
