@@ -189,6 +189,8 @@ test "so does one that's behind when a signal comes" with scenarios {
     counts = first_counts(process.stdout())
     expect counts.sum() == 1000
     expect process.stderr() == "read {counts[0] + counts[1]}\n"
+    expect process.stdout().lines().last()
+      == "No rate passed before the search was cut short, so none is recommended."
   })
 }
 
@@ -298,6 +300,25 @@ test "a worker that doesn't exist is an error, and not a failed rate" with scena
       exit_code: 2,
       stderr: "breakrate: can't start absent: no such file or folder\n",
     }
+  })
+}
+
+// Each trial takes about 0.8s, so the third worker is running when its file goes.
+test "the rates so far are summed up if the worker can't be started again" with scenarios {
+  with_tool(() => {
+    process = start_command("--duration 300ms instant")
+    _ = tasks.sleep(2s)
+    Exec.only_scripts = true
+    expect process.wait_for_exit(1m) == 2
+    expect process.stderr() == "breakrate: can't start instant: no such file or folder\n"
+    expect process.stdout().ends_with("""
+      exit 0
+
+      Passed: 100  200  400
+      Failed: none
+      Recommended: 400 requests a second. The search was cut short, so the limit may be higher.
+
+      """)
   })
 }
 

@@ -84,6 +84,13 @@ one_trial 0 'pass 1 0 0 .* exit 0' sh -c '
 is_gone leftover || fail "the worker's child outlived it by ignoring SIGTERM"
 [ ! -e spared ] || fail "the search waited for the worker's child"
 
+# A worker that goes missing after its first trial still leaves a summary.
+printf '#!/bin/sh\nrm "$0"\nexec cat\n' > once
+chmod +x once
+one_trial 2 'pass 1 0 0 .* exit 0' --max 2 ./once
+grep -qF "can't start" err || fail "the missing worker wasn't reported"
+grep -q '^Recommended: 1 request a second. The search was cut short' out || fail "no summary"
+
 # signal_during_trial SIGNAL EXIT_CODE
 signal_during_trial() {
   rm -f worker
