@@ -134,6 +134,9 @@ fn find_limit(command: Command, plan: Plan, range: Range) -> Search {
 fn print(text: Str) { tasks.uncanceled(forever, () => io.write_stdout("{text}\n")) }
 
 fn run(options: Options) -> u8 {
+  // However the search ends, its rows are summed up, unless they couldn't be written.
+  claim print never called or report.summary called or print failed _
+
   command = exec.any_program(options.worker.setting(), options.arguments.texts())
   range = Range { first: options.from, max: options.max, precision: options.precision }
   search = find_limit(command, options.plan(), range)

@@ -372,6 +372,39 @@ test "a signal leaves time for both graces of a worker that ignores SIGTERM" wit
   })
 }
 
+type Cut = signal | missing_worker
+type CutMs = Int where 1 <= it <= 6000
+type Pace = Int where 1 <= it <= 1000
+
+// Whether every rate passes, some do or none does depends on the worker's pace.
+test "wherever a search is cut short, its last line says where it stands" (
+  cut: Cut,
+  at: CutMs,
+  work: Pace,
+) with scenarios {
+  with_tool(() => {
+    command = "--from 4 --max 8 --duration 1s --startup 0s --max-delay 300ms parses 0 {work}"
+    whole = verdicts(run_command(command))
+    process = start_command(command)
+    _ = tasks.sleep(at * 1ms)
+    match cut {
+      :signal => process.signal(:int)
+      :missing_worker => Exec.only_scripts = true
+    }
+
+    exit_code = process.wait_for_exit(1m)
+    judged = verdicts(CommandResult { stdout: process.stdout() })
+    is_short = judged.size < whole.size
+    advice = process.stdout().lines().last() else ""
+    expect advice.contains("cut short") == is_short
+    expect advice.starts_with(
+      if judged.any(row => row.contains("pass")) { "Recommended: " } else { "No rate passed" }
+    )
+
+    if cut is :missing_worker { expect (exit_code == 2) == is_short }
+  })
+}
+
 // The machine freezes from 1.05s to 1.55s, and the seventh request is due at 1.1s.
 test "a failure that may be our own says so" with scenarios {
   with_tool(() => {
