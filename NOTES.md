@@ -7,7 +7,6 @@
    - A rate that's beyond breakrate, under a lax `--max-delay`. With 5s and a 4,000-byte message, `cat` failed 400,000 a second for `backlog growing` alone.
 2. **Should a trial that's too short for the backlog rule say so?** Today only README.md gives the limits. With `--max-delay 5s`, a worker that can do 1.5 a second passes 2, which is then recommended. With `--max-delay 3s`, one pause of 1.6s near the end fails a worker that keeps up. The alternative is a remark, or a longer trial, when there are few requests or the delays are long.
 3. **Should a trial give up when too many requests are unanswered?** Today it keeps each, at about 30 bytes, so a worker that dropped 20 million cost 580 MB, and a long trial could run out of memory. The alternative is to end it at a limit, and count the rest as unsent.
-4. **Should the summary be printed if the worker can't be started partway through a search?** Today the rows so far stay, and it exits with 2 and recommends nothing. The alternative is to sum up, as after a signal.
 
 ## Rules that must always hold
 1. Delay is measured from when a request was due, even if a full pipe held it back.
@@ -30,3 +29,4 @@
 - A worker has at least 10ms to take the rest of a request and exit before SIGTERM, even with `--grace 0s`, so that a crash isn't shown as `stopped`.
 - The worker's standard error is passed through. Any process that it leaves behind is killed when it ends.
 - After SIGINT, SIGTERM or SIGHUP, the unfinished trial is shown but not judged, and the program ends by that signal.
+- If a worker can't be started partway through a search, and then the summary can't be written either, both are reported and the exit code is 2.

@@ -19,7 +19,7 @@ Failed: 3,625  3,750  4,000
 Recommended: 3,500 requests a second
 ```
 
-Options go before the worker, and whatever follows it is its arguments. `--help` lists them. The exit code is 0 if a rate is recommended, 1 if none passed, 2 for a bad option or a worker that can't be started, and 3 if the report couldn't be written. Ctrl-C stops the worker and prints what's known so far.
+Options go before the worker, and whatever follows it is its arguments. `--help` lists them. The exit code is 0 if a rate is recommended, 1 if none passed, 2 for a bad option or a worker that can't be started, and 3 if the report couldn't be written. Ctrl-C stops the worker and prints what's known so far. The summary is also printed if the worker can't be started after the first trial, and the exit code is still 2. Either way, if there were rates left to try, the last line says that the search was cut short.
 
 ## The worker
 It reads lines such as `17 Ann B12`, which are a request's number and the `--message`. It answers each with a line whose first word is that number, in any order, so `cat` is a worker. **It has to flush its replies,** or they count as late or missing. The timetable begins after `--startup` (500ms), so raise that for a worker that's slow to start. Lines that it prints before then are read, and answer nothing.
@@ -79,6 +79,7 @@ Within the first two limits, a worker that never queues or pauses fails fewer th
 **The search**
 - The recommended rate is one whose trial was run and passed. Every request of its `--duration` had one reply, and `--percentile` percent of them were within `--max-delay`. Every trial that failed was at a higher rate.
 - The search runs at most 54 trials, however erratic their results, and never picks a rate twice or one above `--max`. Unless it's interrupted or hits an error, it goes on until it's within `--precision` or has no rate left to try.
+- Once a row has been printed, a summary follows however the search ends, unless the report can't be written.
 - Each trial starts a worker of its own, and goes through the steps to stop it, even after a signal.
 - While it feeds a worker, a trial never asks to sleep past its deadline, which is `--max-delay` plus `--drain` after the timetable. Its first read at or after the deadline is its last. It stops feeding sooner only if every request is answered, the worker's output ends or it's interrupted.
 

@@ -83,9 +83,12 @@ fn Options.plan(self) -> Plan {
   }
 }
 
-fn find_limit(command: Command, plan: Plan, range: Range) -> Search {
+// If it fails, `search` still has the trials so far.
+fn find_limit(command: Command, plan: Plan, edit search: Search) {
+  proved require search.outcomes.is_empty()
+
   // The recommended rate was really tried, and that trial passed.
-  claim if succeeds and result.recommended() is some(rate) {
+  claim if search.recommended() is some(rate) {
     any trial.run(_, _, tried) returned done { tried == rate and done.verdict.passes() }
   }
 
@@ -96,20 +99,18 @@ fn find_limit(command: Command, plan: Plan, range: Range) -> Search {
   }
 
   // Nobody is told to run at or above a rate that was seen to fail.
-  claim if succeeds and result.recommended() is some(rate) {
+  claim if search.recommended() is some(rate) {
     every trial.run(_, _, tried) returned done { done.verdict.passes() or tried > rate }
   }
 
   // The search ends, and never tries a rate above --max.
-  claim trial.run.calls.size <= 54
+  spec range = (old search).range
+  claim search.range == range and trial.run.calls.size <= 54
   claim before trial.run(_, _, rate) { rate <= range.max }
 
   // Unless it's interrupted, it goes on until there's nothing left to try.
-  claim if succeeds {
-    result.range == range and (result.next_rate() is none or trial.run failed _)
-  }
+  claim if succeeds { search.next_rate() is none or trial.run failed _ }
 
-  var search = Search(range)
   while search.next_rate() is some(rate) {
     invariant trial.run.calls.size == search.outcomes.size and search.range == range
     invariant every trial.run(_, _, tried) returned done {
@@ -126,21 +127,35 @@ fn find_limit(command: Command, plan: Plan, range: Range) -> Search {
     print(heading + report.row(done))
     search.record(Outcome { rate, passed: done.verdict.passes() })
   }
-
-  search
 }
 
 // It doesn't buffer, so a slow reader holds us up now, and not during the next trial.
 fn print(text: Str) { tasks.uncanceled(forever, () => io.write_stdout("{text}\n")) }
 
+fn print_summary(search: Search) { print("\n{report.summary(search)}") }
+
+fn report_lost_output(why: io.Error) -> u8 {
+  io.report(3, "breakrate: the report was cut short: {why}")
+}
+
 fn run(options: Options) -> u8 {
   // However the search ends, its rows are summed up, unless they couldn't be written.
   claim print never called or report.summary called or print failed _
+  claim after report.summary returned _ { print called }
 
   command = exec.any_program(options.worker.setting(), options.arguments.texts())
   range = Range { first: options.from, max: options.max, precision: options.precision }
-  search = find_limit(command, options.plan(), range)
-  print("\n{report.summary(search)}")
+  var search = Search(range)
+  find_limit(command, options.plan(), edit search) catch CannotStart(why) {
+    // The worker is what has to be mended, so a summary that can't be written doesn't hide that.
+    if not search.outcomes.is_empty() {
+      _ = print_summary(search) catch e { _ = report_lost_output(e) }
+    }
+
+    fail why
+  }
+
+  print_summary(search)
   if search.recommended() is none { 1 } else { 0 }
 }
 
@@ -149,7 +164,7 @@ fn run_and_report_errors(options: Options) -> u8 {
     match e {
       CannotStart(why) =>
         io.report(2, "breakrate: can't start {options.worker.text()}: {why.reason}")
-      io.Error(why) => io.report(3, "breakrate: the report was cut short: {why}")
+      io.Error(why) => report_lost_output(why)
     }
   }
 }

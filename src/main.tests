@@ -322,6 +322,19 @@ test "the rates so far are summed up if the worker can't be started again" with 
   })
 }
 
+test "a missing worker is still the error if the summary can't be written" with scenarios {
+  with_tool(() => {
+    process = start_command("--from 2 --duration 1s deaf")
+    _ = tasks.sleep(100ms)
+    Exec.only_scripts = true
+    Stdout.write_unbuffered.answer_next(:done)
+    Stdout.write_unbuffered.answer_next(:failed(:full))
+    expect process.wait_for_exit(1m) == 2
+    expect process.stderr().starts_with("breakrate: the report was cut short: ")
+    expect process.stderr().ends_with("can't start deaf: no such file or folder\n")
+  })
+}
+
 test "the search stops when nobody reads the report" with scenarios {
   with_tool(() => {
     process = start_command("--from 1 instant")
@@ -483,12 +496,12 @@ test "whatever fails, every row adds up, and only a rate that passed is recommen
     if result.exit_code is 137 | 143 { return }
     expect not result.stdout.contains("(interrupted)")
     expect result.exit_code
-      == if result.stdout.contains("Recommended:") {
+      == if result.stderr.contains("can't start") {
+        2
+      } else if result.stdout.contains("Recommended:") {
         0
       } else if result.stdout.contains("No rate passed") {
         1
-      } else if result.stderr.contains("can't start") {
-        2
       } else {
         3
       }

@@ -107,9 +107,14 @@ fn rates(search: Search, passed: Bool) -> Text {
 }
 
 fn advice(search: Search) -> Text {
-  rate = search.recommended() else return "No rate passed, so none is recommended."
+  is_over = search.next_rate() is none
+  rate = search.recommended() else {
+    if is_over { return "No rate passed, so none is recommended." }
+    return "No rate passed before the search was cut short, so none is recommended."
+  }
+
   text = "Recommended: {rate.with_noun("request")} a second"
   if rate == search.range.max { return "{text}. That's --max, so the limit may be higher." }
-  if search.next_rate() is none { return text }
+  if is_over { return text }
   "{text}. The search was cut short, so the limit may be higher."
 }
