@@ -59,6 +59,29 @@ test "it says so when the limit is above --max" with scenarios {
   })
 }
 
+test "without --from, the first rate is 100 or --max, whichever is lower" with scenarios {
+  with_tool(() => {
+    result = run_command("--max 50 --duration 1s instant")
+    expect verdicts(result) == ["50 pass 50"] and result.exit_code == 0
+    expect result.stdout.ends_with(
+      "Recommended: 50 requests a second. That's --max, so the limit may be higher.\n"
+    )
+
+    expect verdicts(run_command("--max 150 --duration 1s instant"))
+      == ["100 pass 100", "150 pass 150"]
+    expect run_command("--help").stdout.contains("100 or --max, whichever is lower")
+  })
+}
+
+test "a --from that's given can't be above --max, even if it's 100" with scenarios {
+  with_tool(() => {
+    result = run_command("--from 100 --max 50 instant")
+    expect result.exit_code == 2 and result.stdout == ""
+    expect result.stderr.contains("--from is above --max")
+    expect not Exec.calls.any(words => words == ["instant"])
+  })
+}
+
 // Each row's rate, result and number answered, and then its remarks.
 fn verdicts(result: CommandResult) -> List<Text> {
   var found = List<Text>()
