@@ -82,6 +82,23 @@ test "a --from that's given can't be above --max, even if it's 100" with scenari
   })
 }
 
+type LowRate = Int where 1 <= it <= 200
+
+test "only rates that were given can clash, and the search starts within them" (
+  from: LowRate?,
+  limit: LowRate?,
+) with scenarios {
+  from_option = if from is some(rate) { "--from {rate}" } else { "" }
+  max_option = if limit is some(rate) { "--max {rate}" } else { "" }
+  with_tool(() => {
+    result = run_command("{from_option} {max_option} --duration 1ms deaf")
+    clashes = from is some(first) and limit is some(most) and first > most
+    expect result.exit_code == if clashes { 2 } else { 1 }
+    if clashes { return }
+    expect verdicts(result)[0].starts_with("{from else min(100, limit else 100)} FAIL")
+  })
+}
+
 // Each row's rate, result and number answered, and then its remarks.
 fn verdicts(result: CommandResult) -> List<Text> {
   var found = List<Text>()
