@@ -19,7 +19,7 @@ Failed: 3,625  3,750  4,000
 Recommended: 3,500 requests a second
 ```
 
-Options go before the worker, and whatever follows it is its arguments. `--help` lists them. The exit code is 0 if a rate is recommended, 1 if none passed, 2 for a bad option or a worker that can't be started, and 3 if the report couldn't be written. Ctrl-C stops the worker and prints what's known so far. The summary is also printed if the worker can't be started after the first trial, and the exit code is still 2. Either way, if there were rates left to try, the last line says that the search was cut short.
+Options go before the worker, and whatever follows it is its arguments. `--help` lists them. Without `--from`, the first rate is 100 or `--max`, whichever is lower. The exit code is 0 if a rate is recommended, 1 if none passed, 2 for a bad option or a worker that can't be started, and 3 if the report couldn't be written. Ctrl-C stops the worker and prints what's known so far. The summary is also printed if the worker can't be started after the first trial, and the exit code is still 2. Either way, if there were rates left to try, the last line says that the search was cut short.
 
 ## The worker
 It reads lines such as `17 Ann B12`, which are a request's number and the `--message`. It answers each with a line whose first word is that number, in any order, so `cat` is a worker. **It has to flush its replies,** or they count as late or missing. The timetable begins after `--startup` (500ms), so raise that for a worker that's slow to start. Lines that it prints before then are read, and answer nothing.

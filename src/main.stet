@@ -18,8 +18,9 @@ import ./worker { CannotStart }
 data Options {
   worker: cli.Setting,  // the program to test
   arguments: cli.Rest,  // its arguments
-  message: Message?,  // text to send after each request's number
-  from: Rate = 100,  // the first rate to try, in requests a second
+  message: Message?,    // text to send after each request's number
+  // the first rate to try, in requests a second; by default 100 or --max, whichever is lower
+  from: Rate?,
   max: Rate = 1_000_000,  // the fastest rate to try
   precision: Precision = 5,  // stop when a failure is within this percent of a pass
   duration: Length = 5s,  // how long each trial's timetable lasts
@@ -28,7 +29,7 @@ data Options {
   startup: Pause = 500ms,  // time for the worker to start, before the first request
   drain: Pause = 1s,  // time for late replies, after the timetable and --max-delay
   grace: Pause = 1s,  // time for the worker to exit, before SIGTERM and again before SIGKILL
-} where from <= max, "--from is above --max"
+} where (from else max) <= max, "--from is above --max"
 
 Options is cli.Cli {
   worker as "WORKER",
@@ -58,7 +59,7 @@ claim before report.summary(search) {
 claim before report.summary(search) {
   any cli.read<Options> returned options {
     (search.range.first, search.range.max, search.range.precision)
-      == (options.from, options.max, options.precision)
+      == (options.from else min(100, options.max), options.max, options.precision)
   }
 }
 
@@ -144,8 +145,8 @@ fn run(options: Options) -> u8 {
   claim after report.summary returned _ { print called }
 
   command = exec.any_program(options.worker.setting(), options.arguments.texts())
-  range = Range { first: options.from, max: options.max, precision: options.precision }
-  var search = Search(range)
+  first = options.from else min(100, options.max)
+  var search = Search(Range { first, max: options.max, precision: options.precision })
   find_limit(command, options.plan(), edit search) catch CannotStart(why) {
     // The worker is what has to be mended, so a summary that can't be written doesn't hide that.
     if not search.outcomes.is_empty() {
