@@ -1,20 +1,12 @@
 # Notes
 
-## Open questions about the spec
-1. **Should a failure that may be breakrate's own always say so?** Today the remark goes by the rule below, which misses three cases. Each can make the recommended rate too low. The alternative is to wake several times in each `--max-delay` to look for stalls, and to show any lag that's big enough to make the backlog grow.
-   - A stall that's over before the next request is due. At 1 a second, a stall of 600ms made a worker that takes 80ms `slow`.
-   - A stall while the pipe is full.
-   - A rate that's beyond breakrate, under a lax `--max-delay`. With 5s and a 4,000-byte message, `cat` failed 400,000 a second for `backlog growing` alone.
-2. **Should a trial that's too short for the backlog rule say so?** Today only README.md gives the limits. With `--max-delay 5s`, a worker that can do 1.5 a second passes 2, which is then recommended. With `--max-delay 3s`, one pause of 1.6s near the end fails a worker that keeps up. The alternative is a remark, or a longer trial, when there are few requests or the delays are long.
-3. **Should a trial give up when too many requests are unanswered?** Today it keeps each, at about 30 bytes, so a worker that dropped 20 million cost 580 MB, and a long trial could run out of memory. The alternative is to end it at a limit, and count the rest as unsent.
-
 ## Rules that must always hold
 1. Delay is measured from when a request was due, even if a full pipe held it back.
 2. Every request is counted once, as answered, unanswered or unsent, and nothing that's read after a trial ends can help its rate pass.
 3. The recommended rate is one that was tried and passed, and nothing slower has failed.
 4. A rate never passes with a reply missing, too many replies late or a backlog that keeps growing. A worker that falls steadily further behind fails even while every reply is on time, and a backlog that only wobbles about one level doesn't fail a rate. README.md gives the rule that tells them apart, and its limits.
 5. The timetable is fixed: no request goes early, and a slow worker doesn't move it.
-6. Each trial has a fresh worker, and no worker can hang the search or outlive it. One that won't read gets SIGTERM no later than one that does.
+6. Each trial has a fresh worker, and no worker can hang the search or outlive it. One that won't read gets SIGTERM when its `--grace` is up, even with a request unfinished.
 7. A worker's input never ends partway through a request, unless its row says so or the worker went away first.
 
 ## Other rules

@@ -37,7 +37,11 @@ The `worker` column says how the worker ended. After a trial its input is closed
 
 If a trial ends or is interrupted when the pipe has taken only part of a request, the worker is given the rest of that one before its input is closed. That time comes out of its `--grace`. The request is then unanswered, and a reply to it counts as nothing. If the grace runs out first, the request is unsent, and the row's last remark is `last request cut off`. A worker that exits or closes its input before then doesn't get that remark.
 
-A row that says `breakrate itself fell … behind` may not be the worker's fault: the machine stalled, or the rate was beyond this program. Not every stall is noticed, so use a quiet machine. The program fed `cat` about ten million requests a second on a four-core machine.
+A row that says `breakrate itself fell … behind` may not be the worker's fault: the machine stalled, or the rate was beyond this program. The program fed `cat` about ten million requests a second on a four-core machine.
+
+Three kinds of breakrate's own slowness can fail a rate with no such remark: a stall that's over before the next request is due, a stall while the pipe is full, and a rate that's beyond breakrate when `--max-delay` is so lax that only the backlog fails it. Each can make the recommended rate too low, so use a quiet machine.
+
+Each unanswered request takes about 30 bytes of memory until its trial ends, and there's no limit on them. A worker that dropped 20 million cost 580 MB, so a long, fast trial can run out of memory.
 
 ## The backlog rule
 The backlog is the requests that are due and have no reply. It's *watched* from the first reply, or from halfway through the timetable if that's sooner, to the timetable's end.
@@ -55,6 +59,8 @@ The `backlog` column shows that lowest point minus that average, in requests, wi
 | What a slow worker adds to its backlog in 3/8 of the watch is more than the rule's margin plus the backlog's wobble | At 100 a second, 1% too slow if its delays are even, or 10% if they vary by 300ms | A worker that's too slow may pass |
 
 Within the first two limits, a worker that never queues or pauses fails fewer than one trial in 10,000 if its delays are independent and evenly spread. If they're all either very quick or very slow, that's up to about one in 150.
+
+Very few requests or long delays call for a longer `--duration`, and no remark says so. With the default 5s and a lax `--max-delay`, a worker that can do 1.5 a second passes 2, and one pause of 1.6s near the end fails a worker that keeps up.
 
 **If a worker is beyond a limit, or a verdict changes from run to run, raise `--duration`.** Every limit eases with it: real growth adds up, and wobble doesn't. Twice the quickest delay plus fifteen times the delays' range is enough for the first two. To check one rate, give it as both `--from` and `--max`, and read the first row.
 
