@@ -203,11 +203,13 @@ test "a crash isn't shown as our doing, even with no grace" with scenarios {
 
 fn long_message(bytes: Int) -> Text { "--message {"x".repeat(bytes)}" }
 
-// The first row's answered, unanswered and unsent requests.
-fn first_counts(report: Str) -> List<Int> {
-  words = report.lines()[1].replace(",", "").words().list().map(word => word.to_int())
+// A row's answered, unanswered and unsent requests.
+fn counts_in(row: Str) -> List<Int> {
+  words = row.replace(",", "").words().list().map(word => word.to_int())
   words[2..5].map(count => count else panic("it isn't a count"))
 }
+
+fn first_counts(report: Str) -> List<Int> { counts_in(report.lines()[1]) }
 
 test "a worker that's behind when its trial ends reads only whole requests" with scenarios {
   with_tool(() => {
@@ -289,7 +291,7 @@ type Millis = Int where 0 <= it <= 2000
 type WorkMs = Int where 1 <= it <= 200
 type MessageKb = Int where 0 <= it <= 120
 
-// The trial's deadline is 1.1s in, unless the signal comes first.
+// The first trial's deadline is 1.1s in, unless the signal comes first.
 test "however a trial ends, its worker gets whole requests or its row says so" (
   message_kb: MessageKb,
   pause: Millis,
@@ -301,15 +303,21 @@ test "however a trial ends, its worker gets whole requests or its row says so" (
     options = "--from 20 --max 20 --duration 1s --startup 0s --drain 0s --grace {grace}ms"
     process = start_command("{options} {long_message(message_kb * 1000 + 1)} parses {pause} {work}")
     _ = tasks.sleep((signal_at + 1) * 1ms)
-    if process.stdout().is_empty() { process.signal(:int) }
-
+    process.signal(:int)
     expect process.wait_for_exit(1m) is not none
-    row = process.stdout().lines()[1]
-    counts = first_counts(process.stdout())
-    input = Exec.stdin_of(Exec.calls.size - 1)
-    expect counts.sum() == 20 and input.count("\n") == counts[0] + counts[1]
-    expect row.contains("last request cut off") == not (input.is_empty() or input.ends_with("\n"))
-    if not row.contains("stopped") { expect row.contains("exit 0") }
+
+    // The heading and the summary take five lines. Each of the others is a worker's row.
+    lines = process.stdout().lines()
+    workers = Exec.calls.count(words => words[0] == "parses")
+    expect lines.size == workers + 5
+    for index, row in lines[1..=workers] {
+      counts = counts_in(row)
+      input = Exec.stdin_of(Exec.calls.size - workers + index)
+      expect row.trim().starts_with("{counts.sum()} ")
+      expect input.count("\n") == counts[0] + counts[1]
+      expect row.contains("last request cut off") == not (input.is_empty() or input.ends_with("\n"))
+      if not row.contains("stopped") { expect row.contains("exit 0") }
+    }
   })
 }
 
