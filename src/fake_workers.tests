@@ -75,6 +75,7 @@ fn serve(name: Str, count: Int, reply: [u8]) {
   match name {
     "instant" => {}
     "takes-10ms" => { _ = tasks.sleep(10ms) }
+    "starts-cold" => if count <= 20 { _ = tasks.sleep(50ms) }
     "pauses-at-11" => if count == 11 { _ = tasks.sleep(1s) }
     "takes-10ms-and-pauses-at-100" => {
       _ = tasks.sleep(if count == 100 { 310ms } else { 10ms })

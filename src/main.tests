@@ -146,7 +146,30 @@ test "--max-delay and --percentile decide how many replies may be how late" with
     // The pause makes 9 of the 50 replies late.
     expect first_verdict("--from 10 --max 10 --percentile 82 pauses-at-11") == "10 pass 50"
     expect first_verdict("--from 10 --max 10 --percentile 82.001 pauses-at-11")
-      == "10 FAIL 50 (slow)"
+      == "10 FAIL 50 (slow, late only at first)"
+  })
+}
+
+test "a worker that's only slow while it's cold gets a hint, and still fails" with scenarios {
+  with_tool(() => {
+    row = run_command("--from 100 --max 100 --duration 4s starts-cold").stdout.lines()[1]
+    expect row.words().list()[..5] == ["100", "FAIL", "400", "0", "0"]
+    expect row.ends_with("  exit 0  (slow, late only at first)")
+  })
+}
+
+test "there's no hint if the second half is late too, or has no requests" with scenarios {
+  with_tool(() => {
+    expect first_verdict("--from 100 --max 100 --duration 1.5s starts-cold")
+      == "100 FAIL 150 (slow)"
+    expect first_verdict("--from 1 --max 1 --duration 1s --max-delay 1ms takes-10ms")
+      == "1 FAIL 1 (slow)"
+  })
+}
+
+test "there's no hint if a rate has another fault" with scenarios {
+  with_tool(() => {
+    expect first_verdict("--from 10 --max 10 drops-7") == "10 FAIL 49 (replies missing, slow)"
   })
 }
 
@@ -473,7 +496,8 @@ test "a failure that may be our own says so" with scenarios {
     _ = tasks.sleep(1050ms)
     main_host().pause(500ms)
     expect process.wait_for_exit(1m) == 0
-    expect process.stdout().contains("exit 0  (slow, breakrate itself fell 450ms behind)\n")
+    expect process.stdout()
+      .contains("exit 0  (slow, late only at first, breakrate itself fell 450ms behind)\n")
     expect process.stdout().count("breakrate itself") == 1
   })
 }

@@ -10,6 +10,7 @@ pub type Meter {
   pub readonly deadline: Duration,
   pub readonly ledger: Ledger,
   pub readonly on_time: Int = 0,
+  was_late_in_second_half: Bool = false,
   strays: Int = 0,
   delays: Delays,
   backlog: Backlog,
@@ -23,6 +24,8 @@ pub type Meter {
   claim @lines.size == @ledger.answered + @strays + @lines_past_deadline.size
   claim every reply in @replies { @lines.has(reply.number) and reply.read_at <= @deadline }
   claim @on_time == count_within(@replies, @ledger.timetable, @target.max_delay)
+  claim @was_late_in_second_half
+    == (count_late_in_second_half(@replies, @ledger.timetable, @target.max_delay) > 0)
   claim every number: Int {
     count_for(@replies, number)
       == Int(1 <= number <= @ledger.sent and not @ledger.waiting.has(number))
@@ -48,6 +51,20 @@ pub spec fn count_within(replies: [Reply], timetable: Timetable, limit: Duration
   replies.count(
     reply => reply.read_at.micros() - timetable.due_micros(reply.number) <= limit.micros()
   )
+}
+
+// How many of the replies were late for requests that were due at or after halfway.
+spec fn count_late_in_second_half(replies: [Reply], timetable: Timetable, limit: Duration) -> Int {
+  replies.count(reply => {
+    due = timetable.due_micros(reply.number)
+    due * 2 >= timetable.length.micros() and reply.read_at.micros() - due > limit.micros()
+  })
+}
+
+// Requests were due at or after halfway, and none of their replies was late.
+pub spec fn ends_on_time(replies: [Reply], timetable: Timetable, limit: Duration) -> Bool {
+  timetable.due_micros(timetable.total()) * 2 >= timetable.length.micros()
+    and count_late_in_second_half(replies, timetable, limit) == 0
 }
 
 // Every request has its one reply, and enough of them were on time.
@@ -115,7 +132,12 @@ pub fn Meter.record_line(edit self, number: Int?, now: Duration) {
   if now > @deadline {
     @lines_past_deadline = proof_only(@lines_past_deadline + [number])
   } else if number is some(n) and @ledger.record_reply(n, now) is some(delay) {
-    if delay <= @target.max_delay { @on_time += 1 }
+    if delay <= @target.max_delay {
+      @on_time += 1
+    } else if @ledger.timetable.is_in_second_half(now - delay) {
+      @was_late_in_second_half = true
+    }
+
     @replies = proof_only(@replies + [Reply { number: n, read_at: now }])
     @delays.add(delay)
     @backlog.record_reply(now, @ledger.answered)
@@ -135,6 +157,14 @@ pub fn Meter.measurements(self) -> Measurements {
     slowest: @delay_at(100),
     strays: @strays,
   }
+}
+
+// A request with no reply isn't late here, since it fails its trial in another way.
+pub fn Meter.ended_on_time(self) -> Bool {
+  claim result == ends_on_time(@replies, @ledger.timetable, @target.max_delay)
+
+  timetable = @ledger.timetable
+  timetable.is_in_second_half(timetable.due_at(timetable.total())) and not @was_late_in_second_half
 }
 
 fn Meter.delay_at(self, percentile: Percentile) -> Duration? {

@@ -1,6 +1,7 @@
 import random
 import ./backlog { Levels }
 import ./ledger { Counts }
+import ./timetable { Length, Rate }
 import ./verdict { Verdict, judge }
 
 // The four requests are due at 0ms, 250ms, 500ms and 750ms.
@@ -57,6 +58,29 @@ test "a line counts at the deadline, and a microsecond later is neither a reply 
   meter.record_line(none, 2s + 1us)
   expect meter.ledger.counts() == Counts { answered: 1, unanswered: 3, unsent: 0 }
   expect meter.strays == 0
+}
+
+// One request's reply is a microsecond late, and the others are exactly at the limit.
+fn ends_on_time_despite(late: Int, rate: Rate, length: Length) -> Bool {
+  timetable = Timetable { rate, length }
+  var meter = Meter(timetable, Target { percentile: 100, max_delay: 1ms }, deadline: 1h)
+  meter.record_sent(timetable.total())
+  for number in 1..=timetable.total() {
+    meter.record_line(number, timetable.due_at(number) + 1ms + Int(number == late) * 1us)
+  }
+
+  meter.ended_on_time()
+}
+
+// At 4 a second, the third request is due at 500ms. The last two rows have just one request.
+test ends_on_time_despite {
+  2, 4, 1s          => true
+  3, 4, 1s          => false
+  4, 4, 1s          => false
+  3, 4, 1_000_001us => true
+  1, 2, 1s          => true
+  1, 1, 1s          => false
+  1, 1, 1us         => false
 }
 
 // Judges a trial in which every request is answered, the nth at `reply_times[n - 1]`.

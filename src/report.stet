@@ -69,6 +69,7 @@ fn remarks(trial: Trial) -> List<Text> {
   var notes = List<Text>()
   if trial.verdict.has_missing { notes.push("replies missing") }
   if trial.verdict.is_slow { notes.push("slow") }
+  if trial.was_late_only_at_first { notes.push("late only at first") }
   if trial.verdict.is_growing { notes.push("backlog growing") }
   if trial.hung_up { notes.push("hung up early") }
   if trial.own_lag is some(lag) {

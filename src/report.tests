@@ -18,6 +18,7 @@ test "each figure is in its own column, and every remark is shown" {
       strays: 1,
     },
     verdict: Verdict { has_missing: true, is_slow: true, is_growing: false },
+    was_late_only_at_first: false,
     hung_up: true,
     own_lag: 60_001us,
     ending: Ending { status: :exited(4), was_stopped: true, was_cut_off: true },

@@ -42,6 +42,8 @@ pub fn Timetable.due_by(self, time: Duration) -> Int {
   ((time.micros() + 1) * @rate).ceil_div(micros_per_second)
 }
 
+pub fn Timetable.is_in_second_half(self, due: Duration) -> Bool { due * 2 >= @length }
+
 // `due_at` and `due_by` for proofs, in microseconds.
 pub spec fn Timetable.due_micros(self, number: Int) -> Int { (number - 1) * 1_000_000 / @rate }
 

@@ -4,7 +4,7 @@ import tasks
 import ./feeder { Feeder }
 import ./ledger { Counts }
 import ./lines { Message, ends_mid_line, found_in_output, has_reply_to }
-import ./meter { Measurements, Reply, count_within, meets_target, times_of }
+import ./meter { Measurements, Reply, count_within, ends_on_time, meets_target, times_of }
 import ./timetable { Length, Pause, Rate, Timetable }
 import ./verdict { Target, Verdict, judge }
 import ./worker { Ending, Worker, went_away_first }
@@ -26,6 +26,7 @@ pub data Trial {
   rate: Rate,
   measurements: Measurements,
   verdict: Verdict,
+  was_late_only_at_first: Bool,
   hung_up: Bool,
   own_lag: Duration?,
   ending: Ending,
@@ -57,6 +58,13 @@ pub fn run(command: Command, plan: Plan, rate: Rate) -> Trial {
 
   claim if succeeds and result.verdict.passes() {
     meets_target(result.replies, timetable, plan.target)
+  }
+
+  // A cold worker is only blamed if nothing else was wrong, and the second half was on time.
+  claim if succeeds {
+    result.was_late_only_at_first
+      == (result.verdict == Verdict { has_missing: false, is_slow: true, is_growing: false }
+        and ends_on_time(result.replies, timetable, plan.target.max_delay))
   }
 
   // However late we wake, the worker gets no more time than the plan allows.
@@ -145,6 +153,7 @@ pub fn run(command: Command, plan: Plan, rate: Rate) -> Trial {
     rate,
     measurements,
     verdict,
+    was_late_only_at_first: verdict.is_only_slow() and feeder.meter.ended_on_time(),
     hung_up: feeder.hung_up,
     own_lag,
     ending,

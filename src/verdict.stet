@@ -16,6 +16,8 @@ pub data Verdict { has_missing: Bool, is_slow: Bool, is_growing: Bool }
 
 pub fn Verdict.passes(self) -> Bool { not (@has_missing or @is_slow or @is_growing) }
 
+pub fn Verdict.is_only_slow(self) -> Bool { @is_slow and not (@has_missing or @is_growing) }
+
 // The fewest requests that make up `percentile` percent of `total`.
 pub fn share_of(total: Int, percentile: Percentile) -> Int {
   (total * percentile.units).ceil_div(100_000)
