@@ -16,10 +16,12 @@ pub type Feeder {
   pub readonly inbox: Inbox,
   pub readonly lag: Lag,
   pub readonly hung_up: Bool = false,
+  // The number that each line started with, for the lines that earlier feeders read.
+  pub readonly earlier_lines: ProofOnly<List<Int?>> = proof_only([]),
 }
   // The requests that count as sent are those whose newline has been written.
-  claim @meter.ledger.sent == @outbox.written.count_of('\n')
-  claim @outbox.last_added <= @meter.ledger.timetable.due_by(@stopwatch.latest)
+  claim @meter.earlier + @meter.ledger.sent == @outbox.written.count_of('\n')
+  claim @outbox.last_added <= @meter.earlier + @meter.ledger.timetable.due_by(@stopwatch.latest)
   claim every reply in @meter.replies { reply.read_at <= @stopwatch.latest }
   // Nothing that the worker does can move the timetable.
   claim every method { @has_setup_of(old self) }
@@ -29,6 +31,8 @@ spec fn Feeder.has_setup_of(self, other: Feeder) -> Bool {
     and @meter.ledger.timetable == other.meter.ledger.timetable
     and @meter.target == other.meter.target
     and @meter.deadline == other.meter.deadline
+    and @meter.earlier == other.meter.earlier
+    and @earlier_lines == other.earlier_lines
     and @outbox.message == other.outbox.message
 }
 
@@ -41,10 +45,11 @@ pub fn Feeder.new(
   deadline: Duration,
 ) -> Feeder {
   claim result.meter.ledger.timetable == timetable and result.meter.target == target
-  claim result.meter.deadline == deadline
+  claim result.meter.deadline == deadline and result.meter.earlier == 0
   claim last Clock.monotonic returned time and result.stopwatch.start == time + startup
   claim result.outbox.message == message and result.outbox.written.is_empty()
   claim result.meter.lines.is_empty() and result.inbox.unfinished.is_empty()
+  claim result.earlier_lines.is_empty()
 
   Feeder {
     meter: Meter(timetable, target, deadline),
@@ -55,16 +60,43 @@ pub fn Feeder.new(
   }
 }
 
-// The outbox has written just what the worker's input took, and the meter has had each whole line
-// of its output, once and in order.
+// Makes the feeder for the same worker's next timetable, which starts when this one's time is over,
+// or now if that has passed. It keeps this one's place in the worker's input and output, and none
+// of its measurements.
+pub fn Feeder.followed_by(self, timetable: Timetable, deadline: Duration) -> Feeder {
+  proved require @meter.ledger.is_all_answered()
+
+  claim result.meter.ledger.timetable == timetable and result.meter.target == @meter.target
+  claim result.meter.deadline == deadline
+  claim result.meter.earlier == @meter.earlier + @meter.ledger.timetable.total()
+  claim last Clock.monotonic returned time
+    and result.stopwatch.start == max(time, @stopwatch.start + @meter.ledger.timetable.length)
+  claim result.outbox.message == @outbox.message and result.outbox.written == @outbox.written
+  claim result.meter.lines.is_empty() and result.inbox.unfinished == @inbox.unfinished
+  claim result.earlier_lines == @earlier_lines + @meter.lines
+
+  Feeder {
+    meter: Meter(timetable, @meter.target, deadline, earlier: @meter.earlier + @meter.ledger.sent),
+    outbox: @outbox,
+    inbox: @inbox,
+    lag: Lag(),
+    earlier_lines: proof_only(@earlier_lines + @meter.lines),
+    stopwatch: Stopwatch.not_before(@stopwatch.start + @meter.ledger.timetable.length),
+  }
+}
+
+// The outbox has written just what the worker's input took, and each whole line of its output has
+// gone to an earlier feeder's meter or to this one's, once and in order.
 pub spec fn Feeder.agrees_with(self, worker: Worker) -> Bool {
   @outbox.written == worker.written
-    and is_reading_of(worker.output_read, @meter.lines, @inbox.unfinished)
+    and is_reading_of(worker.output_read, @earlier_lines + @meter.lines, @inbox.unfinished)
 }
 
 // The bytes are the start of the lines that are due by `now`.
 spec fn Feeder.are_due(self, bytes: [u8], now: Duration) -> Bool {
-  bytes.is_prefix_of(requests(@outbox.message, @meter.ledger.timetable.due_by(now)))
+  bytes.is_prefix_of(
+    requests(@outbox.message, @meter.earlier + @meter.ledger.timetable.due_by(now))
+  )
 }
 
 // Where the sending stands after a write.
@@ -92,7 +124,7 @@ pub fn Feeder.feed(edit self, edit worker: Worker) {
   // for room in the pipe, or the worker has closed its input.
   claim before Worker.wait(on, limit, wants_room) {
     timetable = old @meter.ledger.timetable
-    sent = on.written.count_of('\n')
+    sent = on.written.count_of('\n') - old @meter.earlier
     last Stopwatch.read returned now
       and now + limit <= old @meter.deadline
       and (wants_room
@@ -116,6 +148,7 @@ pub fn Feeder.feed(edit self, edit worker: Worker) {
   claim never uses Net.write except [Worker.write]
   claim never uses Net.read except [Worker.read]
   claim never uses Stopwatch.new
+  claim never uses Stopwatch.not_before
 
   var chunk = List<u8>()
   while may_go_on() {
@@ -123,7 +156,7 @@ pub fn Feeder.feed(edit self, edit worker: Worker) {
 
     is_open = @receive(edit worker, edit chunk)
     now = @stopwatch.latest
-    if @meter.ledger.answered == @meter.ledger.timetable.total() { return }
+    if @meter.ledger.is_all_answered() { return }
     if not is_open { @hung_up = true }
     if @next_due() is some(due) { @lag.record_next(due, now) }
     @lag.record_deadline(@meter.deadline, now)
@@ -178,7 +211,14 @@ fn Feeder.receive(edit self, edit worker: Worker, edit chunk: List<u8>) -> Bool 
   is_open = worker.read(edit chunk)
   now = @stopwatch.read()
   numbers = @inbox.add(chunk)
-  proof readings_join(before, @meter.lines, middle, chunk, numbers, @inbox.unfinished)
+  proof readings_join(
+    before,
+    @earlier_lines + @meter.lines,
+    middle,
+    chunk,
+    numbers,
+    @inbox.unfinished,
+  )
   for index, number in numbers {
     invariant @meter.lines == old @meter.lines + numbers[..index]
 
@@ -206,7 +246,7 @@ fn Feeder.send_due(edit self, edit worker: Worker) -> Sending {
 
   if @hung_up { return :over }
   now = @stopwatch.latest
-  @outbox.fill(@meter.ledger.timetable.due_by(now))
+  @outbox.fill(@meter.earlier + @meter.ledger.timetable.due_by(now))
   if not @outbox.bytes.is_empty() {
     written = worker.write(@outbox.bytes) else {
       @hung_up = true

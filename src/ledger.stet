@@ -53,6 +53,8 @@ pub fn Ledger.record_reply(edit self, number: Int, now: Duration) -> Duration? {
   now - @timetable.due_at(number)
 }
 
+pub fn Ledger.is_all_answered(self) -> Bool { @answered == @timetable.total() }
+
 pub fn Ledger.counts(self) -> Counts {
   claim result.answered + result.unanswered + result.unsent == @timetable.total()
   claim result.answered == @answered and result.unanswered == @waiting.size and result.unsent >= 0

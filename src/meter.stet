@@ -1,4 +1,4 @@
-// Takes all of a trial's measurements, from the requests that go out and the lines that come back.
+// Takes one timetable's measurements, from the requests that go out and the lines that come back.
 import ./backlog { Backlog }
 import ./delays { Delays }
 import ./ledger { Ledger }
@@ -8,6 +8,9 @@ import ./verdict { Evidence, Percentile, Target, share_of }
 pub type Meter {
   pub readonly target: Target,
   pub readonly deadline: Duration,
+  // How many requests the worker had before this timetable. The numbers in its lines go on from
+  // there, while those in the ledger and in each Reply start at 1.
+  pub readonly earlier: Size,
   pub readonly ledger: Ledger,
   pub readonly on_time: Int = 0,
   was_late_in_second_half: Bool = false,
@@ -22,7 +25,9 @@ pub type Meter {
   claim 0 <= @on_time <= @ledger.answered
   claim @replies.size == @ledger.answered
   claim @lines.size == @ledger.answered + @strays + @lines_past_deadline.size
-  claim every reply in @replies { @lines.has(reply.number) and reply.read_at <= @deadline }
+  claim every reply in @replies {
+    @lines.has(@earlier + reply.number) and reply.read_at <= @deadline
+  }
   claim @on_time == count_within(@replies, @ledger.timetable, @target.max_delay)
   claim @was_late_in_second_half
     == (count_late_in_second_half(@replies, @ledger.timetable, @target.max_delay) > 0)
@@ -36,6 +41,7 @@ pub type Meter {
     @ledger.timetable == old @ledger.timetable
       and @target == old @target
       and @deadline == old @deadline
+      and @earlier == old @earlier
   }
 
 pub data Reply { number: Int, read_at: Duration }
@@ -85,13 +91,19 @@ pub data Measurements {
   strays: Int,
 }
 
-pub fn Meter.new(timetable: Timetable, target: Target, deadline: Duration) -> Meter {
+pub fn Meter.new(
+  timetable: Timetable,
+  target: Target,
+  deadline: Duration,
+  earlier: Size = 0,
+) -> Meter {
   claim result.ledger.timetable == timetable and result.target == target and result.ledger.sent == 0
-  claim result.deadline == deadline and result.lines.is_empty()
+  claim result.deadline == deadline and result.earlier == earlier and result.lines.is_empty()
 
   Meter {
     target,
     deadline,
+    earlier,
     ledger: Ledger(timetable),
     delays: Delays(),
     backlog: Backlog(timetable),
@@ -113,32 +125,38 @@ pub fn Meter.record_line(edit self, number: Int?, now: Duration) {
   proved require every reply in @replies { reply.read_at <= now }
 
   claim @replies
-    == if now <= @deadline and number is some(n) and (old @ledger).waiting.has(n) {
-      old @replies + [Reply { number: n, read_at: now }]
-    } else {
-      old @replies
-    }
+    == if now <= @deadline
+        and number is some(n)
+        and n > @earlier
+        and (old @ledger).waiting.has(n - @earlier) {
+          old @replies + [Reply { number: n - @earlier, read_at: now }]
+        } else {
+          old @replies
+        }
 
   claim @ledger.sent == old @ledger.sent and @lines == old @lines + [number]
   claim @on_time
     == old @on_time + Int(
       now <= @deadline
         and number is some(n)
-        and (old @ledger).waiting.has(n)
-        and now - @ledger.timetable.due_at(n) <= @target.max_delay
+        and n > @earlier
+        and (old @ledger).waiting.has(n - @earlier)
+        and now - @ledger.timetable.due_at(n - @earlier) <= @target.max_delay
     )
 
   @lines = proof_only(@lines + [number])
   if now > @deadline {
     @lines_past_deadline = proof_only(@lines_past_deadline + [number])
-  } else if number is some(n) and @ledger.record_reply(n, now) is some(delay) {
+  } else if number is some(n)
+      and n > @earlier
+      and @ledger.record_reply(n - @earlier, now) is some(delay) {
     if delay <= @target.max_delay {
       @on_time += 1
     } else if @ledger.timetable.is_in_second_half(now - delay) {
       @was_late_in_second_half = true
     }
 
-    @replies = proof_only(@replies + [Reply { number: n, read_at: now }])
+    @replies = proof_only(@replies + [Reply { number: n - @earlier, read_at: now }])
     @delays.add(delay)
     @backlog.record_reply(now, @ledger.answered)
   } else {

@@ -60,6 +60,15 @@ test "a line counts at the deadline, and a microsecond later is neither a reply 
   expect meter.strays == 0
 }
 
+test "after earlier requests, the numbers go on from theirs, and a reply to one is a stray" {
+  target = Target { percentile: 100, max_delay: 100ms }
+  var meter = Meter(Timetable { rate: 2, length: 1s }, target, deadline: 2s, earlier: 10)
+  meter.record_sent(2)
+  for number in [1, 10, 13, Int.min_value(), 12] { meter.record_line(number, 507ms) }
+  expect meter.ledger.counts() == Counts { answered: 1, unanswered: 1, unsent: 0 }
+  expect meter.measurements().median == 7ms and meter.strays == 4
+}
+
 // One request's reply is a microsecond late, and the others are exactly at the limit.
 fn ends_on_time_despite(late: Int, rate: Rate, length: Length) -> Bool {
   timetable = Timetable { rate, length }

@@ -1,4 +1,4 @@
-// A trial's own time, which is 0 when its first request is due, and negative before that.
+// A timetable's own time, which is 0 when its first request is due, and negative before that.
 
 pub type Stopwatch { pub readonly start: MonotonicTime, pub readonly latest: Duration }
   claim every method { @start == old @start and @latest >= old @latest }
@@ -11,6 +11,17 @@ pub fn Stopwatch.new(lead: Duration) -> Stopwatch {
 
   now = Clock.monotonic()
   start = now + lead
+  Stopwatch { start, latest: now - start }
+}
+
+// It reaches 0 at `earliest`, or now if that has passed.
+pub fn Stopwatch.not_before(earliest: MonotonicTime) -> Stopwatch {
+  claim last Clock.monotonic returned time
+    and result.start == max(time, earliest)
+    and result.latest == time - result.start
+
+  now = Clock.monotonic()
+  start = max(now, earliest)
   Stopwatch { start, latest: now - start }
 }
 

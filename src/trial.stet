@@ -138,7 +138,12 @@ pub fn run(command: Command, plan: Plan, rate: Rate) -> Trial {
 
   feeder.feed(edit worker)
   prove every reply in feeder.meter.replies { has_reply_to(worker.output_read, reply.number) } by {
-    found_in_output(worker.output_read, feeder.meter.lines, feeder.inbox.unfinished, reply.number)
+    found_in_output(
+      worker.output_read,
+      feeder.earlier_lines + feeder.meter.lines,
+      feeder.inbox.unfinished,
+      reply.number,
+    )
   }
 
   ending = feeder.finish(edit worker, plan.grace)
