@@ -10,6 +10,7 @@ test "each figure is in its own column, and every remark is shown" {
   backlog = Levels { early_average: 12, late_lowest: 5 }
   trial = Trial {
     rate: 2000,
+    warmup: none,
     measurements: Measurements {
       evidence: Evidence { counts, on_time: 9000, backlog },
       median: 1ms,

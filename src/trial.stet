@@ -1,29 +1,38 @@
-// Runs one trial: starts a worker, feeds it at one rate, and stops it.
+// Runs one trial: starts a worker, warms it up if the plan says so, feeds it at one rate, and stops
+// it.
 import clock { Timer }
 import tasks
 import ./feeder { Feeder }
 import ./ledger { Counts }
 import ./lines { Message, ends_mid_line, found_in_output, has_reply_to }
-import ./meter { Measurements, Reply, count_within, ends_on_time, meets_target, times_of }
+import ./meter { Measurements, Meter, Reply, count_within, ends_on_time, meets_target, times_of }
 import ./timetable { Length, Pause, Rate, Timetable }
 import ./verdict { Target, Verdict, judge }
+import ./warmup { Warmup, WarmupResult }
 import ./worker { Ending, Worker, went_away_first }
 
-// What all the trials have in common. `startup` comes before the timetable, and `drain` after the
-// last reply would be late. `grace` is for `Worker.finish`.
+// What all the trials have in common. `startup` comes before the first request, and `drain` after
+// the last reply would be late. `grace` is for `Worker.finish`.
 pub data Plan {
   length: Length,
   target: Target,
   message: Message?,
   startup: Pause,
+  warmup: Warmup? = none,
   drain: Pause,
   grace: Pause,
 }
 
+fn Plan.timetable(self, rate: Rate) -> Timetable { Timetable { rate, length: @length } }
+
+fn Plan.deadline(self) -> Duration { @length + @target.max_delay + @drain }
+
 // `hung_up` means that the worker closed one of its pipes while it still had requests to answer.
-// `own_lag` is how far we fell behind the timetable ourselves, if that was enough to matter.
+// `own_lag` is how far we fell behind the timetable ourselves, or behind the warm-up if that's
+// unfinished, if it was enough to matter.
 pub data Trial {
   rate: Rate,
+  warmup: WarmupResult?,
   measurements: Measurements,
   verdict: Verdict,
   was_late_only_at_first: Bool,
@@ -34,7 +43,7 @@ pub data Trial {
 }
 
 // The task was canceled, so the trial says nothing about its rate. Its worker has been stopped.
-pub data Interrupted { rate: Rate, counts: Counts, ending: Ending }
+pub data Interrupted { rate: Rate, warmup: WarmupResult?, counts: Counts, ending: Ending }
 
 pub fn run(command: Command, plan: Plan, rate: Rate) -> Trial {
   claim if succeeds { result.rate == rate }
@@ -128,40 +137,84 @@ pub fn run(command: Command, plan: Plan, rate: Rate) -> Trial {
 
   // A cancel here would look like a worker that can't be started.
   var worker = tasks.uncanceled(forever, () => Worker.start(command))
-  var feeder = Feeder(
-    Timetable { rate, length: plan.length },
-    plan.target,
-    plan.message,
-    plan.startup,
-    deadline: plan.length + plan.target.max_delay + plan.drain,
-  )
+  var warmer = warm_up(edit worker, plan, rate)
+  if edit warmer is some(cold) and not cold.meter.ledger.is_all_answered() {
+    ending = cold.finish(edit worker, plan.grace)
+
+    // The timetable never begins, so the rate fails with all of its requests unsent.
+    unused = Meter(plan.timetable(rate), plan.target, plan.deadline())
+    return conclude(plan, result_of(cold), unused, cold, ending)
+  }
+
+  var feeder = if warmer is some(warm) {
+    warm.followed_by(plan.timetable(rate), plan.deadline())
+  } else {
+    Feeder(plan.timetable(rate), plan.target, plan.message, plan.startup, plan.deadline())
+  }
 
   feeder.feed(edit worker)
-  prove every reply in feeder.meter.replies { has_reply_to(worker.output_read, reply.number) } by {
+  prove every reply in feeder.meter.replies {
+    has_reply_to(worker.output_read, feeder.meter.earlier + reply.number)
+  } by {
     found_in_output(
       worker.output_read,
       feeder.earlier_lines + feeder.meter.lines,
       feeder.inbox.unfinished,
-      reply.number,
+      feeder.meter.earlier + reply.number,
     )
   }
 
   ending = feeder.finish(edit worker, plan.grace)
+  conclude(plan, warmer.map(warm => result_of(warm)), feeder.meter, feeder, ending)
+}
+
+// Feeds the worker the plan's warm-up, if there is one, and returns its feeder.
+fn warm_up(edit worker: Worker, plan: Plan, rate: Rate) -> Feeder? {
+  warmup = try plan.warmup
+  var feeder = Feeder(
+    warmup.timetable(rate),
+    plan.target,
+    plan.message,
+    plan.startup,
+    deadline: warmup.length + warmup.settle,
+  )
+
+  feeder.feed(edit worker)
+  feeder
+}
+
+fn result_of(warmer: Feeder) -> WarmupResult {
+  WarmupResult {
+    rate: warmer.meter.ledger.timetable.rate,
+    measurements: warmer.meter.measurements(),
+  }
+}
+
+// Judges the trial's `meter`. `last_feeder` is the warm-up's if that's unfinished.
+fn conclude(
+  plan: Plan,
+  warmup: WarmupResult?,
+  meter: Meter,
+  last_feeder: Feeder,
+  ending: Ending,
+) -> Trial {
+  rate = meter.ledger.timetable.rate
   if tasks.is_canceled() {
-    fail Interrupted { rate, counts: feeder.meter.ledger.counts(), ending }
+    fail Interrupted { rate, warmup, counts: meter.ledger.counts(), ending }
   }
 
-  measurements = feeder.meter.measurements()
+  measurements = meter.measurements()
   verdict = judge(measurements.evidence, plan.target.percentile)
-  own_lag = if feeder.lag.worst > plan.target.max_delay / 2 { some(feeder.lag.worst) } else { none }
+  lag = last_feeder.lag.worst
   Trial {
     rate,
+    warmup,
     measurements,
     verdict,
-    was_late_only_at_first: verdict.is_only_slow() and feeder.meter.ended_on_time(),
-    hung_up: feeder.hung_up,
-    own_lag,
+    was_late_only_at_first: verdict.is_only_slow() and meter.ended_on_time(),
+    hung_up: last_feeder.hung_up,
+    own_lag: if lag > plan.target.max_delay / 2 { some(lag) } else { none },
     ending,
-    replies: feeder.meter.replies,
+    replies: meter.replies,
   }
 }

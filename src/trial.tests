@@ -164,6 +164,46 @@ test "what a worker does in the startup changes only the count of strays" (
   expect trial_after_log(log, load * 1ms).measurements == Measurements { ..quiet, strays: lines }
 }
 
+// Its 50 requests are due in the first 500ms, and its deadline is at 1.5s.
+const warmed = Plan { ..plain, warmup: Warmup { length: 500ms, rate: 100, settle: 1s } }
+
+fn Trial.warmed(self) -> Measurements { (@warmup else panic("it had no warm-up")).measurements }
+
+// The worker catches up 1s into the warm-up. Its 20th request was due at 190ms.
+test "a cold worker's delays stay in its warm-up, and the timetable waits for it" with scenarios {
+  with_workers(() => {
+    start = Clock.monotonic()
+    trial = trial_of("starts-cold", 10, warmed)
+    expect Clock.monotonic() - start == 500ms + 1s + 1900ms
+    expect trial.warmed().evidence.counts == Counts { answered: 50, unanswered: 0, unsent: 0 }
+    expect trial.warmed().slowest == 810ms
+    expect trial.measurements == trial_of("instant", 10).measurements and trial.verdict.passes()
+  })
+}
+
+test "a reply that's missing after the settling fails the rate, with nothing more sent"
+    with scenarios {
+  with_workers(() => {
+    start = Clock.monotonic()
+    trial = trial_of("drops-7", 10, warmed)
+    expect Clock.monotonic() - start == 500ms + 500ms + 1s
+    expect trial.warmed().evidence.counts == Counts { answered: 49, unanswered: 1, unsent: 0 }
+    expect trial.counts() == Counts { answered: 0, unanswered: 0, unsent: 20 }
+    expect not trial.verdict.passes() and Exec.stdin_of(Exec.calls.size - 1).count("\n") == 50
+  })
+}
+
+// The pause is from 100ms to 1.1s, so the pipe is still full when the warm-up's time is over.
+test "overdue requests are sent while the worker settles, up to the deadline" with scenarios {
+  settle = each(599ms, 601ms)
+  with_workers(() => {
+    plan = Plan { ..bulky, warmup: Warmup { length: 500ms, rate: 100, settle } }
+    trial = trial_of("pauses-at-11", 10, plan)
+    expect trial.warmed().evidence.counts.answered == if settle == 601ms { 50 } else { 10 }
+    expect trial.verdict.passes() == (settle == 601ms)
+  })
+}
+
 type ModestRate = Int where 1 <= it <= 250
 
 // The model is one server with a queue. The simulated clock ticks in milliseconds, so a request
