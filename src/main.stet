@@ -121,11 +121,11 @@ fn find_limit(command: Command, plan: Plan, edit search: Search) {
     // The heading comes with the first row, so that nothing is printed if no worker can start.
     heading = if search.outcomes.is_empty() { "{report.heading(plan.target)}\n" } else { "" }
     done = trial.run(command, plan, rate) catch Interrupted(partial) {
-      print(heading + report.interrupted_row(partial))
+      print(heading + report.interrupted_rows(partial))
       break
     }
 
-    print(heading + report.row(done))
+    print(heading + report.rows(done))
     search.record(Outcome { rate, passed: done.verdict.passes() })
   }
 }

@@ -1,8 +1,11 @@
-// The text of the report: a row for each trial as it ends, and then a summary.
+// The text of the report: a row for each trial and warm-up as the trial ends, and then a summary.
 import unix
+import ./ledger { Counts }
+import ./meter { Measurements }
 import ./search { Search }
 import ./trial { Interrupted, Trial }
 import ./verdict { Target }
+import ./warmup { WarmupResult }
 import ./worker { Ending }
 
 pub fn heading(target: Target) -> Text {
@@ -11,41 +14,52 @@ pub fn heading(target: Target) -> Text {
   line(figures, "worker")
 }
 
-pub fn row(trial: Trial) -> Text {
+// The trial's row, under its warm-up's if it had one.
+pub fn rows(trial: Trial) -> Text {
+  warmup = trial.warmup else return row(trial)
+  "{warmup_row(warmup, delay_figures(warmup.measurements))}\n{row(trial)}"
+}
+
+pub fn interrupted_rows(trial: Interrupted) -> Text {
+  figures = leading_figures(trial.rate, "-", trial.counts) + blanks(4)
+  own = line(figures, last_column(trial.ending, ["interrupted"]))
+  warmup = trial.warmup else return own
+  "{warmup_row(warmup, blanks(3))}\n{own}"
+}
+
+fn warmup_row(warmup: WarmupResult, delays: [Text]) -> Text {
+  columns(leading_figures(warmup.rate, "warmup", warmup.measurements.evidence.counts) + delays)
+}
+
+fn row(trial: Trial) -> Text {
   measured = trial.measurements
-  counts = measured.evidence.counts
-  growth = measured.evidence.backlog.rise()
-  figures: [Text; 9] = [
-    trial.rate.with_commas(),
-    if trial.verdict.passes() { "pass" } else { "FAIL" },
-    counts.answered.with_commas(),
-    counts.unanswered.with_commas(),
-    counts.unsent.with_commas(),
-    delay_text(measured.median),
-    delay_text(measured.tail),
-    delay_text(measured.slowest),
-    (if growth < 0 { "" } else { "+" }) + growth.with_commas(),
-  ]
+  result = if trial.verdict.passes() { "pass" } else { "FAIL" }
+  figures = leading_figures(trial.rate, result, measured.evidence.counts)
+    + if trial.has_begun() { delay_figures(measured) + [backlog_text(measured)] } else { blanks(4) }
 
   line(figures, last_column(trial.ending, remarks(trial)))
 }
 
-pub fn interrupted_row(trial: Interrupted) -> Text {
-  counts = trial.counts
-  figures: [Text; 9] = [
-    trial.rate.with_commas(),
-    "-",
+fn leading_figures(rate: Int, result: Str, counts: Counts) -> List<Text> {
+  [
+    rate.with_commas(),
+    result,
     counts.answered.with_commas(),
     counts.unanswered.with_commas(),
     counts.unsent.with_commas(),
-    "-",
-    "-",
-    "-",
-    "-",
   ]
-
-  line(figures, last_column(trial.ending, ["interrupted"]))
 }
+
+fn delay_figures(measured: Measurements) -> List<Text> {
+  [delay_text(measured.median), delay_text(measured.tail), delay_text(measured.slowest)]
+}
+
+fn backlog_text(measured: Measurements) -> Text {
+  growth = measured.evidence.backlog.rise()
+  (if growth < 0 { "" } else { "+" }) + growth.with_commas()
+}
+
+fn blanks(count: Size) -> List<Text> { List.filled(count, "-") }
 
 fn last_column(ending: Ending, take notes: List<Text>) -> Text {
   if ending.was_cut_off { notes.push("last request cut off") }
@@ -55,31 +69,35 @@ fn last_column(ending: Ending, take notes: List<Text>) -> Text {
 // Rows are printed as they come, so the columns can't be fitted to them.
 const widths = [10, 6, 10, 10, 10, 7, 7, 7, 10]
 
-fn line(figures: [Text], rest: Str) -> Text {
-  var text = ""
-  for column, figure in figures { text.add("{figure.pad_start(widths[column])} ") }
-  "{text} {rest}"
+fn columns(figures: [Text]) -> Text {
+  List.filled_by(figures.size, column => figures[column].pad_start(widths[column])).join(" ")
 }
+
+fn line(figures: [Text], rest: Str) -> Text { "{columns(figures)}  {rest}" }
 
 fn delay_text(delay: Duration?) -> Text {
   if delay is some(time) { "{time}" } else { "never" }
 }
 
-fn remarks(trial: Trial) -> List<Text> {
+fn faults(trial: Trial) -> List<Text> {
+  if not trial.has_begun() { return ["warm-up unfinished"] }
   var notes = List<Text>()
   if trial.verdict.has_missing { notes.push("replies missing") }
   if trial.verdict.is_slow { notes.push("slow") }
   if trial.was_late_only_at_first { notes.push("late only at first") }
   if trial.verdict.is_growing { notes.push("backlog growing") }
+  notes
+}
+
+fn remarks(trial: Trial) -> List<Text> {
+  var notes = faults(trial)
   if trial.hung_up { notes.push("hung up early") }
   if trial.own_lag is some(lag) {
     notes.push("breakrate itself fell {lag.round_up(1ms)} behind")
   }
 
-  if trial.measurements.strays > 0 {
-    notes.push(trial.measurements.strays.with_noun("stray line"))
-  }
-
+  strays = trial.measurements.strays + (trial.warmup?.measurements.strays else 0)
+  if strays > 0 { notes.push(strays.with_noun("stray line")) }
   notes
 }
 

@@ -42,6 +42,12 @@ pub data Trial {
   replies: ProofOnly<List<Reply>>,
 }
 
+// Whether its timetable began, as it does unless its warm-up is unfinished.
+pub fn Trial.has_begun(self) -> Bool {
+  warmup = @warmup else return true
+  warmup.is_finished()
+}
+
 // The task was canceled, so the trial says nothing about its rate. Its worker has been stopped.
 pub data Interrupted { rate: Rate, warmup: WarmupResult?, counts: Counts, ending: Ending }
 
