@@ -23,8 +23,8 @@ pub fn play(name: Str) -> u8 {
   io.each_stdin_line(line => {
     count += 1
     serve(name, count, concat([line, "\n"]))
-  }) catch _ {
-    return 3
+  }) catch e {
+    return if e is Crash(crash) { crash.code } else { 3 }
   }
 
   0
@@ -69,7 +69,7 @@ fn parse() -> u8 {
   if unread.is_empty() { 0 } else { 1 }
 }
 
-type Crash {}
+type Crash { code: u8 }
 
 fn serve(name: Str, count: Int, reply: [u8]) {
   match name {
@@ -91,8 +91,11 @@ fn serve(name: Str, count: Int, reply: [u8]) {
 
       return
     }
+    "drops-3" => if count == 3 { return }
     "drops-7" => if count == 7 { return }
-    "crashes-at-7" => if count == 7 { fail Crash {} }
+    "crashes-at-5" => if count == 5 { fail Crash { code: 7 } }
+    "crashes-at-7" => if count == 7 { fail Crash { code: 3 } }
+    "repeats-1-at-11" => if count == 11 { io.write_stdout("1\n") }
     "stutters" => return io.write_stdout(concat(["working\n", reply, reply]))
     else => panic("there's no such worker")
   }

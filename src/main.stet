@@ -11,6 +11,7 @@ import ./search { Outcome, Precision, Range, Search }
 import ./timetable { Length, Pause, Rate, Timetable }
 import ./trial { Interrupted, Plan }
 import ./verdict { Percentile, Target }
+import ./warmup { Warmup }
 import ./worker { CannotStart }
 
 // Finds the fastest rate of requests that a worker can sustain. The worker reads numbered lines,
@@ -27,9 +28,15 @@ data Options {
   max_delay: Length = 100ms,  // a reply is late this long after its request was due
   percentile: Percentile = 99,  // the percent of replies that have to be on time
   startup: Pause = 500ms,  // time for the worker to start, before the first request
+  warmup: Length?,  // how long to feed each worker before its trial; by default not at all
+  warmup_rate: Rate?,  // the warm-up's rate; by default the trial's own
+  settle: Pause?,  // time for the worker to catch up after the warm-up; by default 10s
   drain: Pause = 1s,  // time for late replies, after the timetable and --max-delay
   grace: Pause = 1s,  // time for the worker to exit, before SIGTERM and again before SIGKILL
-} where (from else max) <= max, "--from is above --max"
+}
+  where (from else max) <= max, "--from is above --max",
+    warmup_rate is none or warmup is not none, "--warmup-rate needs --warmup",
+    settle is none or warmup is not none, "--settle needs --warmup"
 
 Options is cli.Cli {
   worker as "WORKER",
@@ -38,12 +45,13 @@ Options is cli.Cli {
   from as "--from RATE",
   max as "--max RATE",
   precision as "--precision PERCENT",
-  percentile as "--percentile PERCENT"
+  percentile as "--percentile PERCENT",
+  warmup_rate as "--warmup-rate RATE"
 }
 
 // The rate that's summed up as recommended had a trial that met the command line's own target:
 // each request of --duration was answered, and --percentile of them within --max-delay.
-claim before report.summary(search) {
+claim before report.summary(search, _) {
   any cli.read<Options> returned options {
     if search.recommended() is some(rate) {
       timetable = Timetable { rate, length: options.duration }
@@ -56,7 +64,7 @@ claim before report.summary(search) {
 }
 
 // The search that's summed up had the command line's range and precision.
-claim before report.summary(search) {
+claim before report.summary(search, _) {
   any cli.read<Options> returned options {
     (search.range.first, search.range.max, search.range.precision)
       == (options.from else min(100, options.max), options.max, options.precision)
@@ -73,12 +81,25 @@ claim before trial.run(_, plan, rate) {
   }
 }
 
+// So does its warm-up.
+claim before trial.run(_, plan, _) {
+  any cli.read<Options> returned options {
+    match (plan.warmup, options.warmup) {
+      (some(warmup), some(length)) => (warmup.length, warmup.rate, warmup.settle)
+        == (length, options.warmup_rate, options.settle else 10s)
+      (none, none) => true
+      else => false
+    }
+  }
+}
+
 fn Options.plan(self) -> Plan {
   Plan {
     length: @duration,
     target: Target { percentile: @percentile, max_delay: @max_delay },
     message: @message,
     startup: @startup,
+    warmup: @warmup.map(length => Warmup { length, rate: @warmup_rate, settle: @settle else 10s }),
     drain: @drain,
     grace: @grace,
   }
@@ -133,7 +154,7 @@ fn find_limit(command: Command, plan: Plan, edit search: Search) {
 // It doesn't buffer, so a slow reader holds us up now, and not during the next trial.
 fn print(text: Str) { tasks.uncanceled(forever, () => io.write_stdout("{text}\n")) }
 
-fn print_summary(search: Search) { print("\n{report.summary(search)}") }
+fn print_summary(search: Search, plan: Plan) { print("\n{report.summary(search, plan.warmup)}") }
 
 fn report_lost_output(why: io.Error) -> u8 {
   io.report(3, "breakrate: the report was cut short: {why}")
@@ -147,16 +168,17 @@ fn run(options: Options) -> u8 {
   command = exec.any_program(options.worker.setting(), options.arguments.texts())
   first = options.from else min(100, options.max)
   var search = Search(Range { first, max: options.max, precision: options.precision })
-  find_limit(command, options.plan(), edit search) catch CannotStart(why) {
+  plan = options.plan()
+  find_limit(command, plan, edit search) catch CannotStart(why) {
     // The worker is what has to be mended, so a summary that can't be written doesn't hide that.
     if not search.outcomes.is_empty() {
-      _ = print_summary(search) catch e { _ = report_lost_output(e) }
+      _ = print_summary(search, plan) catch e { _ = report_lost_output(e) }
     }
 
     fail why
   }
 
-  print_summary(search)
+  print_summary(search, plan)
   if search.recommended() is none { 1 } else { 0 }
 }
 

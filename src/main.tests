@@ -354,6 +354,11 @@ test "a bad command line starts nothing" with scenarios {
     "--percentile 0",
     "--percentile 100.001",
     "--drain=-1s",
+    "--warmup 0s",
+    "--warmup 25h",
+    "--warmup 1s --warmup-rate 0",
+    "--warmup 1s --warmup-rate 100000001",
+    "--warmup 1s --settle=-1s",
     "--message 'two\nlines'",
   )
 
@@ -541,6 +546,139 @@ test "a reply after the deadline is missing, even if we wake too late to stop" w
     expect process.stdout().lines()[1].words().list().join(" ")
       == "11 FAIL 10 1 0 0.455ms 0.819ms never +0 exit 0 "
         + "(replies missing, breakrate itself fell 900ms behind)"
+  })
+}
+
+// The report's lines after its heading, with one space between words.
+fn report_of(stdout: Str) -> List<Text> {
+  stdout.lines()[1..].map(line => line.words().list().join(" "))
+}
+
+test "one worker gets the warm-up and then the trial, and the numbers go on" with scenarios {
+  with_tool(() => {
+    report = """
+          rate/s result   answered unanswered     unsent     p50     p99     max    backlog  worker
+             100 warmup         50          0          0      0s      0s      0s
+             100   pass        100          0          0      0s      0s      0s         +0  exit 0
+
+      Warm-up: 500ms at each trial's rate
+      Passed: 100
+      Failed: none
+      Recommended: 100 requests a second. That's --max, so the limit may be higher.
+      """
+    expect run_command("--from 100 --max 100 --duration 1s --warmup 500ms --message hi instant")
+      == CommandResult { stdout: "{report}\n" }
+    expect Exec.calls.count(words => words == ["instant"]) == 1
+    expect Exec.stdin_of(Exec.calls.size - 1)
+      == List.filled_by(150, index => "{index + 1} hi\n").join("")
+  })
+}
+
+// Request 51 goes 1s after the first, and request 450 another 3.99s later.
+test "a worker that's only slow while it's cold passes after a warm-up" with scenarios {
+  with_tool(() => {
+    start = Clock.monotonic()
+    result = run_command("--from 100 --max 100 --duration 4s --warmup 500ms starts-cold")
+    expect Clock.monotonic() - start == 500ms + 1s + 3990ms
+    expect report_of(result.stdout)[..2]
+      == ["100 warmup 50 0 0 610ms 810ms 810ms", "100 pass 400 0 0 0s 0s 0s +0 exit 0"]
+  })
+}
+
+test "--warmup-rate holds for every trial, and is no part of the search" with scenarios {
+  with_tool(() => {
+    result =
+      run_command("--from 100 --max 200 --duration 1s --warmup 1s --warmup-rate 1000 instant")
+    expect report_of(result.stdout) == [
+      "1,000 warmup 1,000 0 0 0s 0s 0s",
+      "100 pass 100 0 0 0s 0s 0s +0 exit 0",
+      "1,000 warmup 1,000 0 0 0s 0s 0s",
+      "200 pass 200 0 0 0s 0s 0s +0 exit 0",
+      "",
+      "Warm-up: 1s at 1,000 a second",
+      "Passed: 100 200",
+      "Failed: none",
+      "Recommended: 200 requests a second. That's --max, so the limit may be higher.",
+    ]
+  })
+}
+
+const ten_then_two = "--from 1 --max 1 --duration 2s --warmup 1s --warmup-rate 10 --settle 500ms"
+
+test "a dropped warm-up request fails the rate when --settle runs out" with scenarios {
+  with_tool(() => {
+    start = Clock.monotonic()
+    result = run_command("{ten_then_two} drops-3")
+    expect Clock.monotonic() - start == 2s and result.exit_code == 1
+    expect Exec.stdin_of(Exec.calls.size - 1).count("\n") == 10
+    expect report_of(result.stdout) == [
+      "10 warmup 9 1 0 0s never never",
+      "1 FAIL 0 0 2 - - - - exit 0 (warm-up unfinished)",
+      "",
+      "Warm-up: 1s at 10 a second",
+      "Passed: none",
+      "Failed: 1",
+      "No rate passed, so none is recommended.",
+    ]
+  })
+}
+
+test "a crash in the warm-up fails the rate at once" with scenarios {
+  with_tool(() => {
+    start = Clock.monotonic()
+    result = run_command("{ten_then_two} crashes-at-5")
+    expect Clock.monotonic() - start == 900ms
+    expect report_of(result.stdout)[..2] == [
+      "10 warmup 4 1 5 never never never",
+      "1 FAIL 0 0 2 - - - - exit 7 (warm-up unfinished, hung up early)",
+    ]
+  })
+}
+
+test "a second reply to a warm-up request is a stray, even during the trial" with scenarios {
+  with_tool(() => {
+    expect report_of(run_command("{ten_then_two} repeats-1-at-11").stdout)[1]
+      == "1 pass 2 0 0 0s 0s 0s +0 exit 0 (1 stray line)"
+  })
+}
+
+test "a warm-up request that's unfinished when the grace runs out is cut off" with scenarios {
+  with_tool(() => {
+    start = Clock.monotonic()
+    result = run_command(one_huge_request("--warmup 1s --settle 500ms deaf"))
+    expect Clock.monotonic() - start == 3s
+    expect report_of(result.stdout)[..2] == [
+      "1 warmup 0 0 1 never never never",
+      "1 FAIL 0 0 1 - - - - stopped: SIGTERM (warm-up unfinished, last request cut off)",
+    ]
+  })
+}
+
+test "a signal in the warm-up shows both rows" with scenarios {
+  with_tool(() => {
+    process = start_command("--from 100 --max 100 --warmup 10s instant")
+    _ = tasks.sleep(1995ms)
+    process.signal(:int)
+    expect process.wait_for_exit(1s) == 130
+    expect report_of(process.stdout()) == [
+      "100 warmup 150 0 850 - - -",
+      "100 - 0 0 500 - - - - exit 0 (interrupted)",
+      "",
+      "Warm-up: 10s at each trial's rate",
+      "Passed: none",
+      "Failed: none",
+      "No rate passed before the search was cut short, so none is recommended.",
+    ]
+  })
+}
+
+test "--settle and --warmup-rate need --warmup" with scenarios {
+  (option, value) = each(("--settle", "10s"), ("--warmup-rate", "10"))
+  with_tool(() => {
+    result = run_command("{option} {value} instant")
+    expect result.exit_code == 2 and result.stdout == ""
+    expect result.stderr.contains("{option} needs --warmup")
+    expect not Exec.calls.any(words => words == ["instant"])
   })
 }
 

@@ -5,7 +5,7 @@ import ./meter { Measurements }
 import ./search { Search }
 import ./trial { Interrupted, Trial }
 import ./verdict { Target }
-import ./warmup { WarmupResult }
+import ./warmup { Warmup, WarmupResult }
 import ./worker { Ending }
 
 pub fn heading(target: Target) -> Text {
@@ -116,8 +116,20 @@ fn signal_name(number: Int) -> Text {
   "SIG{kind.name.upper_ascii()}"
 }
 
-pub fn summary(search: Search) -> Text {
-  "Passed: {rates(search, passed: true)}\nFailed: {rates(search, passed: false)}\n{advice(search)}"
+pub fn summary(search: Search, warmup: Warmup?) -> Text {
+  tried = "Passed: {rates(search, passed: true)}\nFailed: {rates(search, passed: false)}"
+  "{warmup_line(warmup)}{tried}\n{advice(search)}"
+}
+
+fn warmup_line(given: Warmup?) -> Text {
+  warmup = given else return ""
+  pace = if warmup.rate is some(rate) {
+    "{rate.with_commas()} a second"
+  } else {
+    "each trial's rate"
+  }
+
+  "Warm-up: {warmup.length} at {pace}\n"
 }
 
 fn rates(search: Search, passed: Bool) -> Text {
