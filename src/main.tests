@@ -672,6 +672,70 @@ test "a signal in the warm-up shows both rows" with scenarios {
   })
 }
 
+test "a worker has 10s to settle by default, whatever --max-delay and --drain are" with scenarios {
+  with_tool(() => {
+    start = Clock.monotonic()
+    _ = run_command("--max 1 --warmup 3s --max-delay 1h --drain 1h drops-3")
+    expect Clock.monotonic() - start == 500ms + 3s + 10s
+  })
+}
+
+test "a worker that leaves after its whole warm-up fails in the usual way" with scenarios {
+  with_tool(() => {
+    Exec.register("leaves", Script { steps: [:read_until("1\n"), :stdout("ready\n1\n")], code: 7 })
+    expect verdicts(run_command("--max 1 --duration 1s --warmup 1s leaves"))
+      == ["1 FAIL 0 (replies missing, slow, hung up early, 1 stray line)"]
+  })
+}
+
+// The machine freezes from 1.05s to 1.55s, and the seventh warm-up request is due at 1.1s.
+test "our own lag in a warm-up is shown only if that's unfinished" with scenarios {
+  (worker, ending) = each(
+    ("instant", "  exit 0"),
+    ("drops-3", "  exit 0  (warm-up unfinished, breakrate itself fell 450ms behind)"),
+  )
+
+  with_tool(() => {
+    process = start_command("--max 1 --warmup 2s --warmup-rate 10 {worker}")
+    _ = tasks.sleep(1050ms)
+    main_host().pause(500ms)
+    expect process.wait_for_exit(1m) is not none
+    expect process.stdout().lines()[2].ends_with(ending)
+  })
+}
+
+// The warm-up has four requests, and the trial has one.
+test "however a warm-up ends, each request is in its own row, and the input is whole" (
+  message_kb: MessageKb,
+  pause: Millis,
+  work: WorkMs,
+  settle: Millis,
+  grace: Millis,
+  signal_at: Millis,
+) with scenarios {
+  with_tool(() => {
+    warmup = "--warmup 200ms --warmup-rate 20 --settle {settle}ms"
+    options = "--max 1 --duration 1s --startup 0s --drain 0s {warmup} --grace {grace}ms"
+    process = start_command("{options} {long_message(message_kb * 1000 + 1)} parses {pause} {work}")
+    _ = tasks.sleep((signal_at + 1) * 1ms)
+    process.signal(:int)
+    expect process.wait_for_exit(1m) is not none
+
+    [_, warmup_row, row, ..] = process.stdout().lines() else panic("a row is missing")
+    (warmed, counts) = (counts_in(warmup_row), counts_in(row))
+    expect warmed.sum() == 4 and counts.sum() == 1
+
+    input = Exec.stdin_of(Exec.calls.size - 1)
+    expect input.count("\n") == warmed[0] + warmed[1] + counts[0] + counts[1]
+    expect row.contains("last request cut off") == not (input.is_empty() or input.ends_with("\n"))
+    if warmed[0] < 4 { expect input.lines().size <= 4 and counts == [0, 0, 1] }
+
+    was_interrupted = row.contains("interrupted")
+    expect row.contains("warm-up unfinished") == (warmed[0] < 4 and not was_interrupted)
+    expect warmup_row.words().list().join(" ").ends_with(" - - -") == was_interrupted
+  })
+}
+
 test "--settle and --warmup-rate need --warmup" with scenarios {
   (option, value) = each(("--settle", "10s"), ("--warmup-rate", "10"))
   with_tool(() => {
@@ -684,9 +748,11 @@ test "--settle and --warmup-rate need --warmup" with scenarios {
 
 test "whatever fails, every row adds up, and only a rate that passed is recommended"
     with scenarios {
+  warmup = each("", "--warmup 1s --warmup-rate 2")
   scenarios.run(main, autostart: false, other_programs: name => fake_workers.play(name), () => {
-    result =
-      simulate(() => run_command("--from 4 --max 8 --precision 50 --duration 1s crashes-at-7"))
+    result = simulate(
+      () => run_command("--from 4 --max 8 --precision 50 --duration 1s {warmup} crashes-at-7")
+    )
     var passed = List<Text>()
     for line in result.stdout.lines() {
       match line.words().list() {

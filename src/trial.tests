@@ -227,3 +227,40 @@ test "a trial agrees with a model of a queue" (rate: ModestRate, is_bulky: Bool)
     if rate >= 105 { expect not trial.verdict.passes() }
   })
 }
+
+type WarmupMs = Int where 1 <= it <= 1000
+type SettleMs = Int where 0 <= it <= 1000
+
+// The same queue is empty once its warm-up is answered, so its trial has to go as if it had none.
+// The deadline falls between two ticks, so that no reply ties with it.
+test "a warm-up agrees with that model, and leaves no trace in its trial" (
+  rate: ModestRate,
+  length: WarmupMs,
+  settle: SettleMs,
+  is_bulky: Bool,
+) with scenarios {
+  total = (rate * length).ceil_div(1000)
+  var free_at = 0, answered = 0
+  for index in 0..total {
+    free_at = max(free_at, (index * 1_000_000 / rate).round_up(1000)) + 10_000
+    if free_at <= (length + settle) * 1000 { answered += 1 }
+  }
+
+  with_workers(() => {
+    cold = Plan { ..if is_bulky { bulky } else { plain }, length: 200ms }
+    warmup = Warmup { length: length * 1ms, rate, settle: settle * 1ms + 500us }
+    start = Clock.monotonic()
+    trial = trial_of("takes-10ms", 50, Plan { ..cold, warmup })
+    took = Clock.monotonic() - start
+    counts = trial.warmed().evidence.counts
+    expect counts.answered == answered and counts.unanswered + counts.unsent == total - answered
+    expect trial.has_begun() == (answered == total) and trial.verdict.passes() == trial.has_begun()
+    expect trial.own_lag is none and not trial.hung_up
+    if trial.has_begun() {
+      expect took == 500ms + max(warmup.length, free_at * 1us) + 190ms
+      expect trial.measurements == trial_of("takes-10ms", 50, cold).measurements
+    } else {
+      expect trial.counts() == Counts { answered: 0, unanswered: 0, unsent: 10 }
+    }
+  })
+}
