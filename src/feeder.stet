@@ -2,12 +2,17 @@
 import net { Net }
 import tasks
 import ./lag { Lag }
-import ./lines { Inbox, Message, Outbox, ends_mid_line, is_reading_of, readings_join, requests }
-import ./meter { Meter }
+import ./lines {
+  Inbox, Message, Outbox, ends_mid_line, found_in_output, has_reply_to, is_reading_of,
+  readings_join, requests,
+}
+import ./meter { Meter, count_for }
 import ./stopwatch { Stopwatch }
 import ./timetable { Pause, Timetable }
 import ./verdict { Target }
 import ./worker { Ending, Worker }
+
+part proofs/feeder
 
 pub type Feeder {
   pub readonly stopwatch: Stopwatch,
@@ -45,7 +50,9 @@ pub fn Feeder.new(
   deadline: Duration,
 ) -> Feeder {
   claim result.meter.ledger.timetable == timetable and result.meter.target == target
-  claim result.meter.deadline == deadline and result.meter.earlier == 0
+  claim result.meter.deadline == deadline
+    and result.meter.ledger.sent == 0
+    and result.meter.earlier == 0
   claim last Clock.monotonic returned time and result.stopwatch.start == time + startup
   claim result.outbox.message == message and result.outbox.written.is_empty()
   claim result.meter.lines.is_empty() and result.inbox.unfinished.is_empty()
@@ -67,10 +74,13 @@ pub fn Feeder.followed_by(self, timetable: Timetable, deadline: Duration) -> Fee
   proved require @meter.ledger.is_all_answered()
 
   claim result.meter.ledger.timetable == timetable and result.meter.target == @meter.target
-  claim result.meter.deadline == deadline
+  claim result.meter.deadline == deadline and result.meter.ledger.sent == 0
   claim result.meter.earlier == @meter.earlier + @meter.ledger.timetable.total()
-  claim last Clock.monotonic returned time
-    and result.stopwatch.start == max(time, @stopwatch.start + @meter.ledger.timetable.length)
+  claim last Stopwatch.read returned now
+    and now >= @stopwatch.latest
+    and result.stopwatch.start == @stopwatch.start + max(now, @meter.ledger.timetable.length)
+  claim result.stopwatch.start >= @stopwatch.start + @meter.ledger.timetable.length
+  claim every reply in @meter.replies { result.stopwatch.start >= @stopwatch.start + reply.read_at }
   claim result.outbox.message == @outbox.message and result.outbox.written == @outbox.written
   claim result.meter.lines.is_empty() and result.inbox.unfinished == @inbox.unfinished
   claim result.earlier_lines == @earlier_lines + @meter.lines
@@ -81,7 +91,7 @@ pub fn Feeder.followed_by(self, timetable: Timetable, deadline: Duration) -> Fee
     inbox: @inbox,
     lag: Lag(),
     earlier_lines: proof_only(@earlier_lines + @meter.lines),
-    stopwatch: Stopwatch.not_before(@stopwatch.start + @meter.ledger.timetable.length),
+    stopwatch: @stopwatch.restarted_at(@meter.ledger.timetable.length),
   }
 }
 
@@ -148,7 +158,7 @@ pub fn Feeder.feed(edit self, edit worker: Worker) {
   claim never uses Net.write except [Worker.write]
   claim never uses Net.read except [Worker.read]
   claim never uses Stopwatch.new
-  claim never uses Stopwatch.not_before
+  claim never uses Stopwatch.restarted_at
 
   var chunk = List<u8>()
   while may_go_on() {

@@ -28,6 +28,7 @@ pub type Meter {
   claim every reply in @replies {
     @lines.has(@earlier + reply.number) and reply.read_at <= @deadline
   }
+  claim every reply in @replies { 1 <= reply.number <= @ledger.sent }
   claim @on_time == count_within(@replies, @ledger.timetable, @target.max_delay)
   claim @was_late_in_second_half
     == (count_late_in_second_half(@replies, @ledger.timetable, @target.max_delay) > 0)

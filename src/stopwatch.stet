@@ -14,17 +14,6 @@ pub fn Stopwatch.new(lead: Duration) -> Stopwatch {
   Stopwatch { start, latest: now - start }
 }
 
-// It reaches 0 at `earliest`, or now if that has passed.
-pub fn Stopwatch.not_before(earliest: MonotonicTime) -> Stopwatch {
-  claim last Clock.monotonic returned time
-    and result.start == max(time, earliest)
-    and result.latest == time - result.start
-
-  now = Clock.monotonic()
-  start = max(now, earliest)
-  Stopwatch { start, latest: now - start }
-}
-
 pub fn Stopwatch.read(edit self) -> Duration {
   claim last Clock.monotonic returned time and result == time - @start and @latest == result
 
@@ -32,4 +21,17 @@ pub fn Stopwatch.read(edit self) -> Duration {
   if now < @latest { panic("the monotonic clock went backward") }
   @latest = now
   now
+}
+
+// A new stopwatch, which reaches 0 when this one reaches `time`, or now if that has passed.
+pub fn Stopwatch.restarted_at(self, time: Duration) -> Stopwatch {
+  claim last Stopwatch.read returned now
+    and now >= @latest
+    and result.start == @start + max(now, time)
+    and result.latest == now - max(now, time)
+
+  var current = copy self
+  now = current.read()
+  zero = max(now, time)
+  Stopwatch { start: @start + zero, latest: now - zero }
 }

@@ -2,9 +2,9 @@
 // it.
 import clock { Timer }
 import tasks
-import ./feeder { Feeder }
+import ./feeder { Feeder, nothing_is_left_over, replies_are_in_output }
 import ./ledger { Counts }
-import ./lines { Message, ends_mid_line, found_in_output, has_reply_to }
+import ./lines { Message, ends_mid_line, has_reply_to }
 import ./meter { Measurements, Meter, Reply, count_within, ends_on_time, meets_target, times_of }
 import ./timetable { Length, Pause, Rate, Timetable }
 import ./verdict { Target, Verdict, judge }
@@ -26,6 +26,15 @@ pub data Plan {
 fn Plan.timetable(self, rate: Rate) -> Timetable { Timetable { rate, length: @length } }
 
 fn Plan.deadline(self) -> Duration { @length + @target.max_delay + @drain }
+
+// How many requests come before the trial's own.
+spec fn Plan.warmup_total(self, rate: Rate) -> Int {
+  if @warmup is some(warmup) {
+    Timetable { rate: warmup.rate else rate, length: warmup.length }.total()
+  } else {
+    0
+  }
+}
 
 // `hung_up` means that the worker closed one of its pipes while it still had requests to answer.
 // `own_lag` is how far we fell behind the timetable ourselves, or behind the warm-up if that's
@@ -90,8 +99,53 @@ pub fn run(command: Command, plan: Plan, rate: Rate) -> Trial {
   }
 
   // Nothing that's read after the feeding ends can count.
+  claim if succeeds and result.has_begun() {
+    any Feeder.feed(feeder, _) returned _ {
+      feeder.meter.earlier == plan.warmup_total(rate) and result.replies == feeder.meter.replies
+    }
+  }
+
+  // A warm-up's requests add up too, and if any has no reply, the rate fails with nothing sent.
   claim if succeeds {
-    any Feeder.feed(feeder, _) returned _ { result.replies == feeder.meter.replies }
+    (result.warmup is none) == (plan.warmup is none)
+      and if result.warmup is some(warmup) {
+        counts = warmup.measurements.evidence.counts
+        counts.answered + counts.unanswered + counts.unsent == plan.warmup_total(rate)
+          and result.has_begun() == (counts.answered == plan.warmup_total(rate))
+      }
+  }
+
+  claim if succeeds and result.warmup is some(warmup) {
+    any Feeder.feed(warm, _) returned _ {
+      warm.meter.earlier == 0
+        and warmup.measurements.evidence.counts.answered == warm.meter.replies.size
+    }
+  }
+
+  claim if succeeds and not result.has_begun() {
+    result.measurements.evidence.counts.unsent == timetable.total()
+      and result.replies.is_empty()
+      and not result.verdict.passes()
+      and Feeder.feed.calls.size == 1
+  }
+
+  // The timetable begins after the warm-up's time and its last reply, with nothing measured yet.
+  claim before Feeder.feed(feeder, _) {
+    feeder.meter.ledger.sent == 0
+      and every Feeder.feed(warm, _) returned _ {
+        warm.meter.ledger.counts().answered == plan.warmup_total(rate)
+          and feeder.stopwatch.start >= warm.stopwatch.start + warm.meter.ledger.timetable.length
+          and every reply in warm.meter.replies {
+            feeder.stopwatch.start >= warm.stopwatch.start + reply.read_at
+          }
+      }
+  }
+
+  // The worker has no work left over by then, since its output has a reply to all that it was sent.
+  claim before Feeder.feed(_, worker) {
+    not ends_mid_line(worker.written) and every number in 1..=worker.written.count_of('\n') {
+      has_reply_to(worker.output_read, number)
+    }
   }
 
   // The backlog is measured from all of the replies that counted, and from nothing else.
@@ -103,13 +157,23 @@ pub fn run(command: Command, plan: Plan, rate: Rate) -> Trial {
   claim Worker.start.calls.size == 1
   claim after Worker.start returned _ { Worker.finish called }
 
-  // The worker is only written to by its feeder, on this trial's timetable and with the plan's
-  // message.
+  // The worker is only written to by its feeders, with the plan's message. That's on the warm-up's
+  // timetable if there is one, and then on this trial's.
   claim before Feeder.feed(feeder, _) {
-    feeder.meter.ledger.timetable == timetable
-      and feeder.outbox.message == plan.message
-      and feeder.meter.deadline == plan.length + plan.target.max_delay + plan.drain
+    feeder.outbox.message == plan.message
+      and if plan.warmup is some(warmup) and Feeder.feed never called {
+        feeder.meter.ledger.timetable
+            == Timetable { rate: warmup.rate else rate, length: warmup.length }
+          and feeder.meter.deadline == warmup.length + warmup.settle
+          and feeder.meter.earlier == 0
+      } else {
+        feeder.meter.ledger.timetable == timetable
+          and feeder.meter.deadline == plan.length + plan.target.max_delay + plan.drain
+          and feeder.meter.earlier == plan.warmup_total(rate)
+      }
   }
+
+  claim Feeder.feed.calls.size <= if plan.warmup is none { 1 } else { 2 }
 
   claim Feeder.new.calls.size <= 1
   claim before Feeder.new(_, _, _, startup, _) { startup == plan.startup }
@@ -122,8 +186,12 @@ pub fn run(command: Command, plan: Plan, rate: Rate) -> Trial {
   // The requests that count as sent are those whose newline the pipe took.
   claim if succeeds {
     any Worker.finish(worker, _, _) returned _ {
-      result.measurements.evidence.counts.unsent
-        == timetable.total() - worker.written.count_of('\n')
+      lines = worker.written.count_of('\n')
+      earlier = plan.warmup_total(rate)
+      result.measurements.evidence.counts.unsent == timetable.total() - max(lines - earlier, 0)
+        and if result.warmup is some(warmup) {
+          warmup.measurements.evidence.counts.unsent == max(earlier - lines, 0)
+        }
     }
   }
 
@@ -134,10 +202,14 @@ pub fn run(command: Command, plan: Plan, rate: Rate) -> Trial {
       if ends_mid_line(worker.written) { ending.was_cut_off }
     }
 
-  // Each reply that counted was a whole line of the worker's output.
+  // Each reply that counted was a whole line of the worker's output, with a number that's past the
+  // warm-up's.
   claim if succeeds {
     any Worker.finish(worker, _, _) returned _ {
-      every reply in result.replies { has_reply_to(worker.output_read, reply.number) }
+      every reply in result.replies {
+        reply.number >= 1
+          and has_reply_to(worker.output_read, plan.warmup_total(rate) + reply.number)
+      }
     }
   }
 
@@ -153,29 +225,22 @@ pub fn run(command: Command, plan: Plan, rate: Rate) -> Trial {
   }
 
   var feeder = if warmer is some(warm) {
+    proof nothing_is_left_over(warm, worker)
     warm.followed_by(plan.timetable(rate), plan.deadline())
   } else {
     Feeder(plan.timetable(rate), plan.target, plan.message, plan.startup, plan.deadline())
   }
 
   feeder.feed(edit worker)
-  prove every reply in feeder.meter.replies {
-    has_reply_to(worker.output_read, feeder.meter.earlier + reply.number)
-  } by {
-    found_in_output(
-      worker.output_read,
-      feeder.earlier_lines + feeder.meter.lines,
-      feeder.inbox.unfinished,
-      feeder.meter.earlier + reply.number,
-    )
-  }
-
+  proof replies_are_in_output(feeder, worker)
   ending = feeder.finish(edit worker, plan.grace)
   conclude(plan, warmer.map(warm => result_of(warm)), feeder.meter, feeder, ending)
 }
 
 // Feeds the worker the plan's warm-up, if there is one, and returns its feeder.
 fn warm_up(edit worker: Worker, plan: Plan, rate: Rate) -> Feeder? {
+  proved require worker.written.is_empty() and worker.output_read.is_empty()
+
   warmup = try plan.warmup
   var feeder = Feeder(
     warmup.timetable(rate),
