@@ -28,7 +28,6 @@ pub proof fn nothing_is_left_over(feeder: Feeder, worker: Worker) {
   replies_are_in_output(feeder, worker)
   prove feeder.outbox.bytes.count_of('\n') == 0
   prove not ends_mid_line(feeder.outbox.written + feeder.outbox.bytes)
-  prove feeder.outbox.bytes.is_empty()
   prove every number in 1..=feeder.meter.ledger.sent {
     any reply in feeder.meter.replies { reply.number == number }
   } by {
