@@ -71,6 +71,19 @@ huge_request 'FAIL 0 0 1 .* stopped: SIGTERM (replies missing, slow.*)' 4s \
   'sleep 2; exec sleep 60 <&-'
 ! grep -q 'cut off' out || fail "the worker had closed its input"
 
+# No worker can hang its warm-up, and it's ended as after any trial.
+unfinished='FAIL 0 0 1 - - - -'
+one_trial 1 "$unfinished exit 7 (warm-up unfinished, hung up early)" \
+  --warmup 1s --settle 1h sh -c 'read -r line; exit 7'
+one_trial 1 "$unfinished stopped: SIGTERM (warm-up unfinished, .* stray lines)" \
+  --warmup 500ms --settle 500ms --grace 200ms yes
+one_trial 1 "$unfinished stopped: SIGTERM (warm-up unfinished, last request cut off)" \
+  --warmup 500ms --settle 500ms --grace 200ms --message "$(printf %0120000d 0)" sleep 60
+tr -s ' ' < out | grep -qx ' 1 warmup 0 0 1 never never never' || fail "no row for the warm-up"
+
+# One that has answered its whole warm-up has finished it, even if it then leaves.
+one_trial 1 'FAIL 0 .* exit 0 (replies missing, slow, hung up early)' --warmup 1s head -n 1
+
 # What a worker leaves behind is killed, even in a session of its own.
 one_trial 0 'pass 1 0 0 .* exit 0' sh -c 'setsid sleep 60 & echo $! > leftover; cat'
 is_gone leftover || fail "the worker's child outlived it"

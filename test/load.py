@@ -21,7 +21,7 @@ def search(options, *worker):
     assert run.returncode == (0 if recommended else 1)
     assert recommended == max((int(row[0]) for row in rows if row[1] == "pass"), default=None)
 
-    # Every trial here lasts a second, so it has as many requests as its rate.
+    # Every trial and warm-up here lasts a second, so it has as many requests as its rate.
     for row in rows:
         assert sum(map(int, row[2:5])) == int(row[0]), row
     return rows, recommended
@@ -89,6 +89,31 @@ for line in sys.stdin:
         assert float(arrival) >= earliest_start + (int(number) - 1) / 20, number
 
 
+def a_trial_waits_for_its_warmup():
+    # The warm-up's time is over after 1s, and its last reply comes half a second later still.
+    earliest_start = time.monotonic() + 0.3
+    rows, _ = search(
+        "--duration 1s --warmup 1s --warmup-rate 10 --from 20 --max 20 --startup 300ms"
+        " --max-delay 20s --settle 60s",
+        *python_worker("""
+log = open(os.devnull if os.path.exists("warmed") else "warmed", "w", buffering=1)
+for line in sys.stdin:
+    print(line.strip(), time.monotonic(), file=log)
+    if line == "10\\n":
+        time.sleep(0.6)
+    print(line.strip())
+"""),
+    )
+
+    assert rows[0][:5] == ["10", "warmup", "10", "0", "0"] and len(rows[0]) == 8
+    arrivals = {int(number): float(at) for number, at in map(str.split, open("warmed"))}
+    assert list(arrivals) == list(range(1, 31))
+    for index in range(10):
+        assert arrivals[1 + index] >= earliest_start + index / 10, index
+    for index in range(20):
+        assert arrivals[11 + index] >= arrivals[10] + 0.6 + index / 20, index
+
+
 def replies_may_come_in_any_order():
     rows, _ = search(
         "--duration 1s --from 2 --max 2 --max-delay 20s",
@@ -108,8 +133,19 @@ def the_highest_rate_is_survived_and_our_own_limit_is_named():
     assert recommended is not None
 
 
+def the_highest_warmup_rate_is_survived_too():
+    rows, _ = search(
+        "--duration 1s --max 1 --warmup 1s --warmup-rate 100000000 --settle 0s --startup 0s", "cat"
+    )
+
+    assert rows[1][:5] == ["1", "FAIL", "0", "0", "1"]
+    assert "(warm-up unfinished breakrate itself fell" in " ".join(rows[1])
+
+
 a_slow_worker_is_never_overrated()
 a_full_pipe_hides_no_delay()
 no_request_arrives_early()
+a_trial_waits_for_its_warmup()
 replies_may_come_in_any_order()
 the_highest_rate_is_survived_and_our_own_limit_is_named()
+the_highest_warmup_rate_is_survived_too()
