@@ -22,7 +22,7 @@ Recommended: 3,500 requests a second
 Options go before the worker, and whatever follows it is its arguments. `--help` lists them. Without `--from`, the first rate is 100 or `--max`, whichever is lower. The exit code is 0 if a rate is recommended, 1 if none passed, 2 for a bad option or a worker that can't be started, and 3 if the report couldn't be written. Ctrl-C stops the worker and prints what's known so far. The summary is also printed if the worker can't be started after the first trial, and the exit code is still 2. Either way, if there were rates left to try, the last line says that the search was cut short.
 
 ## The worker
-It reads lines such as `17 Ann B12`, which are a request's number and the `--message`. It answers each with a line whose first word is that number, in any order, so `cat` is a worker. **It has to flush its replies,** or they count as late or missing. The timetable begins after `--startup` (500ms), so raise that for a worker that's slow to start. Lines that it prints before then are read, and answer nothing.
+It reads lines such as `17 Ann B12`, which are a request's number and the `--message`. It answers each with a line whose first word is that number, in any order, so `cat` is a worker. **It has to flush its replies,** or they count as late or missing. The first request goes after `--startup` (500ms), so raise that for a worker that's slow to start. Lines that it prints before then are read, and answer nothing.
 
 ## How a rate is judged
 A trial's timetable lasts `--duration` (5s). The rate fails for any of these:
@@ -42,6 +42,27 @@ A row that says `breakrate itself fell … behind` may not be the worker's fault
 Three kinds of breakrate's own slowness can fail a rate with no such remark: a stall that's over before the next request is due, a stall while the pipe is full, and a rate that's beyond breakrate when `--max-delay` is so lax that only the backlog fails it. Each can make the recommended rate too low, so use a quiet machine.
 
 Each unanswered request takes about 30 bytes of memory until its trial ends, and there's no limit on them. A worker that dropped 20 million cost 580 MB, so a long, fast trial can run out of memory.
+
+## Warming up
+Each trial has a fresh worker, so by default it measures a cold one. A row that says `slow, late only at first` had no other fault, and every request in the second half of `--duration` was on time. **If you see that, try a `--warmup` that's longer than the worker takes to reach its full speed,** or a longer one if you've given it already. The remark changes no verdict, and one early pause can cause it too.
+
+**A rate that's found with a warm-up doesn't hold for a worker that has just restarted.** Search without one to see what that can take.
+
+| Option | Meaning |
+|-|-|
+| `--warmup TIME` | Feed each trial's worker for this long first, after `--startup` and with the same `--message` |
+| `--warmup-rate RATE` | The warm-up's rate, which may be above `--max`. By default it's the trial's own |
+| `--settle TIME` | How long the worker has to catch up after the warm-up, 10s by default |
+
+The warm-up's requests are numbered from 1, and the trial's go on from there. The trial's timetable begins once the warm-up's time is over and all of its requests have been answered, however late. The warm-up's row shows how the cold worker did, and isn't judged. Its remarks go on the trial's row.
+
+```text
+    rate/s result   answered unanswered     unsent     p50     p99     max    backlog  worker
+       100 warmup         50          0          0   619ms   820ms   820ms
+       100   pass        400          0          0 0.418ms  3.69ms   4.3ms         +0  exit 0
+```
+
+If a warm-up request has no reply when `--settle` runs out, or when the worker closes its output, the timetable never begins, and the rate fails with `warm-up unfinished`. **If you see that, try a longer `--settle`, or a lower `--warmup-rate`,** since a cold worker may be too far behind to catch up. Neither helps one that drops requests or doesn't flush its replies, and `hung up early` beside it means that the worker crashed or closed a pipe.
 
 ## The backlog rule
 The backlog is the requests that are due and have no reply. It's *watched* from the first reply, or from halfway through the timetable if that's sooner, to the timetable's end.
@@ -66,7 +87,7 @@ Very few requests or long delays call for a longer `--duration`, and no remark s
 
 ## What's proved
 **The timetable**
-- It spaces requests evenly, to the microsecond, and doesn't drift. Once a trial has begun, nothing moves its start or changes its rate.
+- It spaces requests evenly, to the microsecond, and doesn't drift. Once a timetable has begun, nothing moves its start or changes its rate. A warm-up's is a timetable like any other.
 - No request goes early, or any part of one. What's written to the worker is the requests' lines, in order and each once, and only those that were due when the clock was last read.
 - While it feeds a worker, a trial never asks to sleep past the next request's time, unless it's waiting for room in the pipe or the worker has closed its input.
 
@@ -77,17 +98,24 @@ Very few requests or long delays call for a longer `--duration`, and no remark s
 - After the feeding ends, nothing is written but the rest of a request that the pipe has part of, and nothing that's read counts as a reply.
 - What's been written to a worker ends with a whole request, unless its trial is marked as cut off, the worker closed its input, or it was seen to have ended before its input was closed.
 
+**The warm-up**
+- A trial's timetable never begins before its warm-up's time is over and its last reply has been read. By then the worker has had every warm-up request whole, and its output has a reply to each.
+- If a warm-up request is left unanswered or unsent, the rate fails, and nothing of the trial's is sent.
+- A trial's counts, replies on time and backlog come only from its own requests, whose numbers go on from the warm-up's.
+- A warm-up's answered, unanswered and unsent requests add up to its own timetable's. Its deadline is `--settle` after its time is over. It never asks to sleep past that, and no later reply counts.
+
 **Verdicts**
 - A trial's count of replies on time is exactly those whose delay was within `--max-delay`.
 - The backlog's low point is the least of its sizes at every microsecond of the watch's last quarter, with every counted reply taken off. Its average in the second quarter is right too, but for rounding: before it's rounded down, it may be off by a microsecond's wait for each request that falls due in that quarter. That's about a thousandth of a request at 1,000 a second, and one request at a million.
 - A trial passes exactly if none of the three faults above applies to those figures.
+- A trial is marked as late only at first exactly if `slow` is its only fault, and the second half of its timetable had requests, all on time.
 
 **The search**
 - The recommended rate is one whose trial was run and passed. Every request of its `--duration` had one reply, and `--percentile` percent of them were within `--max-delay`. Every trial that failed was at a higher rate.
 - The search runs at most 54 trials, however erratic their results, and never picks a rate twice or one above `--max`. Unless it's interrupted or hits an error, it goes on until it's within `--precision` or has no rate left to try.
 - Once a row has been printed, a summary follows however the search ends, unless the report can't be written.
 - Each trial starts a worker of its own, and goes through the steps to stop it, even after a signal.
-- While it feeds a worker, a trial never asks to sleep past its deadline, which is `--max-delay` plus `--drain` after the timetable. Its first read at or after the deadline is its last. It stops feeding sooner only if every request is answered, the worker's output ends or it's interrupted.
+- While it feeds a worker its own requests, a trial never asks to sleep past its deadline, which is `--max-delay` plus `--drain` after the timetable. Its first read at or after the deadline is its last. It stops feeding sooner only if every request is answered, the worker's output ends or it's interrupted.
 
 ### Where the proofs stop
 - They start from the options as parsed, and end at the figures that are handed to the report.
@@ -97,6 +125,6 @@ Very few requests or long delays call for a longer `--duration`, and no remark s
 - That the clock never goes backward is checked at each reading, and the program would crash if it did.
 
 ## What's only tested
-Parsing the options, starting the named worker, reading its output during `--startup`, telling when the pipe is full, waking on time or when a pipe is ready, giving up on a request only when `--grace` runs out, and stopping workers and their children are only tested. So are signals, exit codes, the printed percentiles, the remarks `hung up early` and `breakrate itself fell … behind`, and the text of the report. So is whether the backlog rule, whose arithmetic is proved, tells growth from wobble.
+Parsing the options, starting the named worker, reading its output during `--startup`, telling when the pipe is full, waking on time or when a pipe is ready, giving up on a request only when `--grace` runs out, and stopping workers and their children are only tested. So are signals, exit codes, the printed percentiles, the count of strays across a warm-up and its trial, the remarks `hung up early` and `breakrate itself fell … behind`, and the text of the report. So is whether the backlog rule, whose arithmetic is proved, tells growth from wobble.
 
 The tests in src/ run the whole program in simulated time, with faults, and compare it with plain models. They also draw workers within the backlog rule's limits, and check that those with no queue pass and those that are 10% or more too slow fail. The odds above are estimates from simulated trials. The scripts in test/ use real processes, pipes and signals.
