@@ -1,17 +1,24 @@
 # Notes
 
+## Open question
+**May `--headroom` recommend a rate that hasn't passed a trial?** Its ticket asks for the fastest pass less a percent, which the search has seldom tried. SPEC.md says that the recommended rate is always one that was tried and passed, and the ticket doesn't lift that. So for now that rate gets a trial of its own. If it fails, or the run is cut short first, a slower pass is recommended, or none. A yes would save that trial, but change SPEC.md and rule 3.
+
 ## Rules that must always hold
 1. Delay is measured from when a request was due, even if a full pipe held it back.
 2. Every request is counted once, as answered, unanswered or unsent, and a warm-up's are counted in its own row. Nothing that's read after a trial ends can help its rate pass.
-3. The recommended rate is one that was tried and passed, and nothing slower has failed.
+3. The recommended rate is one that was tried and passed, and nothing slower has failed, with or without `--headroom`.
 4. A rate never passes with a reply missing, too many replies late or a backlog that keeps growing. A worker that falls steadily further behind fails even while every reply is on time, and a backlog that only wobbles about one level doesn't fail a rate. README.md gives the rule that tells them apart, and its limits.
 5. A timetable is fixed, and so is a warm-up's: no request goes early, and once it has begun a slow worker doesn't move it.
 6. Each trial has a fresh worker, and no worker can hang the search, even in its warm-up, or outlive it. One that won't read gets SIGTERM when its `--grace` is up, even with a request unfinished.
 7. A worker's input never ends partway through a request, unless its row says so or the worker went away first.
 8. A trial's timetable never begins while a warm-up request is unanswered or unsent, and nothing from the warm-up enters the trial's counts, delays or backlog.
+9. The recommended rate never has less headroom than was asked for: it's at least `--headroom` percent below the fastest pass.
 
 ## Other rules
-- Each rate is tried once. If the first fails, the search halves it, as far as 1 a second. It ends when the slowest failure is within `--precision` percent of the fastest pass, or is the next whole rate.
+- Each rate is tried once. If the first fails, the search halves it, as far as 1 a second. It has found the limit when the slowest failure is within `--precision` percent of the fastest pass, or is the next whole rate.
+- Once the limit is found, the fastest pass less `--headroom`, rounded down, is tried too, unless it's 0 or has been tried. That's the last trial, even if it fails. It's listed under `Passed` or `Failed` like any other, and the `Headroom` line still names the fastest pass.
+- The recommended rate is the fastest pass that leaves the headroom. If the result rounds down to 0, the last line says that no rate leaves that much, even in a search that was cut short.
+- `The search was cut short, so the limit may be higher.` is said only if the limit wasn't found, so not if just the headroom's trial was cut short.
 - Rates go up to 100,000,000 a second and a timetable up to 24 hours, which keeps the arithmetic exact. `--max-delay` and `--warmup` have the same limit as a timetable.
 - A trial ends at its last reply, when the worker closes its output, or `--max-delay` plus `--drain` after the timetable does. Until then overdue requests are still sent, and the worker's input stays open. A line that's read any later is neither a reply nor a stray, even if it was breakrate that woke late.
 - A warm-up's requests are counted out, spaced, sent and answered by a timetable's rules. Its deadline is `--settle` after its time is over, and `--max-delay` adds nothing to that.
