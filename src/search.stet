@@ -1,16 +1,20 @@
 // Chooses the rates to try. It doubles the rate until one fails, and then halves the gap between
-// the fastest pass and the slowest failure.
+// the fastest pass and the slowest failure. Last, it tries the rate that leaves the headroom, since
+// only a rate that has passed can be recommended.
 import ./timetable { Rate }
 
 pub type Precision = Int where 0 <= it <= 100
+pub type Headroom = Int where 0 <= it <= 99
 
-// The search is over when the gap is within `precision` percent of the fastest pass.
-pub data Range { first: Rate, max: Rate, precision: Precision } where first <= max
+// The limit is found when the gap is within `precision` percent of the fastest pass. What's
+// recommended is at least `headroom` percent below that pass.
+pub data Range { first: Rate, max: Rate, precision: Precision, headroom: Headroom = 0 }
+  where first <= max
 
 pub data Outcome { rate: Rate, passed: Bool }
 
-// Every new rate lies between the two bounds, so even a worker whose results are erratic can't get
-// a pass above a failure.
+// Until the limit is found, every new rate lies between the two bounds, so even a worker whose
+// results are erratic can't get a pass above a failure. The headroom's trial moves neither bound.
 pub type Search {
   pub readonly range: Range,
   pub readonly outcomes: List<Outcome> = [],
@@ -63,6 +67,12 @@ pub fn Search.next_rate(self) -> Rate? {
   // It always comes to an end, however erratic the results.
   claim if result is some(rate) { rate <= @range.max and @outcomes.size < 54 }
 
+  @next_toward_limit() else @untried_ceiling()
+}
+
+pub fn Search.has_found_limit(self) -> Bool { @next_toward_limit() is none }
+
+fn Search.next_toward_limit(self) -> Rate? {
   // It doesn't give up early.
   claim if result is none {
     match (@fastest_pass, @slowest_failure) {
@@ -84,16 +94,30 @@ pub fn Search.next_rate(self) -> Rate? {
   }
 }
 
+// The most that may be recommended, which is the fastest pass less the headroom, rounded down.
+// Returns none if nothing has passed, or if that's 0.
+pub fn Search.ceiling(self) -> Rate? {
+  Rate.of((try @fastest_pass) * (100 - @range.headroom) / 100)
+}
+
+fn Search.untried_ceiling(self) -> Rate? {
+  rate = try @ceiling()
+  if @outcomes.any(outcome => outcome.rate == rate) { none } else { rate }
+}
+
 pub fn Search.record(edit self, outcome: Outcome) {
   require @next_rate() == outcome.rate
 
   claim @outcomes == old @outcomes + [outcome] and @range == old @range
 
+  is_for_headroom = @has_found_limit()
   @outcomes.push(outcome)
+  if is_for_headroom { return }
   if outcome.passed { @fastest_pass = outcome.rate } else { @slowest_failure = outcome.rate }
 }
 
-// The fastest rate that passed, or none if none did.
+// The fastest rate that passed and leaves the headroom, or none if none did. It's below the ceiling
+// only if that failed, or the search was cut short before trying it.
 pub fn Search.recommended(self) -> Rate? {
   claim (result is none) == @outcomes.all(outcome => not outcome.passed)
   claim if result is some(rate) { @outcomes.has(Outcome { rate, passed: true }) }
@@ -101,5 +125,7 @@ pub fn Search.recommended(self) -> Rate? {
     every outcome in @outcomes { outcome.passed == (outcome.rate <= rate) }
   }
 
-  @fastest_pass
+  ceiling = try @ceiling()
+  passes = @outcomes.filter(outcome => outcome.passed and outcome.rate <= ceiling)
+  passes.map(outcome => outcome.rate).max()
 }

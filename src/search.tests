@@ -19,9 +19,32 @@ test rates_tried {
 
 test "a steady worker's limit is found to within the precision" (range: Range, capacity: Rate) {
   limit = min(capacity, range.max)
-  expect search_with(range, rate => rate <= capacity).recommended() is some(rate)
-    and rate <= limit
-    and limit * 100 <= rate * (100 + range.precision)
+  search = search_with(range, rate => rate <= capacity)
+  fastest = search.fastest_pass else panic("a steady worker passes some rate")
+  expect fastest <= limit and limit * 100 <= fastest * (100 + range.precision)
+
+  // What's taken off is rounded up, so that what's left is rounded down.
+  expect (search.recommended() else 0) == fastest - (fastest * range.headroom).ceil_div(100)
+}
+
+// The rates that are tried, from 100 to at most 1,000, and then the one that's recommended.
+fn with_headroom(headroom: Headroom, capacity: Int, also_fails: Int) -> Text {
+  range = Range { first: 100, max: 1000, precision: 100, headroom }
+  search = search_with(range, rate => rate <= capacity and rate != also_fails)
+  tried = search.outcomes.map(outcome => "{outcome.rate}").join(" ")
+  "{tried}: " + if search.recommended() is some(rate) { "{rate}" } else { "none" }
+}
+
+test with_headroom {
+  0, 1000, 0    => "100 200 400 800 1000: 1000"
+  20, 1000, 0   => "100 200 400 800 1000: 800"
+  15, 1000, 0   => "100 200 400 800 1000 850: 850"
+  99, 1000, 0   => "100 200 400 800 1000 10: 10"
+  15, 1000, 850 => "100 200 400 800 1000 850: 800"
+  99, 1000, 10  => "100 200 400 800 1000 10: none"
+  15, 30, 0     => "100 50 25 21: 21"
+  99, 30, 0     => "100 50 25: none"
+  15, 0, 0      => "100 50 25 12 6 3 1: none"
 }
 
 test "an erratic worker's search ends soon, and stays in range" (range: Range, luck: u64) {
@@ -32,6 +55,16 @@ test "an erratic worker's search ends soon, and stays in range" (range: Range, l
     ((luck >> count) & 1) == 1
   })
 
+  passes = search.outcomes.filter(each => each.passed).map(each => each.rate)
+  fastest = passes.max() else 0
   expect search.recommended()
-    == search.outcomes.filter(each => each.passed).map(each => each.rate).max()
+    == passes.filter(rate => (fastest - rate) * 100 >= fastest * range.headroom).max()
 }
+
+test "headroom adds at most one trial, after all the others" (range: Range, luck: u64) {
+  plain = search_with(Range { ..range, headroom: 0 }, rate => is_lucky(rate, luck)).outcomes
+  outcomes = search_with(range, rate => is_lucky(rate, luck)).outcomes
+  expect outcomes[..plain.size] == plain and outcomes.size <= plain.size + 1
+}
+
+fn is_lucky(rate: Rate, luck: u64) -> Bool { ((luck >> (rate % 61)) & 1) == 1 }
