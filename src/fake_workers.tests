@@ -93,6 +93,7 @@ fn serve(name: Str, count: Int, reply: [u8]) {
     }
     "drops-3" => if count == 3 { return }
     "drops-7" => if count == 7 { return }
+    "drops-401" => if count == 401 { return }
     "crashes-at-5" => if count == 5 { fail Crash { code: 7 } }
     "crashes-at-7" => if count == 7 { fail Crash { code: 3 } }
     "repeats-1-at-11" => if count == 11 { io.write_stdout("1\n") }

@@ -7,7 +7,7 @@ import tasks
 import ./lines { Message }
 import ./meter { meets_target }
 import ./report
-import ./search { Outcome, Precision, Range, Search }
+import ./search { Headroom, Outcome, Precision, Range, Search }
 import ./timetable { Length, Pause, Rate, Timetable }
 import ./trial { Interrupted, Plan }
 import ./verdict { Percentile, Target }
@@ -22,8 +22,10 @@ data Options {
   message: Message?,    // text to send after each request's number
   // the first rate to try, in requests a second; by default 100 or --max, whichever is lower
   from: Rate?,
-  max: Rate = 1_000_000,  // the fastest rate to try
+  max: Rate = 1_000_000,     // the fastest rate to try
   precision: Precision = 5,  // stop when a failure is within this percent of a pass
+  // recommend a rate at least this percent below the fastest pass, which may take one more trial
+  headroom: Headroom = 0,
   duration: Length = 5s,  // how long each trial's timetable lasts
   max_delay: Length = 100ms,  // a reply is late this long after its request was due
   percentile: Percentile = 99,  // the percent of replies that have to be on time
@@ -45,6 +47,7 @@ Options is cli.Cli {
   from as "--from RATE",
   max as "--max RATE",
   precision as "--precision PERCENT",
+  headroom as "--headroom PERCENT",
   percentile as "--percentile PERCENT",
   warmup_rate as "--warmup-rate RATE"
 }
@@ -167,7 +170,13 @@ fn run(options: Options) -> u8 {
 
   command = exec.any_program(options.worker.setting(), options.arguments.texts())
   first = options.from else min(100, options.max)
-  var search = Search(Range { first, max: options.max, precision: options.precision })
+  var search = Search(Range {
+    first,
+    max: options.max,
+    precision: options.precision,
+    headroom: options.headroom,
+  })
+
   plan = options.plan()
   find_limit(command, plan, edit search) catch CannotStart(why) {
     // The worker is what has to be mended, so a summary that can't be written doesn't hide that.

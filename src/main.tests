@@ -746,6 +746,121 @@ test "--settle and --warmup-rate need --warmup" with scenarios {
   })
 }
 
+fn summary_of(stdout: Str) -> List<Str> {
+  (_, summary) = stdout.cut_text("\n\n")
+  (summary else panic("there's no summary")).lines()
+}
+
+test "--headroom comes off the fastest pass, and gets the remark about --max" with scenarios {
+  with_tool(() => {
+    result = run_command("--from 80 --max 100 --duration 1s --headroom 20 instant")
+    expect verdicts(result) == ["80 pass 80", "100 pass 100"] and result.exit_code == 0
+    expect summary_of(result.stdout) == [
+      "Passed: 80  100",
+      "Failed: none",
+      "Headroom: 20% below 100 a second. That's --max, so the limit may be higher.",
+      "Recommended: 80 requests a second",
+    ]
+  })
+}
+
+test "the headroom's line has no remark if a faster rate failed" with scenarios {
+  with_tool(() => {
+    result = run_command("--from 200 --precision 100 --duration 1s --headroom 50 drops-401")
+    expect summary_of(result.stdout) == [
+      "Passed: 200  400",
+      "Failed: 800",
+      "Headroom: 50% below 400 a second",
+      "Recommended: 200 requests a second",
+    ]
+  })
+}
+
+test "the rate that leaves the headroom is rounded down" with scenarios {
+  with_tool(() => {
+    expect run_command("--from 7 --max 9 --duration 1s --headroom 15 instant").stdout
+      .ends_with("\nRecommended: 7 requests a second\n")
+  })
+}
+
+test "a summary can have both a warm-up and a headroom" with scenarios {
+  with_tool(() => {
+    result =
+      run_command("--from 1000 --max 2000 --duration 1s --warmup 500ms --headroom 50 instant")
+    expect summary_of(result.stdout) == [
+      "Warm-up: 500ms at each trial's rate",
+      "Passed: 1,000  2,000",
+      "Failed: none",
+      "Headroom: 50% below 2,000 a second. That's --max, so the limit may be higher.",
+      "Recommended: 1,000 requests a second",
+    ]
+  })
+}
+
+test "nothing is recommended if the headroom leaves less than 1 a second" with scenarios {
+  with_tool(() => {
+    result = run_command("--max 1 --duration 1s --headroom 20 instant")
+    expect result.exit_code == 1
+    expect summary_of(result.stdout) == [
+      "Passed: 1",
+      "Failed: none",
+      "Headroom: 20% below 1 a second. That's --max, so the limit may be higher.",
+      "No rate leaves that much headroom, so none is recommended.",
+    ]
+  })
+}
+
+test "the headroom isn't mentioned if nothing passes" with scenarios {
+  with_tool(() => {
+    Exec.register("leaves", Script { steps: [] })
+    result = run_command("--max 2 --duration 1s --headroom 20 leaves")
+    expect result.exit_code == 1
+    expect summary_of(result.stdout)
+      == ["Passed: none", "Failed: 1  2", "No rate passed, so none is recommended."]
+  })
+}
+
+test "a headroom of 0 is the same as none" with scenarios {
+  with_tool(() => {
+    result = run_command("--max 100 --duration 1s --headroom 0 instant")
+    expect result == run_command("--max 100 --duration 1s instant")
+    expect summary_of(result.stdout) == [
+      "Passed: 100",
+      "Failed: none",
+      "Recommended: 100 requests a second. That's --max, so the limit may be higher.",
+    ]
+  })
+}
+
+test "--headroom is a whole number from 0 to 99" with scenarios {
+  percent = each("100", "-1", "2.5", "20%", "''")
+  with_tool(() => {
+    result = run_command("--headroom {percent} instant")
+    expect result.exit_code == 2 and result.stdout == "" and result.stderr.contains("--headroom")
+    expect not Exec.calls.any(words => words == ["instant"])
+    expect run_command("--help").stdout.contains("--headroom PERCENT")
+  })
+}
+
+test "a rate that leaves the headroom is warmed up and tried, even below --from" with scenarios {
+  with_tool(() => {
+    result = run_command("--max 100 --duration 1s --warmup 500ms --headroom 80 instant")
+    expect result.exit_code == 0 and Exec.calls.count(words => words == ["instant"]) == 2
+    expect report_of(result.stdout) == [
+      "100 warmup 50 0 0 0s 0s 0s",
+      "100 pass 100 0 0 0s 0s 0s +0 exit 0",
+      "20 warmup 10 0 0 0s 0s 0s",
+      "20 pass 20 0 0 0s 0s 0s +0 exit 0",
+      "",
+      "Warm-up: 500ms at each trial's rate",
+      "Passed: 20 100",
+      "Failed: none",
+      "Headroom: 80% below 100 a second. That's --max, so the limit may be higher.",
+      "Recommended: 20 requests a second",
+    ]
+  })
+}
+
 test "whatever fails, every row adds up, and only a rate that passed is recommended"
     with scenarios {
   warmup = each("", "--warmup 1s --warmup-rate 2")

@@ -118,7 +118,7 @@ fn signal_name(number: Int) -> Text {
 
 pub fn summary(search: Search, warmup: Warmup?) -> Text {
   tried = "Passed: {rates(search, passed: true)}\nFailed: {rates(search, passed: false)}"
-  "{warmup_line(warmup)}{tried}\n{advice(search)}"
+  "{warmup_line(warmup)}{tried}\n{headroom_line(search)}{advice(search)}"
 }
 
 fn warmup_line(given: Warmup?) -> Text {
@@ -137,15 +137,31 @@ fn rates(search: Search, passed: Bool) -> Text {
   if found.is_empty() { "none" } else { found.sorted().map(rate => rate.with_commas()).join("  ") }
 }
 
+fn headroom_line(search: Search) -> Text {
+  fastest = search.fastest_pass else return ""
+  if search.range.headroom == 0 { return "" }
+  "Headroom: {search.range.headroom}% below {fastest.with_commas()} a second{caveat(search)}\n"
+}
+
 fn advice(search: Search) -> Text {
-  is_over = search.next_rate() is none
-  rate = search.recommended() else {
-    if is_over { return "No rate passed, so none is recommended." }
-    return "No rate passed before the search was cut short, so none is recommended."
+  rate = search.recommended() else return "{why_none(search)}, so none is recommended."
+  text = "Recommended: {rate.with_noun("request")} a second"
+  if search.range.headroom == 0 { text + caveat(search) } else { text }
+}
+
+// This ends whichever line names the fastest pass.
+fn caveat(search: Search) -> Text {
+  if search.fastest_pass == search.range.max {
+    return ". That's --max, so the limit may be higher."
   }
 
-  text = "Recommended: {rate.with_noun("request")} a second"
-  if rate == search.range.max { return "{text}. That's --max, so the limit may be higher." }
-  if is_over { return text }
-  "{text}. The search was cut short, so the limit may be higher."
+  if search.has_found_limit() { return "" }
+  ". The search was cut short, so the limit may be higher."
+}
+
+fn why_none(search: Search) -> Text {
+  when = if search.next_rate() is none { "" } else { " before the search was cut short" }
+  if search.fastest_pass is none { return "No rate passed{when}" }
+  if search.ceiling() is none { return "No rate leaves that much headroom" }
+  "No rate with that much headroom passed{when}"
 }
