@@ -91,6 +91,13 @@ fn serve(name: Str, count: Int, reply: [u8]) {
 
       return
     }
+    "answers-in-tens" => {
+      if count % 10 == 0 {
+        io.write_stdout(List.filled_by(10, index => "{count - 9 + index}\n").join(""))
+      }
+
+      return
+    }
     "drops-3" => if count == 3 { return }
     "drops-7" => if count == 7 { return }
     "drops-401" => if count == 401 { return }

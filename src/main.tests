@@ -861,12 +861,111 @@ test "a rate that leaves the headroom is warmed up and tried, even below --from"
   })
 }
 
+// At 85 a second, this worker keeps its last five replies back.
+test "if the headroom's trial fails, a slower pass is recommended" with scenarios {
+  with_tool(() => {
+    result =
+      run_command("--from 50 --max 100 --duration 1s --max-delay 1s --headroom 15 answers-in-tens")
+    expect result.exit_code == 0
+    expect summary_of(result.stdout) == [
+      "Passed: 50  100",
+      "Failed: 85",
+      "Headroom: 15% below 100 a second. That's --max, so the limit may be higher.",
+      "Recommended: 50 requests a second",
+    ]
+  })
+}
+
+// At 50 a second, a reply waits up to 180ms for the rest of its ten.
+test "if it fails and there's no slower pass, nothing is recommended" with scenarios {
+  with_tool(() => {
+    result = run_command("--max 100 --duration 1s --headroom 50 answers-in-tens")
+    expect result.exit_code == 1
+    expect summary_of(result.stdout) == [
+      "Passed: 100",
+      "Failed: 50",
+      "Headroom: 50% below 100 a second. That's --max, so the limit may be higher.",
+      "No rate with that much headroom passed, so none is recommended.",
+    ]
+  })
+}
+
+// The summary's last two lines, after a signal. Each trial takes about 1.5s.
+fn interrupted_advice(options: Str, at: Duration) -> Text {
+  process = start_command("--duration 1s {options}")
+  _ = tasks.sleep(at)
+  process.signal(:int)
+  expect process.wait_for_exit(1s) == 130
+  summary_of(process.stdout()).last_items(2).join("\n")
+}
+
+const none_yet =
+  "No rate with that much headroom passed before the search was cut short, so none is recommended."
+
+test "a search that's cut short recommends only a pass that leaves the headroom" with scenarios {
+  caveat = "The search was cut short, so the limit may be higher."
+  with_tool(() => {
+    expect interrupted_advice("--headroom 20 instant", at: 4s)
+      == "Headroom: 20% below 200 a second. {caveat}\nRecommended: 100 requests a second"
+    expect interrupted_advice("--headroom 20 instant", at: 2s)
+      == "Headroom: 20% below 100 a second. {caveat}\n{none_yet}"
+    expect interrupted_advice("--headroom 20 --from 1 instant", at: 1s)
+      == "Headroom: 20% below 1 a second. {caveat}\n"
+        + "No rate leaves that much headroom, so none is recommended."
+    expect interrupted_advice("--headroom 20 instant", at: 1s)
+      == "Failed: none\nNo rate passed before the search was cut short, so none is recommended."
+  })
+}
+
+// 400 passes and 800 fails, which takes 4.1s. The trial of 320 is next.
+test "a signal in the headroom's trial leaves no doubt about the limit" with scenarios {
+  with_tool(() => {
+    expect interrupted_advice("--from 400 --precision 100 --headroom 20 drops-401", at: 5s)
+      == "Headroom: 20% below 400 a second\n{none_yet}"
+  })
+}
+
+// The rates of the rows with this result.
+fn rates_in(stdout: Str, result: Str) -> List<Int> {
+  rows = verdicts(CommandResult { stdout }).filter(row => row.contains(result))
+  rows.map(row => row.cut(' ').0.to_int() else panic("it isn't a rate"))
+}
+
+// The worker passes only multiples of 10, so the headroom's trial can go either way.
+test "however a search ends, it recommends its fastest pass that leaves the headroom" (
+  headroom: Headroom,
+  cut: Cut?,
+  at: CutMs,
+) with scenarios {
+  with_tool(() => {
+    options = "--from 20 --max 80 --duration 1s --startup 0s --max-delay 1s --drain 0s"
+    process = start_command("{options} --headroom {headroom} answers-in-tens")
+    _ = tasks.sleep(at * 1ms)
+    if cut == :signal { process.signal(:int) }
+    if cut == :missing_worker { Exec.only_scripts = true }
+    exit_code = process.wait_for_exit(1m)
+
+    stdout = process.stdout()
+    passes = rates_in(stdout, "pass")
+    fastest = passes.max() else 0
+    best = passes.filter(rate => (fastest - rate) * 100 >= fastest * headroom).max()
+    advice = summary_of(stdout).last() else ""
+    expect advice.starts_with(if best is some(rate) { "Recommended: {rate} " } else { "No rate " })
+    expect rates_in(stdout, "FAIL").all(rate => rate > (best else 0))
+    expect stdout.contains("Headroom: {headroom}% below {fastest} a second")
+      == (headroom > 0 and fastest > 0)
+    if cut is none {
+      expect exit_code == if best is none { 1 } else { 0 }
+    }
+  })
+}
+
 test "whatever fails, every row adds up, and only a rate that passed is recommended"
     with scenarios {
-  warmup = each("", "--warmup 1s --warmup-rate 2")
+  extra = each("", "--warmup 1s --warmup-rate 2", "--headroom 10")
   scenarios.run(main, autostart: false, other_programs: name => fake_workers.play(name), () => {
     result = simulate(
-      () => run_command("--from 4 --max 8 --precision 50 --duration 1s {warmup} crashes-at-7")
+      () => run_command("--from 4 --max 8 --precision 50 --duration 1s {extra} crashes-at-7")
     )
     var passed = List<Text>()
     for line in result.stdout.lines() {
@@ -891,7 +990,7 @@ test "whatever fails, every row adds up, and only a rate that passed is recommen
         2
       } else if result.stdout.contains("Recommended:") {
         0
-      } else if result.stdout.contains("No rate passed") {
+      } else if result.stdout.contains("so none is recommended.") {
         1
       } else {
         3
