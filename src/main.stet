@@ -7,7 +7,7 @@ import tasks
 import ./lines { Message }
 import ./meter { meets_target }
 import ./report
-import ./search { Headroom, Outcome, Precision, Range, Search }
+import ./search { Headroom, Outcome, Precision, Range, Search, leaves_headroom }
 import ./timetable { Length, Pause, Rate, Timetable }
 import ./trial { Interrupted, Plan }
 import ./verdict { Percentile, Target }
@@ -66,11 +66,23 @@ claim before report.summary(search, _) {
   }
 }
 
-// The search that's summed up had the command line's range and precision.
+// It's at least --headroom percent below a rate that passed, and so below the fastest.
+claim before report.summary(search, _) {
+  any cli.read<Options> returned options {
+    if search.recommended() is some(rate) {
+      any trial.run(_, _, tried) returned done {
+        done.verdict.passes() and leaves_headroom(rate, tried, options.headroom)
+      }
+    }
+  }
+}
+
+// The search that's summed up had the command line's range, precision and headroom.
 claim before report.summary(search, _) {
   any cli.read<Options> returned options {
     (search.range.first, search.range.max, search.range.precision)
-      == (options.from else min(100, options.max), options.max, options.precision)
+        == (options.from else min(100, options.max), options.max, options.precision)
+      and search.range.headroom == options.headroom
   }
 }
 
@@ -128,6 +140,11 @@ fn find_limit(command: Command, plan: Plan, edit search: Search) {
     every trial.run(_, _, tried) returned done { done.verdict.passes() or tried > rate }
   }
 
+  // The headroom is measured from a trial that really passed.
+  claim if search.fastest_pass is some(rate) {
+    any trial.run(_, _, tried) returned done { tried == rate and done.verdict.passes() }
+  }
+
   // The search ends, and never tries a rate above --max.
   spec range = (old search).range
   claim search.range == range and trial.run.calls.size <= 54
@@ -140,6 +157,12 @@ fn find_limit(command: Command, plan: Plan, edit search: Search) {
     invariant trial.run.calls.size == search.outcomes.size and search.range == range
     invariant every trial.run(_, _, tried) returned done {
       search.outcomes.has(Outcome { rate: tried, passed: done.verdict.passes() })
+    }
+
+    invariant every outcome in search.outcomes {
+      any trial.run(_, _, tried) returned done {
+        tried == outcome.rate and done.verdict.passes() == outcome.passed
+      }
     }
 
     // The heading comes with the first row, so that nothing is printed if no worker can start.

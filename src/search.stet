@@ -27,18 +27,29 @@ pub type Search {
     if outcome.passed {
       @fastest_pass is some(rate) and outcome.rate <= rate
     } else {
-      @slowest_failure is some(rate) and outcome.rate >= rate
+      (@slowest_failure is some(rate) and outcome.rate >= rate)
+        or (@has_found_limit() and @ceiling() == outcome.rate)
+    }
+  }
+  claim every a in @outcomes {
+    every b in @outcomes {
+      if a.rate == b.rate { a.passed == b.passed }
     }
   }
   claim if @fastest_pass is some(low) and @slowest_failure is some(high) { low < high }
   claim every outcome in @outcomes { outcome.rate <= @range.max }
-  claim @outcomes.size + most_trials_left(@fastest_pass, @slowest_failure, @range.max) <= 54
+  claim if @has_found_limit() and @untried_ceiling() is none {
+    @outcomes.size <= 54
+  } else {
+    @outcomes.size + most_trials_left(@fastest_pass, @slowest_failure, @range.max) <= 53
+  }
 
-// At most 27 doublings reach any rate, and leave a gap that at most 26 halvings close.
+// The most that it can take to find the limit. At most 26 doublings leave a gap that 26 halvings
+// close, and a 27th, which stops at the highest rate, leaves one that 25 do.
 spec fn most_trials_left(fastest_pass: Rate?, slowest_failure: Rate?, max: Rate) -> Int {
   match (fastest_pass, slowest_failure) {
-    (none, none) => 1 + 27 + 26
-    (some(low), none) => if low < max { 27 - halvings(low) + 26 } else { 0 }
+    (none, none) => 1 + 26 + 26
+    (some(low), none) => if low < max { 26 - halvings(low) + 26 } else { 0 }
     (none, some(high)) => halvings(high) + 26
     (some(low), some(high)) => if high - low > 1 { halvings(high - low - 1) + 1 } else { 0 }
   }
@@ -50,6 +61,11 @@ spec fn halvings(n: Int) -> Int {
   claim if n >= 1 { (1 << result) <= n < (2 << result) }
 
   if n <= 1 { 0 } else { halvings(n / 2) + 1 }
+}
+
+// Whether `rate` is at least `percent` percent below `pass`.
+pub spec fn leaves_headroom(rate: Int, pass: Int, percent: Int) -> Bool {
+  (pass - rate) * 100 >= pass * percent
 }
 
 pub fn Search.new(range: Range) -> Search {
@@ -66,6 +82,12 @@ pub fn Search.next_rate(self) -> Rate? {
 
   // It always comes to an end, however erratic the results.
   claim if result is some(rate) { rate <= @range.max and @outcomes.size < 54 }
+
+  // It isn't over until the limit is found and the ceiling has been tried.
+  claim if result is none { @has_found_limit() }
+  claim if result is none and @ceiling() is some(rate) {
+    any outcome in @outcomes { outcome.rate == rate }
+  }
 
   @next_toward_limit() else @untried_ceiling()
 }
@@ -97,6 +119,15 @@ fn Search.next_toward_limit(self) -> Rate? {
 // The most that may be recommended, which is the fastest pass less the headroom, rounded down.
 // Returns none if nothing has passed, or if that's 0.
 pub fn Search.ceiling(self) -> Rate? {
+  // It leaves the headroom, and no faster rate does.
+  claim if result is some(rate) {
+    @fastest_pass is some(fastest) and leaves_headroom(rate, fastest, @range.headroom)
+  }
+
+  claim if @fastest_pass is some(fastest) {
+    not leaves_headroom((result else 0) + 1, fastest, @range.headroom)
+  }
+
   Rate.of((try @fastest_pass) * (100 - @range.headroom) / 100)
 }
 
@@ -119,10 +150,35 @@ pub fn Search.record(edit self, outcome: Outcome) {
 // The fastest rate that passed and leaves the headroom, or none if none did. It's below the ceiling
 // only if that failed, or the search was cut short before trying it.
 pub fn Search.recommended(self) -> Rate? {
-  claim (result is none) == @outcomes.all(outcome => not outcome.passed)
+  // It passed, and nothing slower failed.
   claim if result is some(rate) { @outcomes.has(Outcome { rate, passed: true }) }
   claim if result is some(rate) {
+    every outcome in @outcomes { outcome.passed or outcome.rate > rate }
+  }
+
+  // It never has less headroom than was asked for, and every faster pass does.
+  claim if result is some(rate) {
+    @fastest_pass is some(fastest) and leaves_headroom(rate, fastest, @range.headroom)
+  }
+
+  claim every outcome in @outcomes {
+    if outcome.passed and outcome.rate > (result else 0) {
+      @fastest_pass is some(fastest) and not leaves_headroom(outcome.rate, fastest, @range.headroom)
+    }
+  }
+
+  // With no headroom, it's the fastest pass.
+  claim if @range.headroom == 0 {
+    (result is none) == @outcomes.all(outcome => not outcome.passed)
+  }
+
+  claim if @range.headroom == 0 and result is some(rate) {
     every outcome in @outcomes { outcome.passed == (outcome.rate <= rate) }
+  }
+
+  // Once the search is over, it's the ceiling itself, unless that failed.
+  claim if @next_rate() is none and @ceiling() is some(rate) {
+    result == rate or @outcomes.has(Outcome { rate, passed: false })
   }
 
   ceiling = try @ceiling()
