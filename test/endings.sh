@@ -104,6 +104,13 @@ one_trial 2 'pass 1 0 0 .* exit 0' --max 2 ./once
 grep -qF "can't start" err || fail "the missing worker wasn't reported"
 grep -q '^Recommended: 1 request a second. The search was cut short' out || fail "no summary"
 
+# The rate that leaves the headroom is recommended only once a worker has passed it.
+one_trial 0 'pass 1 0 0 .* exit 0' --from 2 --max 2 --headroom 50 cat
+grep -qx 'Recommended: 1 request a second' out || fail "the headroom wasn't taken off"
+one_trial 1 'FAIL 0 .*' --from 2 --max 2 --headroom 50 sh -c 'mkdir started && exec cat'
+grep -qx 'No rate with that much headroom passed, so none is recommended.' out \
+  || fail "a rate that failed was recommended"
+
 # signal_during_trial SIGNAL EXIT_CODE
 signal_during_trial() {
   rm -f worker
