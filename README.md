@@ -19,7 +19,23 @@ Failed: 3,625  3,750  4,000
 Recommended: 3,500 requests a second
 ```
 
-Options go before the worker, and whatever follows it is its arguments. `--help` lists them. Without `--from`, the first rate is 100 or `--max`, whichever is lower. The exit code is 0 if a rate is recommended, 1 if none passed, 2 for a bad option or a worker that can't be started, and 3 if the report couldn't be written. Ctrl-C stops the worker and prints what's known so far. The summary is also printed if the worker can't be started after the first trial, and the exit code is still 2. Either way, if there were rates left to try, the last line says that the search was cut short.
+Options go before the worker, and whatever follows it is its arguments. `--help` lists them. Without `--from`, the first rate is 100 or `--max`, whichever is lower. The exit code is 0 if a rate is recommended, 1 if none is, 2 for a bad option or a worker that can't be started, and 3 if the report couldn't be written. Ctrl-C stops the worker and prints what's known so far. The summary is also printed if the worker can't be started after the first trial, and the exit code is still 2. Either way, if the limit hadn't been found yet, the summary says that the search was cut short.
+
+## Leaving headroom
+By default the recommended rate is the fastest pass, which is right at the worker's limit, and may fail on another run. `--headroom PERCENT`, a whole number from 0 to 99, takes that percent off it and rounds down. So 20 percent off 1,000 is 800, and 15 percent off 9 is 7. The result may be below `--from`, and `--precision` still goes by the fastest pass.
+
+```text
+Passed: 1,000  2,000  2,800  3,000  3,500
+Failed: 3,625  3,750  4,000
+Headroom: 20% below 3,500 a second
+Recommended: 2,800 requests a second
+```
+
+The `Headroom` line names the fastest pass, and is the one that says if the limit may be higher.
+
+**Only a rate that has passed is recommended,** so unless the search has already tried the result, it gets one more trial at the end, which is warmed up and judged like any other. If that fails, or the run is cut short first, the fastest pass below it is recommended, which leaves more headroom than you asked for. If there's no such pass, or the result rounds down to 0, nothing is recommended.
+
+**If that last trial fails, distrust the passes above it,** and raise `--duration`: the worker's results vary from run to run, or it does worse at low rates, as one that holds its replies for a full batch does.
 
 ## The worker
 It reads lines such as `17 Ann B12`, which are a request's number and the `--message`. It answers each with a line whose first word is that number, in any order, so `cat` is a worker. **It has to flush its replies,** or they count as late or missing. The first request goes after `--startup` (500ms), so raise that for a worker that's slow to start. Lines that it prints before then are read, and answer nothing.
@@ -112,7 +128,8 @@ Very few requests or long delays call for a longer `--duration`, and no remark s
 
 **The search**
 - The recommended rate is one whose trial was run and passed. Every request of its `--duration` had one reply, and `--percentile` percent of them were within `--max-delay`. Every trial that failed was at a higher rate.
-- The search runs at most 54 trials, however erratic their results, and never picks a rate twice or one above `--max`. Unless it's interrupted or hits an error, it goes on until it's within `--precision` or has no rate left to try.
+- The recommended rate is at least `--headroom` percent below the fastest pass, and no faster rate that passed leaves that much. Once the search is over, it's exactly the fastest pass less that percent, rounded down, unless that's 0 or its trial failed.
+- The search runs at most 54 trials, however erratic their results, and never picks a rate twice or one above `--max`. Unless it's interrupted or hits an error, it goes on until it's within `--precision` or has no rate left to try, and has tried the rate that leaves the headroom, if there is one.
 - Once a row has been printed, a summary follows however the search ends, unless the report can't be written.
 - Each trial starts a worker of its own, and goes through the steps to stop it, even after a signal.
 - While it feeds a worker its own requests, a trial never asks to sleep past its deadline, which is `--max-delay` plus `--drain` after the timetable. Its first read at or after the deadline is its last. It stops feeding sooner only if every request is answered, the worker's output ends or it's interrupted.
@@ -125,6 +142,6 @@ Very few requests or long delays call for a longer `--duration`, and no remark s
 - That the clock never goes backward is checked at each reading, and the program would crash if it did.
 
 ## What's only tested
-Parsing the options, starting the named worker, reading its output during `--startup`, telling when the pipe is full, waking on time or when a pipe is ready, giving up on a request only when `--grace` runs out, and stopping workers and their children are only tested. So are signals, exit codes, the printed percentiles, the count of strays across a warm-up and its trial, the remarks `hung up early` and `breakrate itself fell … behind`, and the text of the report. So is whether the backlog rule, whose arithmetic is proved, tells growth from wobble.
+Parsing the options, starting the named worker, reading its output during `--startup`, telling when the pipe is full, waking on time or when a pipe is ready, giving up on a request only when `--grace` runs out, and stopping workers and their children are only tested. So are signals, exit codes, the printed percentiles, the count of strays across a warm-up and its trial, the remarks `hung up early` and `breakrate itself fell … behind`, and the text of the report. That `--headroom` adds at most one trial, and changes none of the others, is only tested too. So is whether the backlog rule, whose arithmetic is proved, tells growth from wobble.
 
 The tests in src/ run the whole program in simulated time, with faults, and compare it with plain models. They also draw workers within the backlog rule's limits, and check that those with no queue pass and those that are 10% or more too slow fail. The odds above are estimates from simulated trials. The scripts in test/ use real processes, pipes and signals.
