@@ -16,8 +16,8 @@
 
 ## Other rules
 - Each rate is tried once. If the first fails, the search halves it, as far as 1 a second. It has found the limit when the slowest failure is within `--precision` percent of the fastest pass, or is the next whole rate.
-- Once the limit is found, the fastest pass less `--headroom`, rounded down, is tried too, unless it's 0 or has been tried. That's the last trial, even if it fails. It's listed under `Passed` or `Failed` like any other, and the `Headroom` line still names the fastest pass.
-- The recommended rate is the fastest pass that leaves the headroom. If the result rounds down to 0, the last line says that no rate leaves that much, even in a search that was cut short.
+- The trial for `--headroom` comes once the limit is found, and is the last, even if it fails. It's listed under `Passed` or `Failed` like any other, and the `Headroom` line still names the fastest pass.
+- If the headroom leaves 0, the last line says that no rate leaves that much, even in a search that was cut short. If it leaves more, but no rate that low has passed, the last line begins `No rate with that much headroom passed`.
 - `The search was cut short, so the limit may be higher.` is said only if the limit wasn't found, so not if just the headroom's trial was cut short.
 - Rates go up to 100,000,000 a second and a timetable up to 24 hours, which keeps the arithmetic exact. `--max-delay` and `--warmup` have the same limit as a timetable.
 - A trial ends at its last reply, when the worker closes its output, or `--max-delay` plus `--drain` after the timetable does. Until then overdue requests are still sent, and the worker's input stays open. A line that's read any later is neither a reply nor a stray, even if it was breakrate that woke late.
