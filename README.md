@@ -19,7 +19,7 @@ Failed: 3,625  3,750  4,000
 Recommended: 3,500 requests a second
 ```
 
-Options go before the worker, and whatever follows it is its arguments. `--help` lists them. Without `--from`, the first rate is 100 or `--max`, whichever is lower. The exit code is 0 if a rate is recommended, 1 if none is, 2 for a bad option or a worker that can't be started, and 3 if the report couldn't be written. Ctrl-C stops the worker and prints what's known so far. The summary is also printed if the worker can't be started after the first trial, and the exit code is still 2. Either way, if the limit hadn't been found yet, the summary says that the search was cut short.
+Options go before the worker, and whatever follows it is its arguments. `--help` lists them. Without `--from`, the first rate is 100 or `--max`, whichever is lower. The exit code is 0 if a rate is recommended, 1 if none is, 2 for a bad option or a worker that can't be started, and 3 if the report couldn't be written. Ctrl-C stops the worker and prints what's known so far. The summary is also printed if the worker can't be started after the first trial, and the exit code is still 2. Either way, if the limit hadn't been found yet, the summary says that the search was cut short. A second Ctrl-C ends the program at once, with no summary.
 
 ## Leaving headroom
 By default the recommended rate is the fastest pass, which is right at the worker's limit, and may fail on another run. `--headroom PERCENT`, a whole number from 0 to 99, takes that percent off it and rounds down. So 20 percent off 1,000 is 800, and 15 percent off 9 is 7. The result may be below `--from`, and `--precision` still goes by the fastest pass.
@@ -103,16 +103,17 @@ Very few requests or long delays call for a longer `--duration`, and no remark s
 
 ## What's proved
 **The timetable**
-- It spaces requests evenly, to the microsecond, and doesn't drift. Once a timetable has begun, nothing moves its start or changes its rate. A warm-up's is a timetable like any other.
+- Requests fall due evenly, to the microsecond, with no drift. Once a timetable has begun, nothing moves its start or changes its rate. A warm-up's is a timetable like any other.
 - No request goes early, or any part of one. What's written to the worker is the requests' lines, in order and each once, and only those that were due when the clock was last read.
 - While it feeds a worker, a trial never asks to sleep past the next request's time, unless it's waiting for room in the pipe or the worker has closed its input.
 
 **Replies and counts**
-- Each whole line that's read is looked at once, in order, however long it is and however the output was split. It answers a request exactly if it starts with the number as it was sent, followed by a space, a tab or the line's end, that request was sent and has no reply yet, and the trial's deadline hasn't passed.
+- While a worker is being fed, each whole line of its output is looked at once, in order, however long it is and however it was split.
+- A line answers a request exactly if that request was sent and has no reply yet, the trial's deadline hasn't passed, and the line's first word is the number as it was sent. A space, a tab or the line's end has to follow the number.
 - A reply's delay runs from when its request was due to a reading of the clock just after the reply was read. It's never negative.
 - A trial's answered, unanswered and unsent requests add up to its timetable's. A request counts as sent exactly if the pipe took its newline, and is answered at most once.
 - After the feeding ends, nothing is written but the rest of a request that the pipe has part of, and nothing that's read counts as a reply.
-- What's been written to a worker ends with a whole request, unless its trial is marked as cut off, the worker closed its input, or it was seen to have ended before its input was closed.
+- A worker's input ends with a whole request, unless the worker closed it or ended first, or the request is recorded as cut off. That the row then says `last request cut off` is only tested.
 
 **The warm-up**
 - A trial's timetable never begins before its warm-up's time is over and its last reply has been read. By then the worker has had every warm-up request whole, and its output has a reply to each.
@@ -122,26 +123,28 @@ Very few requests or long delays call for a longer `--duration`, and no remark s
 
 **Verdicts**
 - A trial's count of replies on time is exactly those whose delay was within `--max-delay`.
-- The backlog's low point is the least of its sizes at every microsecond of the watch's last quarter, with every counted reply taken off. Its average in the second quarter is right too, but for rounding: before it's rounded down, it may be off by a microsecond's wait for each request that falls due in that quarter. That's about a thousandth of a request at 1,000 a second, and one request at a million.
-- A trial passes exactly if none of the three faults above applies to those figures.
+- The backlog's low point is the least of its sizes at every microsecond of the watch's last quarter, with every counted reply taken off. Its average in the second quarter is right too, but for rounding. Before it's rounded down, it may be off by about one request at a million a second, and in proportion at other rates.
+- A trial passes exactly if, by those figures, it has none of the three faults: `replies missing`, `slow` and `backlog growing`.
 - A trial is marked as late only at first exactly if `slow` is its only fault, and the second half of its timetable had requests, all on time.
 
 **The search**
 - The recommended rate is one whose trial was run and passed. Every request of its `--duration` had one reply, and `--percentile` percent of them were within `--max-delay`. Every trial that failed was at a higher rate.
-- The recommended rate is at least `--headroom` percent below the fastest pass, and no faster rate that passed leaves that much. Once the search is over, it's exactly the fastest pass less that percent, rounded down, unless that's 0 or its trial failed.
-- The search runs at most 54 trials, however erratic their results, and never picks a rate twice or one above `--max`. Unless it's interrupted or hits an error, it goes on until it's within `--precision` or has no rate left to try, and has tried the rate that leaves the headroom, if there is one.
-- Once a row has been printed, a summary follows however the search ends, unless the report can't be written.
-- Each trial starts a worker of its own, and goes through the steps to stop it, even after a signal.
-- While it feeds a worker its own requests, a trial never asks to sleep past its deadline, which is `--max-delay` plus `--drain` after the timetable. Its first read at or after the deadline is its last. It stops feeding sooner only if every request is answered, the worker's output ends or it's interrupted.
+- The recommended rate is at least `--headroom` percent below the fastest pass, and no faster rate that passed leaves that much. It's exactly the fastest pass less that percent, rounded down, unless that's 0, its trial failed or the search was cut short.
+- The search runs at most 54 trials, however erratic their results, and never picks a rate twice or one above `--max`.
+- Unless it's cut short, the search goes on until `--max` has passed, 1 a second has failed, or a failure is just above the fastest pass: within `--precision`, or at the next whole rate. It also tries the rate that leaves the headroom, if there is one.
+- Once a row has been printed, a summary follows, even if the search is cut short, unless the report can't be written.
+- Each trial starts a worker of its own, and goes through the steps to stop it, even if the trial is interrupted.
+- A trial's deadline is `--max-delay` plus `--drain` after its timetable ends. The feeding never asks to sleep past that, and stops at its first read from then on. It stops sooner only if every request is answered, the worker's output ends or the trial is interrupted.
 
 ### Where the proofs stop
-- They start from the options as parsed, and end at the figures that are handed to the report.
+- They start from the options as parsed, and end at the figures that are handed to the report. The counts that are shown for an interrupted trial and its warm-up are only tested.
+- They speak only of the trials that were run. A rate that passed may fail on another run. A worker that does worse at low rates may fail below the recommended rate, or pass above one that failed.
 - They take the clock, and what the system says a read or a write did, on trust. They don't say how soon a sleep really ends. So a request can go late, and a reply can be read late, even too late to count.
 - They bound the number of trials and what each asks to wait for. That a trial really ends also needs the clock to advance and the worker to be stopped, which is only tested.
-- They say nothing of a run that crashes, as it would if memory ran out.
+- They say nothing of a run that crashes, as it would if memory ran out, or that's ended at once, as by a second Ctrl-C, SIGQUIT or SIGKILL. Such a run has no summary, and its worker is killed with no `--grace`.
 - That the clock never goes backward is checked at each reading, and the program would crash if it did.
 
 ## What's only tested
-Parsing the options, starting the named worker, reading its output during `--startup`, telling when the pipe is full, waking on time or when a pipe is ready, giving up on a request only when `--grace` runs out, and stopping workers and their children are only tested. So are signals, exit codes, the printed percentiles, the count of strays across a warm-up and its trial, the remarks `hung up early` and `breakrate itself fell … behind`, and the text of the report. That `--headroom` adds at most one trial, and changes none of the others, is only tested too. So is whether the backlog rule, whose arithmetic is proved, tells growth from wobble.
+Parsing the options, beginning at `--from` and doubling, starting the named worker, reading its output during `--startup`, telling when the pipe is full, waking on time or when a pipe is ready, giving up on a request only when `--grace` runs out, and stopping workers and their children are only tested. So are signals, exit codes, the printed percentiles, the count of strays across a warm-up and its trial, the remarks `hung up early` and `breakrate itself fell … behind`, and the text of the report. That `--headroom` adds at most one trial, and changes none of the others, is only tested too. So is whether the backlog rule, whose arithmetic is proved, tells growth from wobble.
 
 The tests in src/ run the whole program in simulated time, with faults, and compare it with plain models. They also draw workers within the backlog rule's limits, and check that those with no queue pass and those that are 10% or more too slow fail. The odds above are estimates from simulated trials. The scripts in test/ use real processes, pipes and signals.
