@@ -1,8 +1,5 @@
 # Notes
 
-## Open question
-**May `--headroom` recommend a rate that hasn't passed a trial?** Its ticket asks for the fastest pass less a percent, which the search has seldom tried. SPEC.md says that the recommended rate is always one that was tried and passed, and the ticket doesn't lift that. So for now that rate gets a trial of its own. If it fails, or the run is cut short first, a slower pass is recommended, or none. A yes would save that trial, but change SPEC.md and rule 3.
-
 ## Rules that must always hold
 1. Delay is measured from when a request was due, even if a full pipe held it back.
 2. Every request is counted once, as answered, unanswered or unsent, and a warm-up's are counted in its own row. Nothing that's read after a trial ends can help its rate pass.
