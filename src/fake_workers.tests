@@ -104,6 +104,7 @@ fn serve(name: Str, count: Int, reply: [u8]) {
     "crashes-at-5" => if count == 5 { fail Crash { code: 7 } }
     "crashes-at-7" => if count == 7 { fail Crash { code: 3 } }
     "repeats-1-at-11" => if count == 11 { io.write_stdout("1\n") }
+    "only-echoes" => return io.write_stdout(reply.replace("\n", "\r\n"))
     "stutters" => return io.write_stdout(concat(["working\n", reply, reply]))
     else => panic("there's no such worker")
   }

@@ -224,6 +224,27 @@ test "a crash isn't shown as our doing, even with no grace" with scenarios {
   })
 }
 
+test "a terminal's echo answers nothing" with scenarios {
+  message = each("", "--message ''", "--message 'Ann B12'")
+  with_tool(() => {
+    result = run_command("--max 2 --duration 1s {message} only-echoes")
+    expect verdicts(result) == [
+      "2 FAIL 0 (replies missing, slow, 2 stray lines)",
+      "1 FAIL 0 (replies missing, slow, 1 stray line)",
+    ]
+
+    expect result.exit_code == 1
+    expect result.stdout.ends_with("\nNo rate passed, so none is recommended.\n")
+  })
+}
+
+test "an echo doesn't finish a warm-up" with scenarios {
+  with_tool(() => {
+    expect verdicts(run_command("--max 1 --warmup 3s --message 'Ann B12' only-echoes"))
+      == ["1 FAIL 0 (warm-up unfinished, 3 stray lines)"]
+  })
+}
+
 fn long_message(bytes: Int) -> Text { "--message {"x".repeat(bytes)}" }
 
 // A row's answered, unanswered and unsent requests.

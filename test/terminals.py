@@ -1,0 +1,61 @@
+#!/usr/bin/env python3
+"""Runs the built program, $PROGRAM, with real terminals.
+
+It expects no particular speed of the machine.
+"""
+import os
+import shlex
+import subprocess
+import sys
+
+PROGRAM = os.environ["PROGRAM"]
+
+
+def rows_of(report):
+    """Returns the trials' rows, each split into words."""
+    rows = [line.split() for line in report.splitlines()]
+    return [row for row in rows if row[1:2] in (["pass"], ["FAIL"])]
+
+
+def search_under_script(options, *worker):
+    """Runs a worker under `script`, whose terminal echoes each request."""
+    command = [PROGRAM, *shlex.split(options), "script", "-qc", shlex.join(worker), "/dev/null"]
+    run = subprocess.run(command, stdout=subprocess.PIPE, text=True, timeout=100)
+    print(run.stdout)
+    return run
+
+
+def an_echo_alone_passes_no_rate():
+    run = search_under_script("--max 2 --duration 1s --drain 3s --grace 100ms", "sleep", "20")
+    two, one = rows_of(run.stdout)
+    assert two[:5] == ["2", "FAIL", "0", "2", "0"] and two[-3:] == ["2", "stray", "lines)"]
+    assert one[:5] == ["1", "FAIL", "0", "1", "0"] and one[-3:] == ["1", "stray", "line)"]
+    assert run.stdout.endswith("\nNo rate passed, so none is recommended.\n")
+    assert run.returncode == 1
+
+
+# It keeps to 100 a second by the clock, so that it catches up if the machine stalls it.
+SLOW_WORKER = """
+import sys, time
+free_at = None
+for line in sys.stdin:
+    free_at = (free_at or time.monotonic()) + 0.01
+    time.sleep(max(free_at - time.monotonic(), 0))
+    print(line.split()[0], "confirmed")
+"""
+
+
+def an_echo_hides_no_slow_worker(options):
+    run = search_under_script(
+        f"--from 80 --precision 100 --duration 2s --startup 2s --max-delay 1s {options}",
+        sys.executable, "-c", SLOW_WORKER,
+    )
+
+    assert [row[:2] for row in rows_of(run.stdout)] == [["80", "pass"], ["160", "FAIL"]]
+    assert run.stdout.endswith("\nRecommended: 80 requests a second\n")
+
+
+an_echo_alone_passes_no_rate()
+an_echo_hides_no_slow_worker("")
+an_echo_hides_no_slow_worker("--message 'Ann B12'")
+an_echo_hides_no_slow_worker("--warmup 500ms")
