@@ -28,6 +28,7 @@ pub type Feeder {
   claim @meter.earlier + @meter.ledger.sent == @outbox.written.count_of('\n')
   claim @outbox.last_added <= @meter.earlier + @meter.ledger.timetable.due_by(@stopwatch.latest)
   claim every reply in @meter.replies { reply.read_at <= @stopwatch.latest }
+  claim @inbox.message == @outbox.message
   // Nothing that the worker does can move the timetable.
   claim every method { @has_setup_of(old self) }
 
@@ -61,7 +62,7 @@ pub fn Feeder.new(
   Feeder {
     meter: Meter(timetable, target, deadline),
     outbox: Outbox(message),
-    inbox: Inbox(),
+    inbox: Inbox(message),
     lag: Lag(),
     stopwatch: Stopwatch(lead: startup),
   }
@@ -99,7 +100,12 @@ pub fn Feeder.followed_by(self, timetable: Timetable, deadline: Duration) -> Fee
 // gone to an earlier feeder's meter or to this one's, once and in order.
 pub spec fn Feeder.agrees_with(self, worker: Worker) -> Bool {
   @outbox.written == worker.written
-    and is_reading_of(worker.output_read, @earlier_lines + @meter.lines, @inbox.unfinished)
+    and is_reading_of(
+      worker.output_read,
+      @earlier_lines + @meter.lines,
+      @inbox.unfinished,
+      @outbox.message,
+    )
 }
 
 // The bytes are the start of the lines that are due by `now`.
@@ -228,6 +234,7 @@ fn Feeder.receive(edit self, edit worker: Worker, edit chunk: List<u8>) -> Bool 
     chunk,
     numbers,
     @inbox.unfinished,
+    @outbox.message,
   )
   for index, number in numbers {
     invariant @meter.lines == old @meter.lines + numbers[..index]

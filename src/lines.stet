@@ -1,5 +1,6 @@
 // The lines that go to the worker and come back. A request is its number, and then a space and the
-// message if there is one. A reply is any line whose first word is that number.
+// message if there is one. A reply is any line whose first word is that number, but for a
+// terminal's echo of the request.
 part proofs/lines
 
 pub type Message = Text where not it.contains("\n"), "has to be one line"
@@ -97,13 +98,20 @@ const head_bytes = 21
 // may be of any length.
 pub type Inbox {
   head: List<u8> = [],
+  pub readonly message: ProofOnly<Message?>,
   pub readonly unfinished: ProofOnly<List<u8>> = proof_only([]),
 }
   claim @head == @unfinished[..min(head_bytes, @unfinished.size)] and not @unfinished.has('\n')
 
-// The line, which has no LF, starts with the number as it was sent, and then has a blank or ends.
-pub spec fn is_reply_to(line: [u8], number: Int) -> Bool {
-  if number < 1 { return false }
+// The line, which has no LF, only repeats the request, but with CR LF for its end.
+pub spec fn is_echo_of(line: [u8], number: Int, message: Message?) -> Bool {
+  tail = tail_of(message)
+  line == decimal(number) + tail[..tail.size - 1] + "\r"
+}
+
+// The line starts with the number as it was sent, and then has a blank or ends. It isn't an echo.
+pub spec fn is_reply_to(line: [u8], number: Int, message: Message?) -> Bool {
+  if number < 1 or is_echo_of(line, number, message) { return false }
   word = decimal(number)
   (line == word
     or line == word + "\r"
@@ -112,33 +120,39 @@ pub spec fn is_reply_to(line: [u8], number: Int) -> Bool {
 }
 
 // `found` is the number that the line is a reply to, or none if there's no such number.
-pub spec fn reads_as(line: [u8], found: Int?) -> Bool {
-  every number: Int { (found == number) == is_reply_to(line, number) }
+pub spec fn reads_as(line: [u8], found: Int?, message: Message?) -> Bool {
+  every number: Int { (found == number) == is_reply_to(line, number, message) }
 }
 
 // `numbers` has what each whole line of the output reads as, and `unfinished` is the rest.
-pub spec fn is_reading_of(output: [u8], numbers: [Int?], unfinished: [u8]) -> Bool {
+pub spec fn is_reading_of(
+  output: [u8],
+  numbers: [Int?],
+  unfinished: [u8],
+  message: Message?,
+) -> Bool {
   lines = output.parts('\n')
   numbers.size == lines.size - 1
     and unfinished == lines[numbers.size]
-    and every index, found in numbers { reads_as(lines[index], found) }
+    and every index, found in numbers { reads_as(lines[index], found, message) }
 }
 
-pub spec fn has_reply_to(output: [u8], number: Int) -> Bool {
+pub spec fn has_reply_to(output: [u8], number: Int, message: Message?) -> Bool {
   lines = output.parts('\n')
-  any index in 0..lines.size - 1 { is_reply_to(lines[index], number) }
+  any index in 0..lines.size - 1 { is_reply_to(lines[index], number, message) }
 }
 
-pub fn Inbox.new() -> Inbox {
-  claim result.unfinished.is_empty()
+pub fn Inbox.new(message: Message?) -> Inbox {
+  claim result.unfinished.is_empty() and result.message == message
 
-  Inbox {}
+  Inbox { message: proof_only(message) }
 }
 
 // Returns the number that each line starts with, for the lines that `chunk` completes.
 pub fn Inbox.add(edit self, chunk: [u8]) -> List<Int?> {
   // Each whole line is read once and in order, however long it is and wherever the chunks end.
-  claim is_reading_of(old @unfinished + chunk, result, @unfinished)
+  claim is_reading_of(old @unfinished + chunk, result, @unfinished, @message)
+  claim @message == old @message
 
   spec lines = (@unfinished + chunk).parts('\n')
   var rest = chunk, numbers = List<Int?>()
@@ -154,8 +168,11 @@ pub fn Inbox.add(edit self, chunk: [u8]) -> List<Int?> {
     @head.extend(piece.first_items(head_bytes - @head.size))
     @unfinished = proof_only(@unfinished + piece)
     rest = after else return numbers
-    number = leading_number(@head)
-    prove reads_as(@unfinished, number) by { head_is_enough(@unfinished, number) }
+    number = leading_number(@head, @message)
+    prove reads_as(@unfinished, number, @message) by {
+      head_is_enough(@unfinished, number, @message)
+    }
+
     numbers.push(number)
     @head.clear()
     @unfinished = proof_only([])
@@ -166,15 +183,15 @@ const blank = ascii_set(" \t")
 
 // The number has to be spelled as it was sent, so that a log line which starts with a date or a
 // time isn't taken for a reply.
-fn leading_number(line: [u8]) -> Int? {
-  claim reads_as(line, result)
+fn leading_number(line: [u8], message: ProofOnly<Message?>) -> Int? {
+  claim reads_as(line, result, message)
 
   text = line.strip_suffix("\r") else line
   word = text[..text.find_in(blank) else text.size]
   found = if word.starts_with("0") { none } else { word.parse_digits(10) }
   proof one_decimal(word)
   prove every number: Int {
-    if is_reply_to(line, number) { found == number }
+    if is_reply_to(line, number, message) { found == number }
   }
 
   found

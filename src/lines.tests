@@ -36,8 +36,8 @@ test "a write has whole lines, and is atomic unless it's one long line" {
   expect written == List.filled_by(1200, index => "{index + 1} {message}\n").join("").bytes
 }
 
-fn numbers_in(chunks: [[u8]]) -> List<Int?> {
-  var inbox = Inbox(), numbers = List<Int?>()
+fn numbers_in(chunks: [[u8]], message: Message? = none) -> List<Int?> {
+  var inbox = Inbox(message), numbers = List<Int?>()
   for chunk in chunks { numbers.append(inbox.add(chunk)) }
   numbers
 }
@@ -46,6 +46,40 @@ test "a reply's first word is its number, wherever the output is split" {
   output = "7\n12 Dear Ann, your seat is confirmed\n3\tok\n45\r\nready\n6".bytes
   at = each(0..=output.size)
   expect numbers_in([output[..at], output[at..]]) == [7, 12, 3, 45, none]
+}
+
+test "only the exact request with CR LF is an echo, wherever it's split" {
+  (message, line, expected): (Message?, Str, Int?) = each(
+    ("Ann B12", "7\r\n", 7),
+    ("Ann B12", "7 Ann\r\n", 7),
+    ("Ann B12", "7 Ann B12 ok\r\n", 7),
+    ("Ann B12", "7 Ann B13\r\n", 7),
+    ("Ann B12", "7 Ann B12\n", 7),
+    ("Ann B12", "7 Ann B12\r\n", none),
+    (none, "7\r\n", none),
+    (none, "7\n", 7),
+    (none, "7 ok\r\n", 7),
+    ("", "7 \r\n", none),
+    ("Ann\r", "7 Ann\r\n", 7),
+    ("Ann\r", "7 Ann\r\r\n", none),
+  )
+
+  at = each(0..=line.size)
+  expect numbers_in([line.bytes[..at], line.bytes[at..]], message) == [expected]
+}
+
+type Number = Int where 1 <= it
+
+test "any request's echo answers nothing, unlike the request itself or a longer line" (
+  message: Message?,
+  number: Number,
+  more: Message,
+  chunk_bytes: u8,
+) {
+  request = if message is some(text) { "{number} {text}" } else { "{number}" }
+  output = "{request}\r\n{request}\n{request} {more}\r\n"
+  expect numbers_in(output.bytes.chunks(Int(chunk_bytes) + 1).list(), message)
+    == [none, number, number]
 }
 
 test "other lines answer nothing" {
@@ -63,7 +97,7 @@ test "a carriage return ends a number only at the end of its line" {
 }
 
 test "a line that never ends takes no memory" {
-  var inbox = Inbox(), count = 0
+  var inbox = Inbox(none), count = 0
   for _ in 0..100 { count += inbox.add(List.filled(1000, u8('1'))).size }
 
   expect count == 0 and inbox.head.size == 21

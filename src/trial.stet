@@ -144,7 +144,7 @@ pub fn run(command: Command, plan: Plan, rate: Rate) -> Trial {
   // The worker has no work left over by then, since its output has a reply to all that it was sent.
   claim before Feeder.feed(_, worker) {
     not ends_mid_line(worker.written) and every number in 1..=worker.written.count_of('\n') {
-      has_reply_to(worker.output_read, number)
+      has_reply_to(worker.output_read, number, plan.message)
     }
   }
 
@@ -203,12 +203,12 @@ pub fn run(command: Command, plan: Plan, rate: Rate) -> Trial {
     }
 
   // Each reply that counted was a whole line of the worker's output, with a number that's past the
-  // warm-up's.
+  // warm-up's, and wasn't an echo of its request.
   claim if succeeds {
     any Worker.finish(worker, _, _) returned _ {
       every reply in result.replies {
         reply.number >= 1
-          and has_reply_to(worker.output_read, plan.warmup_total(rate) + reply.number)
+          and has_reply_to(worker.output_read, plan.warmup_total(rate) + reply.number, plan.message)
       }
     }
   }

@@ -5,13 +5,14 @@ pub proof fn replies_are_in_output(feeder: Feeder, worker: Worker) {
   require feeder.agrees_with(worker)
 
   claim every reply in feeder.meter.replies {
-    has_reply_to(worker.output_read, feeder.meter.earlier + reply.number)
+    has_reply_to(worker.output_read, feeder.meter.earlier + reply.number, feeder.outbox.message)
   } by {
     found_in_output(
       worker.output_read,
       feeder.earlier_lines + feeder.meter.lines,
       feeder.inbox.unfinished,
       feeder.meter.earlier + reply.number,
+      feeder.outbox.message,
     )
   }
 }
@@ -22,7 +23,7 @@ pub proof fn nothing_is_left_over(feeder: Feeder, worker: Worker) {
 
   claim not ends_mid_line(worker.written)
   claim every number in 1..=worker.written.count_of('\n') {
-    has_reply_to(worker.output_read, number)
+    has_reply_to(worker.output_read, number, feeder.outbox.message)
   }
 
   replies_are_in_output(feeder, worker)

@@ -9,11 +9,17 @@ pub proof fn later_requests_follow(message: Message?, fewer: Int, more: Int) {
   claim requests(message, fewer).is_prefix_of(requests(message, more))
 }
 
-pub proof fn found_in_output(output: [u8], numbers: [Int?], unfinished: [u8], number: Int) {
-  require is_reading_of(output, numbers, unfinished) and numbers.has(number)
+pub proof fn found_in_output(
+  output: [u8],
+  numbers: [Int?],
+  unfinished: [u8],
+  number: Int,
+  message: Message?,
+) {
+  require is_reading_of(output, numbers, unfinished, message) and numbers.has(number)
   require Int.min_value() <= number <= Int.max_value()
 
-  claim has_reply_to(output, number)
+  claim has_reply_to(output, number, message)
 }
 
 pub proof fn readings_join(
@@ -23,10 +29,12 @@ pub proof fn readings_join(
   chunk: [u8],
   more: [Int?],
   unfinished: [u8],
+  message: Message?,
 ) {
-  require is_reading_of(output, numbers, middle) and is_reading_of(middle + chunk, more, unfinished)
+  require is_reading_of(output, numbers, middle, message)
+  require is_reading_of(middle + chunk, more, unfinished, message)
 
-  claim is_reading_of(output + chunk, numbers + more, unfinished)
+  claim is_reading_of(output + chunk, numbers + more, unfinished, message)
 
   last_line_goes_on(output, chunk)
 }
@@ -43,13 +51,14 @@ proof fn last_line_goes_on(output: [u8], chunk: [u8]) {
   if after is some(rest) { last_line_goes_on(rest, chunk) }
 }
 
-proof fn head_is_enough(line: [u8], found: Int?) {
-  require reads_as(line[..min(head_bytes, line.size)], found)
+proof fn head_is_enough(line: [u8], found: Int?, message: Message?) {
+  require reads_as(line[..min(head_bytes, line.size)], found, message)
 
-  claim reads_as(line, found)
+  claim reads_as(line, found, message)
 
   prove every number: Int {
-    is_reply_to(line[..min(head_bytes, line.size)], number) == is_reply_to(line, number)
+    is_reply_to(line[..min(head_bytes, line.size)], number, message)
+      == is_reply_to(line, number, message)
   } by {
     if number >= 1 { number_reads_back(number, 0) }
   }
