@@ -10,6 +10,7 @@
 7. A worker's input never ends partway through a request, unless its row says so or the worker went away first.
 8. A trial's timetable never begins while a warm-up request is unanswered or unsent, and nothing from the warm-up enters the trial's counts, delays or backlog.
 9. The recommended rate never has less headroom than was asked for: it's at least `--headroom` percent below the fastest pass.
+10. A line that only repeats a request, with CR LF for its end, never helps a rate to pass, or a warm-up to finish.
 
 ## Other rules
 - Each rate is tried once. If the first fails, the search halves it, as far as 1 a second. It has found the limit when the slowest failure is within `--precision` percent of the fastest pass, or is the next whole rate.
@@ -21,7 +22,8 @@
 - A warm-up's requests are counted out, spaced, sent and answered by a timetable's rules. Its deadline is `--settle` after its time is over, and `--max-delay` adds nothing to that.
 - A worker that answers its whole warm-up and then closes its output has finished the warm-up. Its trial fails with the usual faults and `hung up early`.
 - A request is sent once the pipe has taken its newline, even during `--grace`, and a reply counts once its newline has been read.
-- A reply's number has to be spelled as it was sent, and be followed by a space, a tab or the end of the line, which is LF or CR LF. Any other line is a *stray*, as is a second reply or one to a request that wasn't sent. Strays are counted and shown, and don't fail a rate. A trial's include its warm-up's.
+- A reply's number has to be spelled as it was sent, and be followed by a space, a tab or the end of the line, which is LF or CR LF. Any other line is a *stray*, as is an echo, a second reply or one to a request that wasn't sent. Strays are counted and shown, and don't fail a rate. A trial's include its warm-up's.
+- If `--message` itself ends in CR, that's part of the message. So the request as it was sent is still a reply, and only a line with a second CR is an echo.
 - Printed delays are percentiles of all the requests, rounded up to three digits, and `never` if that request had no reply. Verdicts use the exact delays.
 - `hung up early` means that the worker closed its input or its output during the trial or its warm-up, with requests still to answer.
 - `breakrate itself fell … behind` is shown if it was late by more than half of `--max-delay`, either for a request, leaving out time when the pipe was full, or for the trial's deadline. It goes by the trial's timetable, or by the warm-up if that's unfinished, and doesn't change the verdict.

@@ -40,6 +40,15 @@ The `Headroom` line names the fastest pass, and is the one that says if the limi
 ## The worker
 It reads lines such as `17 Ann B12`, which are a request's number and the `--message`. It answers each with a line whose first word is that number, in any order, so `cat` is a worker. **It has to flush its replies,** or they count as late or missing. The first request goes after `--startup` (500ms), so raise that for a worker that's slow to start. Lines that it prints before then are read, and answer nothing.
 
+### Flushing, and a terminal's echo
+The best way to make a worker flush is in its own code, or by an option such as `python3 -u`. For a program that prints through C's stdio, `stdbuf -oL WORKER` does it. If it only flushes on a terminal, give it one that doesn't echo:
+
+    breakrate script -qc 'stty -echo -onlcr; exec WORKER' /dev/null
+
+A terminal otherwise echoes each request, which looks like an instant reply. So **a line that's exactly a request's number and message, as sent, but ends in CR LF, is a stray and answers nothing.** That includes a bare number when there's no `--message`. The rule has two limits:
+- **A real reply of that form is lost.** A worker that only repeats its requests has to end its lines with LF alone, as `cat` does, or add a word.
+- **An echo in any other form still counts,** and can make the recommended rate too high. That happens if the terminal ends lines with LF alone, or changes the message, as it does a control character.
+
 ## How a rate is judged
 A trial's timetable lasts `--duration` (5s). The rate fails for any of these:
 
@@ -109,7 +118,7 @@ Very few requests or long delays call for a longer `--duration`, and no remark s
 
 **Replies and counts**
 - While a worker is being fed, each whole line of its output is looked at once, in order, however long it is and however it was split.
-- A line answers a request exactly if that request was sent and has no reply yet, the trial's deadline hasn't passed, and the line's first word is the number as it was sent. A space, a tab or the line's end has to follow the number.
+- A line answers a request exactly if that request was sent and has no reply yet, the trial's deadline hasn't passed, and the line's first word is the number as it was sent. A space, a tab or the line's end has to follow the number, and the line mustn't be just the request with CR LF for its end.
 - A reply's delay runs from when its request was due to a reading of the clock just after the reply was read. It's never negative.
 - A trial's answered, unanswered and unsent requests add up to its timetable's. A request counts as sent exactly if the pipe took its newline, and is answered at most once.
 - After the feeding ends, nothing is written but the rest of a request that the pipe has part of, and nothing that's read counts as a reply.
@@ -147,4 +156,4 @@ Very few requests or long delays call for a longer `--duration`, and no remark s
 ## What's only tested
 Parsing the options, beginning at `--from` and doubling, starting the named worker, reading its output during `--startup`, telling when the pipe is full, waking on time or when a pipe is ready, giving up on a request only when `--grace` runs out, and stopping workers and their children are only tested. So are signals, exit codes, the printed percentiles, the count of strays across a warm-up and its trial, the remarks `hung up early` and `breakrate itself fell … behind`, and the text of the report. That `--headroom` adds at most one trial, and changes none of the others, is only tested too. So is whether the backlog rule, whose arithmetic is proved, tells growth from wobble.
 
-The tests in src/ run the whole program in simulated time, with faults, and compare it with plain models. They also draw workers within the backlog rule's limits, and check that those with no queue pass and those that are 10% or more too slow fail. The odds above are estimates from simulated trials. The scripts in test/ use real processes, pipes and signals.
+The tests in src/ run the whole program in simulated time, with faults, and compare it with plain models. They also draw workers within the backlog rule's limits, and check that those with no queue pass and those that are 10% or more too slow fail. The odds above are estimates from simulated trials. The scripts in test/ use real processes, pipes, terminals and signals.

@@ -21,7 +21,7 @@ pub type Feeder {
   pub readonly inbox: Inbox,
   pub readonly lag: Lag,
   pub readonly hung_up: Bool = false,
-  // The number that each line started with, for the lines that earlier feeders read.
+  // The number that each line answered, if any, for the lines that earlier feeders read.
   pub readonly earlier_lines: ProofOnly<List<Int?>> = proof_only([]),
 }
   // The requests that count as sent are those whose newline has been written.

@@ -90,18 +90,29 @@ pub fn Outbox.rest_of_request(self) -> [u8] {
   @bytes[..end + 1]
 }
 
-// An Int has at most 19 digits. The next two bytes show whether the number ends there, so the rest
-// of a line can't change what it answers.
-const head_bytes = 21
+// What follows a request's number in a terminal's echo of it, up to the LF.
+spec fn echo_end_of(message: Message?) -> [u8] {
+  if message is some(text) { [' '] + text + ['\r'] } else { ['\r'] }
+}
+
+// An Int has at most 19 digits. One byte more than the longest echo shows whether a line is an
+// echo, and whether its number has ended, so the rest of it can't change what it answers.
+const spare_head_bytes = 20
 
 // Splits the worker's output into lines. It keeps only the start of an unfinished line, so a line
 // may be of any length.
 pub type Inbox {
   head: List<u8> = [],
+  echo_end: Text,
   pub readonly message: ProofOnly<Message?>,
   pub readonly unfinished: ProofOnly<List<u8>> = proof_only([]),
 }
-  claim @head == @unfinished[..min(head_bytes, @unfinished.size)] and not @unfinished.has('\n')
+  claim @head == head_of(@unfinished, @message) and not @unfinished.has('\n')
+  claim @echo_end == echo_end_of(@message)
+
+spec fn head_of(line: [u8], message: Message?) -> [u8] {
+  line[..min(spare_head_bytes + echo_end_of(message).size, line.size)]
+}
 
 // The line, which has no LF, only repeats the request, but with CR LF for its end.
 pub spec fn is_echo_of(line: [u8], number: Int, message: Message?) -> Bool {
@@ -145,22 +156,25 @@ pub spec fn has_reply_to(output: [u8], number: Int, message: Message?) -> Bool {
 pub fn Inbox.new(message: Message?) -> Inbox {
   claim result.unfinished.is_empty() and result.message == message
 
-  Inbox { message: proof_only(message) }
+  Inbox {
+    echo_end: if message is some(text) { " {text}\r" } else { "\r" },
+    message: proof_only(message),
+  }
 }
 
-// Returns the number that each line starts with, for the lines that `chunk` completes.
+// Returns the number that each line answers, for the lines that `chunk` completes.
 pub fn Inbox.add(edit self, chunk: [u8]) -> List<Int?> {
   // Each whole line is read once and in order, however long it is and wherever the chunks end.
   claim is_reading_of(old @unfinished + chunk, result, @unfinished, @message)
   claim @message == old @message
 
   spec lines = (@unfinished + chunk).parts('\n')
+  head_bytes = spare_head_bytes + @echo_end.size
   var rest = chunk, numbers = List<Int?>()
   loop {
     invariant numbers.size < lines.size
       and lines[numbers.size..] == (@unfinished + rest).parts('\n')
-    invariant @head == @unfinished[..min(head_bytes, @unfinished.size)]
-      and not @unfinished.has('\n')
+    invariant @head == head_of(@unfinished, @message) and not @unfinished.has('\n')
 
     (piece, after) = rest.cut('\n')
     proof parts_join(@unfinished + piece, '\n', after else "")
@@ -168,7 +182,7 @@ pub fn Inbox.add(edit self, chunk: [u8]) -> List<Int?> {
     @head.extend(piece.first_items(head_bytes - @head.size))
     @unfinished = proof_only(@unfinished + piece)
     rest = after else return numbers
-    number = leading_number(@head, @message)
+    number = answered_number(@head, @echo_end, @message)
     prove reads_as(@unfinished, number, @message) by {
       head_is_enough(@unfinished, number, @message)
     }
@@ -183,12 +197,15 @@ const blank = ascii_set(" \t")
 
 // The number has to be spelled as it was sent, so that a log line which starts with a date or a
 // time isn't taken for a reply.
-fn leading_number(line: [u8], message: ProofOnly<Message?>) -> Int? {
+fn answered_number(line: [u8], echo_end: [u8], message: ProofOnly<Message?>) -> Int? {
+  proved require echo_end == echo_end_of(message)
+
   claim reads_as(line, result, message)
 
   text = line.strip_suffix("\r") else line
   word = text[..text.find_in(blank) else text.size]
-  found = if word.starts_with("0") { none } else { word.parse_digits(10) }
+  is_echo = line[word.size..] == echo_end
+  found = if is_echo or word.starts_with("0") { none } else { word.parse_digits(10) }
   proof one_decimal(word)
   prove every number: Int {
     if is_reply_to(line, number, message) { found == number }

@@ -45,7 +45,7 @@ fn numbers_in(chunks: [[u8]], message: Message? = none) -> List<Int?> {
 test "a reply's first word is its number, wherever the output is split" {
   output = "7\n12 Dear Ann, your seat is confirmed\n3\tok\n45\r\nready\n6".bytes
   at = each(0..=output.size)
-  expect numbers_in([output[..at], output[at..]]) == [7, 12, 3, 45, none]
+  expect numbers_in([output[..at], output[at..]], "Ann") == [7, 12, 3, 45, none]
 }
 
 test "only the exact request with CR LF is an echo, wherever it's split" {
@@ -82,6 +82,11 @@ test "any request's echo answers nothing, unlike the request itself or a longer 
     == [none, number, number]
 }
 
+test "a line is an echo only if it ends there, even after the longest number" {
+  echo = "{Int.max_value()} Ann\r"
+  expect numbers_in(["{echo}\n{echo}\r\n".bytes], "Ann") == [none, Int.max_value()]
+}
+
 test "other lines answer nothing" {
   line =
     each("", " 7", "+7", "-7", "07", "7.5", "2027-01-07 started", "12:30", "99999999999999999999")
@@ -93,7 +98,7 @@ test "a carriage return ends a number only at the end of its line" {
   largest = "{Int.max_value()}"
   line = each("1\r2\r3", "7\r\r", "7\r done", "{largest}\r8")
   expect numbers_in([line.bytes, "\n".bytes]) == [none]
-  expect numbers_in([largest.bytes, "\r\n".bytes]) == [Int.max_value()]
+  expect numbers_in([largest.bytes, "\r\n".bytes], "Ann") == [Int.max_value()]
 }
 
 test "a line that never ends takes no memory" {

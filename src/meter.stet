@@ -17,7 +17,7 @@ pub type Meter {
   strays: Int = 0,
   delays: Delays,
   backlog: Backlog,
-  // The number that each line started with, and the replies that counted, in the order they came.
+  // The number that each line answered, and the replies that counted, in the order they came.
   pub readonly lines: ProofOnly<List<Int?>> = proof_only([]),
   pub readonly replies: ProofOnly<List<Reply>> = proof_only([]),
   lines_past_deadline: ProofOnly<List<Int?>> = proof_only([]),
@@ -118,7 +118,7 @@ pub fn Meter.record_sent(edit self, count: Size) {
   for _ in 0..count { @ledger.record_sent() }
 }
 
-// Records a line from the worker, given the number that it starts with. One that's read after the
+// Records a line from the worker, given the number that it answers. One that's read after the
 // deadline is neither a reply nor a stray, since there's no telling whether it came before.
 pub fn Meter.record_line(edit self, number: Int?, now: Duration) {
   // So no delay is negative.

@@ -52,13 +52,12 @@ proof fn last_line_goes_on(output: [u8], chunk: [u8]) {
 }
 
 proof fn head_is_enough(line: [u8], found: Int?, message: Message?) {
-  require reads_as(line[..min(head_bytes, line.size)], found, message)
+  require reads_as(head_of(line, message), found, message)
 
   claim reads_as(line, found, message)
 
   prove every number: Int {
-    is_reply_to(line[..min(head_bytes, line.size)], number, message)
-      == is_reply_to(line, number, message)
+    is_reply_to(head_of(line, message), number, message) == is_reply_to(line, number, message)
   } by {
     if number >= 1 { number_reads_back(number, 0) }
   }
