@@ -10,6 +10,12 @@ pub fn play(name: Str) -> u8 {
     return 0
   }
 
+  // `lingers NAME` is that worker, but it doesn't exit when its input ends.
+  if name == "lingers" {
+    _ = serve_all(Env.args()[0])
+    return play("deaf")
+  }
+
   if name == "looks-up" {
     look_up()
     return 0
@@ -19,6 +25,10 @@ pub fn play(name: Str) -> u8 {
     return parse() catch _ { 3 }
   }
 
+  serve_all(name)
+}
+
+fn serve_all(name: Str) -> u8 {
   var count = 0
   io.each_stdin_line(line => {
     count += 1

@@ -460,14 +460,69 @@ test "a signal ends the search, and the unfinished trial isn't judged" with scen
   })
 }
 
+// The trial's deadline is at 2.6s.
 test "whenever a signal comes, the worker's ending is reported" with scenarios {
+  (at, remarks, failed) = each(
+    (100ms, "interrupted", "none"),
+    (1s, "interrupted", "none"),
+    (2s, "interrupted", "none"),
+    (5s, "replies missing, slow", "2"),
+  )
+
   with_tool(() => {
     process = start_command("--from 2 --duration 1s --grace 10s deaf")
-    _ = tasks.sleep(each(100ms, 1s, 2s, 5s))
+    _ = tasks.sleep(at)
     process.signal(:int)
     expect process.wait_for_exit(11s) == 130
     expect process.stdout()
-      .contains("stopped: SIGTERM  (interrupted)\n\nPassed: none\nFailed: none\n")
+      .contains("stopped: SIGTERM  ({remarks})\n\nPassed: none\nFailed: {failed}\n")
+  })
+}
+
+// The report of a search that ends by the signal.
+fn report_after(signal: unix.SignalKind, at: Duration, command: Str) -> List<Text> {
+  process = start_command("--duration 1s --grace 3s {command}")
+  _ = tasks.sleep(at)
+  process.signal(signal)
+  expect process.wait_for_exit(1m) == Int(signal.exit_code())
+  report_of(process.stdout())
+}
+
+test "a trial that passed before a signal is still recommended" with scenarios {
+  signal = each(unix.SignalKind.int, unix.SignalKind.term, unix.SignalKind.hup)
+  (limit, caveat) = each(("", "The search was cut short"), ("--max 100", "That's --max"))
+  with_tool(() => {
+    expect report_after(signal, at: 2500ms, "{limit} lingers instant") == [
+      "100 pass 100 0 0 0s 0s 0s +0 stopped: SIGTERM",
+      "",
+      "Passed: 100",
+      "Failed: none",
+      "Recommended: 100 requests a second. {caveat}, so the limit may be higher.",
+    ]
+
+    expect Exec.calls.count(words => words[0] == "lingers") == 1
+  })
+}
+
+test "a trial that failed before a signal is still summed up" with scenarios {
+  advice = "No rate passed before the search was cut short, so none is recommended."
+  with_tool(() => {
+    expect report_after(:term, at: 3500ms, "deaf") == [
+      "100 FAIL 0 100 0 never never never +19 stopped: SIGTERM "
+        + "(replies missing, slow, backlog growing)",
+      "",
+      "Passed: none",
+      "Failed: 100",
+      advice,
+    ]
+
+    expect report_after(:term, at: 1005ms, "deaf") == [
+      "100 - 0 51 49 - - - - stopped: SIGTERM (interrupted)",
+      "",
+      "Passed: none",
+      "Failed: none",
+      advice,
+    ]
   })
 }
 
