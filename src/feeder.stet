@@ -108,6 +108,11 @@ pub spec fn Feeder.agrees_with(self, worker: Worker) -> Bool {
     )
 }
 
+// It has read its last reply, or has reached its deadline.
+pub spec fn Feeder.is_over(self) -> Bool {
+  @meter.ledger.answered == @meter.ledger.timetable.total() or @stopwatch.latest >= @meter.deadline
+}
+
 // The bytes are the start of the lines that are due by `now`.
 spec fn Feeder.are_due(self, bytes: [u8], now: Duration) -> Bool {
   bytes.is_prefix_of(
@@ -156,10 +161,7 @@ pub fn Feeder.feed(edit self, edit worker: Worker) {
   }
 
   // It doesn't give up early.
-  claim @meter.ledger.answered == @meter.ledger.timetable.total()
-    or @stopwatch.latest >= @meter.deadline
-    or Worker.read returned false
-    or may_go_on returned false
+  claim @is_over() or Worker.read returned false or may_go_on returned false
 
   claim never uses Net.write except [Worker.write]
   claim never uses Net.read except [Worker.read]

@@ -537,6 +537,44 @@ test "a signal leaves time for both graces of a worker that ignores SIGTERM" wit
   })
 }
 
+// The rows of the trials that were judged.
+fn judged_rows(stdout: Str) -> List<Text> {
+  stdout.lines().filter_map(line => {
+    if line.words().get(1) is some("pass" | "FAIL") { some("{line}") } else { none }
+  })
+}
+
+type SignalMs = Int where 1 <= it <= 12_000
+
+// These workers outstay their grace, so with no signal each row comes 1s after its trial has ended.
+// A trial that ends in the same millisecond as the signal may go either way.
+test "a signal leaves the rows of just the trials that had ended, and starts no worker" (
+  drops_one: Bool,
+  has_warmup: Bool,
+  at: SignalMs,
+) with scenarios {
+  name = if drops_one { "drops-7" } else { "instant" }
+  warmup = if has_warmup { "--warmup 1s --settle 500ms" } else { "" }
+  command = "--from 2 --max 16 --duration 1s --drain 200ms {warmup} lingers {name}"
+  with_tool(() => {
+    undisturbed = start_command(command)
+    _ = tasks.sleep(at * 1ms + 999ms)
+    ended_before = judged_rows(undisturbed.stdout())
+    _ = tasks.sleep(2ms)
+    ended_by_then = judged_rows(undisturbed.stdout())
+    _ = undisturbed.wait_for_exit(1m)
+
+    process = start_command(command)
+    _ = tasks.sleep(at * 1ms)
+    process.signal(:int)
+    _ = tasks.sleep(1ms)
+    started = Exec.calls.size
+    expect process.wait_for_exit(1m) is not none
+    expect [ended_before, ended_by_then].has(judged_rows(process.stdout()))
+    expect Exec.calls.size == started
+  })
+}
+
 type Cut = signal | missing_worker
 type CutMs = Int where 1 <= it <= 6000
 type Pace = Int where 1 <= it <= 1000

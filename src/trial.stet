@@ -153,6 +153,13 @@ pub fn run(command: Command, plan: Plan, rate: Rate) -> Trial {
     result.measurements.evidence.backlog.are_true(timetable, times_of(result.replies))
   }
 
+  // A trial that reached its last reply or its deadline is judged, whenever a signal comes. So is
+  // one whose warm-up ran out of time. No other is, unless its worker's output ended.
+  claim if fails Interrupted(_) { last Feeder.feed(fed, _) returned _ and not fed.is_over() }
+  claim if succeeds {
+    (last Feeder.feed(fed, _) returned _ and fed.is_over()) or Worker.read returned false
+  }
+
   // Each trial starts one worker of its own, and finishes it even if it's interrupted.
   claim Worker.start.calls.size == 1
   claim after Worker.start returned _ { Worker.finish called }
