@@ -11,6 +11,7 @@
 8. A trial's timetable never begins while a warm-up request is unanswered or unsent, and nothing from the warm-up enters the trial's counts, delays or backlog.
 9. The recommended rate never has less headroom than was asked for: it's at least `--headroom` percent below the fastest pass.
 10. A line that only repeats a request, with CR LF for its end, never helps a rate to pass, or a warm-up to finish.
+11. A trial that has ended keeps its verdict, whenever the first signal comes.
 
 ## Other rules
 - Each rate is tried once. If the first fails, the search halves it, as far as 1 a second. It has found the limit when the slowest failure is within `--precision` percent of the fastest pass, or is the next whole rate.
@@ -30,5 +31,6 @@
 - `late only at first` follows `slow` if that's the only one of the three faults, some requests were due at or after half of `--duration`, and all of those were on time. Other remarks, such as strays, don't hide it.
 - A worker has at least 10ms to take the rest of a request and exit before SIGTERM, even with `--grace 0s`, so that a crash isn't shown as `stopped`.
 - The worker's standard error is passed through. Any process that it leaves behind is killed when it ends.
-- After SIGINT, SIGTERM or SIGHUP, the unfinished trial is shown but not judged, and the program ends by that signal. Its warm-up's row has no delays, even if the warm-up had finished.
+- After SIGINT, SIGTERM or SIGHUP, an unfinished trial is shown but not judged, and the program ends by that signal. Its warm-up's row has no delays, even if the warm-up had finished. A trial whose warm-up has failed has ended, and is judged.
+- A trial whose last reply or deadline has come by the time breakrate sees a signal is judged, even if breakrate was suspended. But one whose worker's output ends within about a millisecond of that isn't, since one `kill` may have hit them both.
 - If a worker can't be started partway through a search, and then the summary can't be written either, both are reported and the exit code is 2.

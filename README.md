@@ -19,7 +19,7 @@ Failed: 3,625  3,750  4,000
 Recommended: 3,500 requests a second
 ```
 
-Options go before the worker, and whatever follows it is its arguments. `--help` lists them. Without `--from`, the first rate is 100 or `--max`, whichever is lower. The exit code is 0 if a rate is recommended, 1 if none is, 2 for a bad option or a worker that can't be started, and 3 if the report couldn't be written. Ctrl-C stops the worker and prints what's known so far. The summary is also printed if the worker can't be started after the first trial, and the exit code is still 2. Either way, if the limit hadn't been found yet, the summary says that the search was cut short. A second Ctrl-C ends the program at once, with no summary.
+Options go before the worker, and whatever follows it is its arguments. `--help` lists them. Without `--from`, the first rate is 100 or `--max`, whichever is lower. The exit code is 0 if a rate is recommended, 1 if none is, 2 for a bad option or a worker that can't be started, and 3 if the report couldn't be written. Ctrl-C, SIGTERM or SIGHUP stops the worker and prints what's known so far. A trial that had already ended is judged as usual, even if its worker was still being stopped, and no other starts. The summary is also printed if the worker can't be started after the first trial, and the exit code is still 2. Either way, if the limit hadn't been found yet, the summary says that the search was cut short. A second Ctrl-C ends the program at once, with no summary.
 
 ## Leaving headroom
 By default the recommended rate is the fastest pass, which is right at the worker's limit, and may fail on another run. `--headroom PERCENT`, a whole number from 0 to 99, takes that percent off it and rounds down. So 20 percent off 1,000 is 800, and 15 percent off 9 is 7. The result may be below `--from`, and `--precision` still goes by the fastest pass.
@@ -128,7 +128,7 @@ Very few requests or long delays call for a longer `--duration`, and no remark s
 - A trial's timetable never begins before its warm-up's time is over and its last reply has been read. By then the worker has had every warm-up request whole, and its output has a reply to each.
 - If a warm-up request is left unanswered or unsent, the rate fails, and nothing of the trial's is sent.
 - A trial's counts, replies on time and backlog come only from its own requests, whose numbers go on from the warm-up's.
-- A warm-up's answered, unanswered and unsent requests add up to its own timetable's. Its deadline is `--settle` after its time is over. It never asks to sleep past that, and no later reply counts.
+- A warm-up's answered, unanswered and unsent requests add up to its own timetable's. Its deadline is `--settle` after its time is over. While the worker's output is open it never asks to sleep past that, and no later reply counts.
 
 **Verdicts**
 - A trial's count of replies on time is exactly those whose delay was within `--max-delay`.
@@ -142,8 +142,9 @@ Very few requests or long delays call for a longer `--duration`, and no remark s
 - The search runs at most 54 trials, however erratic their results, and never picks a rate twice or one above `--max`.
 - Unless it's cut short, the search goes on until `--max` has passed, 1 a second has failed, or a failure is just above the fastest pass: within `--precision`, or at the next whole rate. It also tries the rate that leaves the headroom, if there is one.
 - Once a row has been printed, a summary follows, even if the search is cut short, unless the report can't be written.
+- A trial that has read its last reply or reached its deadline is judged, whenever a signal comes, and so is one whose warm-up ran out of time. No other is judged unless its worker's output has ended. That such a trial is then judged is only tested. No worker follows a trial without a check that no signal has come.
 - Each trial starts a worker of its own, and goes through the steps to stop it, even if the trial is interrupted.
-- A trial's deadline is `--max-delay` plus `--drain` after its timetable ends. The feeding never asks to sleep past that, and stops at its first read from then on. It stops sooner only if every request is answered, the worker's output ends or the trial is interrupted.
+- A trial's deadline is `--max-delay` plus `--drain` after its timetable ends. While the worker's output is open, the feeding never asks to sleep past that, and it stops at its first read from then on. It stops sooner only if every request is answered, the worker's output ends or the trial is interrupted.
 
 ### Where the proofs stop
 - They start from the options as parsed, and end at the figures that are handed to the report. The counts that are shown for an interrupted trial and its warm-up are only tested.

@@ -21,6 +21,8 @@ pub type Feeder {
   pub readonly inbox: Inbox,
   pub readonly lag: Lag,
   pub readonly hung_up: Bool = false,
+  // The task was canceled before the feeding had come to an end of its own.
+  pub readonly was_interrupted: Bool = false,
   // The number that each line answered, if any, for the lines that earlier feeders read.
   pub readonly earlier_lines: ProofOnly<List<Int?>> = proof_only([]),
 }
@@ -57,7 +59,7 @@ pub fn Feeder.new(
   claim last Clock.monotonic returned time and result.stopwatch.start == time + startup
   claim result.outbox.message == message and result.outbox.written.is_empty()
   claim result.meter.lines.is_empty() and result.inbox.unfinished.is_empty()
-  claim result.earlier_lines.is_empty()
+  claim result.earlier_lines.is_empty() and not result.was_interrupted
 
   Feeder {
     meter: Meter(timetable, target, deadline),
@@ -84,7 +86,7 @@ pub fn Feeder.followed_by(self, timetable: Timetable, deadline: Duration) -> Fee
   claim every reply in @meter.replies { result.stopwatch.start >= @stopwatch.start + reply.read_at }
   claim result.outbox.message == @outbox.message and result.outbox.written == @outbox.written
   claim result.meter.lines.is_empty() and result.inbox.unfinished == @inbox.unfinished
-  claim result.earlier_lines == @earlier_lines + @meter.lines
+  claim result.earlier_lines == @earlier_lines + @meter.lines and not result.was_interrupted
 
   Feeder {
     meter: Meter(timetable, @meter.target, deadline, earlier: @meter.earlier + @meter.ledger.sent),
@@ -127,6 +129,7 @@ type Sending = behind | pipe_full | next_at(Duration) | over
 // input stays open throughout, since some workers drop their unfinished work when it ends.
 pub fn Feeder.feed(edit self, edit worker: Worker) {
   proved require @agrees_with(worker) and @meter.deadline >= @meter.ledger.timetable.length
+  proved require not @was_interrupted
 
   claim @agrees_with(worker)
 
@@ -161,7 +164,10 @@ pub fn Feeder.feed(edit self, edit worker: Worker) {
   }
 
   // It doesn't give up early.
-  claim @is_over() or Worker.read returned false or may_go_on returned false
+  claim @is_over() or Worker.read returned false or @was_interrupted
+  claim if @was_interrupted {
+    (may_go_on returned false or is_canceled_soon returned true) and not @is_over()
+  }
 
   claim never uses Net.write except [Worker.write]
   claim never uses Net.read except [Worker.read]
@@ -169,12 +175,20 @@ pub fn Feeder.feed(edit self, edit worker: Worker) {
   claim never uses Stopwatch.restarted_at
 
   var chunk = List<u8>()
-  while may_go_on() {
+  loop {
     invariant not @hung_up or old @hung_up or Worker.write returned none
 
+    // It reads even after a cancel, since the last reply or the deadline may have come first.
+    is_canceled = not may_go_on()
     is_open = @receive(edit worker, edit chunk)
     now = @stopwatch.latest
     if @meter.ledger.is_all_answered() { return }
+
+    if now < @meter.deadline and (is_canceled or (not is_open and is_canceled_soon())) {
+      @was_interrupted = true
+      return
+    }
+
     if not is_open { @hung_up = true }
     if @next_due() is some(due) { @lag.record_next(due, now) }
     @lag.record_deadline(@meter.deadline, now)
@@ -214,7 +228,11 @@ pub fn Feeder.finish(edit self, edit worker: Worker, grace: Duration) -> Ending 
 }
 
 // Lets other tasks run, and returns false if this one has been canceled.
-fn may_go_on() -> Bool { tasks.yield_now() }
+pub fn may_go_on() -> Bool { tasks.yield_now() }
+
+// A signal that's sent to the worker too can end its output just before this task is canceled, and
+// mustn't be taken for the worker's own failure.
+pub fn is_canceled_soon() -> Bool { tasks.sleep(1ms) is :canceled }
 
 // Reads into `chunk` and records its lines. Returns false at the end of the output.
 fn Feeder.receive(edit self, edit worker: Worker, edit chunk: List<u8>) -> Bool {
@@ -222,7 +240,7 @@ fn Feeder.receive(edit self, edit worker: Worker, edit chunk: List<u8>) -> Bool 
 
   claim @agrees_with(worker)
   claim last Stopwatch.read returned now and now == @stopwatch.latest
-  claim @hung_up == old @hung_up and (result or Worker.read returned false)
+  claim @hung_up == old @hung_up and (result or last Worker.read returned false)
 
   spec before = worker.output_read
   spec middle = @inbox.unfinished

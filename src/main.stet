@@ -4,6 +4,7 @@ import exec
 import io
 import sockets
 import tasks
+import ./feeder { may_go_on }
 import ./lines { Message }
 import ./meter { meets_target }
 import ./report
@@ -148,10 +149,17 @@ fn find_limit(command: Command, plan: Plan, edit search: Search) {
   // The search ends, and never tries a rate above --max.
   spec range = (old search).range
   claim search.range == range and trial.run.calls.size <= 54
-  claim before trial.run(_, _, rate) { rate <= range.max }
+  claim before trial.run(_, given, rate) { given == plan and rate <= range.max }
 
   // Unless it's interrupted, it goes on until there's nothing left to try.
-  claim if succeeds { search.next_rate() is none or trial.run failed _ }
+  claim if succeeds {
+    search.next_rate() is none or trial.run failed _ or may_go_on returned false
+  }
+
+  // No worker follows a trial without a check that no signal has come.
+  claim before trial.run(_, _, _) {
+    after trial.run returned _ { last may_go_on returned true }
+  }
 
   while search.next_rate() is some(rate) {
     invariant trial.run.calls.size == search.outcomes.size and search.range == range
@@ -174,6 +182,7 @@ fn find_limit(command: Command, plan: Plan, edit search: Search) {
 
     print(heading + report.rows(done))
     search.record(Outcome { rate, passed: done.verdict.passes() })
+    if not may_go_on() { break }
   }
 }
 

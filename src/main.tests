@@ -575,6 +575,43 @@ test "a signal leaves the rows of just the trials that had ended, and starts no 
   })
 }
 
+// Breakrate is suspended from 1.485s to 1.59s. The signal comes meanwhile, and so does the last
+// reply, or else the deadline.
+test "a trial is judged even if we only see that it has ended after the signal" with scenarios {
+  (options, expected) = each(
+    ("takes-10ms", "50 pass 50"),
+    (
+      "--max-delay 50ms --drain 0s drops-7",
+      "50 FAIL 49 (replies missing, slow, breakrate itself fell 40ms behind)",
+    ),
+  )
+
+  with_tool(() => {
+    process = start_command("--from 50 --duration 1s --max-delay 1s {options}")
+    _ = tasks.sleep(1485ms)
+    process.signal(:stop)
+    _ = tasks.sleep(105ms)
+    process.signal(:term)
+    process.signal(:cont)
+    expect process.wait_for_exit(1m) == 143
+    expect verdicts(CommandResult { stdout: process.stdout() }) == [expected]
+  })
+}
+
+// The worker dies 1.1s in.
+test "a worker that dies with the signal is interrupted, and one that died before it has failed"
+    with scenarios {
+  (at, expected) = each((1100ms, "-"), (1102ms, "FAIL"))
+  with_tool(() => {
+    process = start_command("--from 10 crashes-at-7")
+    _ = tasks.sleep(at)
+    _ = tasks.sleep(0s)
+    process.signal(:term)
+    expect process.wait_for_exit(1m) == 143
+    expect report_of(process.stdout())[0].starts_with("10 {expected} 6 1 43 ")
+  })
+}
+
 type Cut = signal | missing_worker
 type CutMs = Int where 1 <= it <= 6000
 type Pace = Int where 1 <= it <= 1000
@@ -741,7 +778,7 @@ test "a crash in the warm-up fails the rate at once" with scenarios {
   with_tool(() => {
     start = Clock.monotonic()
     result = run_command("{ten_then_two} crashes-at-5")
-    expect Clock.monotonic() - start == 900ms
+    expect Clock.monotonic() - start == 900ms + 1ms  // It waits that long for a signal.
     expect report_of(result.stdout)[..2] == [
       "10 warmup 4 1 5 never never never",
       "1 FAIL 0 0 2 - - - - exit 7 (warm-up unfinished, hung up early)",

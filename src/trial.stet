@@ -57,7 +57,8 @@ pub fn Trial.has_begun(self) -> Bool {
   warmup.is_finished()
 }
 
-// The task was canceled, so the trial says nothing about its rate. Its worker has been stopped.
+// The task was canceled before the trial had ended, so it says nothing about its rate. Its worker
+// has been stopped.
 pub data Interrupted { rate: Rate, warmup: WarmupResult?, counts: Counts, ending: Ending }
 
 pub fn run(command: Command, plan: Plan, rate: Rate) -> Trial {
@@ -186,9 +187,15 @@ pub fn run(command: Command, plan: Plan, rate: Rate) -> Trial {
   claim before Feeder.new(_, _, _, startup, _) { startup == plan.startup }
   claim never uses Net.write except [Feeder.feed, Feeder.finish]
 
-  // It only sleeps where it's watching the worker's output, so the worker is never stuck on that.
+  // It only sleeps where it's watching the worker's output, or once that has ended, so the worker
+  // is never stuck on it.
   claim never uses Timer except [Worker.wait]
-  claim never uses tasks.Tasks.sleep except [Worker.finish, feeder.may_go_on]
+  claim never uses tasks.Tasks.sleep except [
+    Worker.finish,
+    feeder.may_go_on,
+    feeder.is_canceled_soon,
+  ]
+  claim before feeder.is_canceled_soon() { last Worker.read returned false }
 
   // The requests that count as sent are those whose newline the pipe took.
   claim if succeeds {
@@ -277,7 +284,7 @@ fn conclude(
   ending: Ending,
 ) -> Trial {
   rate = meter.ledger.timetable.rate
-  if tasks.is_canceled() {
+  if last_feeder.was_interrupted {
     fail Interrupted { rate, warmup, counts: meter.ledger.counts(), ending }
   }
 

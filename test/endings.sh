@@ -128,16 +128,23 @@ signal_during_trial TERM 143
 grep -qF 'stopped: SIGTERM  (interrupted)' out || fail "the interrupted trial wasn't reported"
 signal_during_trial KILL 137
 
-# A trial that ended before the signal is judged, and is the last. This worker's input is closed
-# once its trial has ended.
-"$PROGRAM" --from 1 --duration 1s --max-delay 20s --grace 2s \
-  sh -c 'echo worker >> starts; cat; touch ended; exec sleep 60' > out 2> err &
-search=$!
-wait_for test -e ended
-kill -TERM "$search"
-code=0
-wait "$search" || code=$?
-[ "$code" = 143 ] || fail "expected exit code 143 after SIGTERM, but got $code"
-grep -q ' 1   pass .* stopped: SIGTERM$' out || fail "the finished trial wasn't judged"
-grep -q '^Recommended: 1 request a second. The search was cut short' out || fail "it wasn't summed up"
-[ "$(cat starts)" = worker ] || fail "another worker was started"
+# signal_after_trial ROW SCRIPT: the worker runs SCRIPT, which lasts until its trial has ended and its
+# input is closed. That trial is still judged, and is the last.
+signal_after_trial() {
+  rm -f starts ended
+  "$PROGRAM" --from 2 --duration 1s --max-delay 20s --grace 3s \
+    sh -c "echo worker >> starts; $2; touch ended; exec sleep 60" > out 2> err &
+  search=$!
+  wait_for test -e ended
+  kill -TERM "$search"
+  code=0
+  wait "$search" || code=$?
+  [ "$code" = 143 ] || fail "expected exit code 143 after SIGTERM, but got $code"
+  tr -s ' ' < out | grep -qx -- " 2 $1" || fail "no row matches '$1'"
+  [ "$(cat starts)" = worker ] || fail "another worker was started"
+}
+
+signal_after_trial 'pass 2 0 0 .* stopped: SIGTERM' cat
+grep -q '^Recommended: 2 requests a second. The search was cut short' out || fail "no summary"
+signal_after_trial 'FAIL 0 .* stopped: SIGTERM (.*hung up early)' 'exec > /dev/null; cat'
+grep -qx 'Failed: 2' out || fail "the failure wasn't summed up"
