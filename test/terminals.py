@@ -3,10 +3,13 @@
 
 It expects no particular speed of the machine.
 """
+import fcntl
 import os
+import select
 import shlex
 import subprocess
 import sys
+import termios
 
 PROGRAM = os.environ["PROGRAM"]
 
@@ -55,6 +58,41 @@ def an_echo_hides_no_slow_worker(options):
     assert run.stdout.endswith("\nRecommended: 80 requests a second\n")
 
 
+def search_on_terminal(script, tostop):
+    """Runs a search in a new terminal's foreground, with a shell script for its worker.
+
+    Returns the exit code and what the terminal showed.
+    """
+    screen, terminal = os.openpty()
+    modes = termios.tcgetattr(terminal)
+    modes[3] = modes[3] | termios.TOSTOP if tostop else modes[3] & ~termios.TOSTOP
+    termios.tcsetattr(terminal, termios.TCSANOW, modes)
+    search = subprocess.Popen(
+        [PROGRAM, *"--max 2 --duration 1s --max-delay 10s --grace 10s".split(), "sh", "-c", script],
+        stdin=terminal, stdout=terminal, stderr=terminal, start_new_session=True,
+        preexec_fn=lambda: fcntl.ioctl(0, termios.TIOCSCTTY, 0),
+    )
+
+    shown = b""
+    while search.poll() is None or select.select([screen], [], [], 0)[0]:
+        if select.select([screen], [], [], 0.1)[0]:
+            shown += os.read(screen, 65536)
+
+    print(shown[-1000:])
+    assert termios.tcgetattr(terminal) == modes
+    os.close(screen)
+    os.close(terminal)
+    return search.returncode, shown.decode("latin-1")
+
+
+def a_worker_may_log_with_tostop():
+    code, shown = search_on_terminal("echo ready >&2; exec cat", tostop=True)
+    [row] = rows_of(shown)
+    assert shown.startswith("ready\r\n") and code == 0
+    assert row[:2] == ["2", "pass"] and row[9:] == ["exit", "0"]
+
+
+a_worker_may_log_with_tostop()
 an_echo_alone_passes_no_rate()
 an_echo_hides_no_slow_worker("")
 an_echo_hides_no_slow_worker("--message 'Ann B12'")
