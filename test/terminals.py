@@ -7,6 +7,7 @@ import fcntl
 import os
 import select
 import shlex
+import struct
 import subprocess
 import sys
 import termios
@@ -67,6 +68,7 @@ def search_on_terminal(script, tostop):
     modes = termios.tcgetattr(terminal)
     modes[3] = modes[3] | termios.TOSTOP if tostop else modes[3] & ~termios.TOSTOP
     termios.tcsetattr(terminal, termios.TCSANOW, modes)
+    fcntl.ioctl(terminal, termios.TIOCSWINSZ, struct.pack("4H", 30, 100, 0, 0))
     search = subprocess.Popen(
         [PROGRAM, *"--max 2 --duration 1s --max-delay 10s --grace 10s".split(), "sh", "-c", script],
         stdin=terminal, stdout=terminal, stderr=terminal, start_new_session=True,
@@ -92,7 +94,30 @@ def a_worker_may_log_with_tostop():
     assert row[:2] == ["2", "pass"] and row[9:] == ["exit", "0"]
 
 
+def tostop_makes_no_difference(script):
+    def outcome(tostop):
+        code, shown = search_on_terminal(script, tostop)
+        log, report = shown.split("    rate/s ")
+        rows_without_times = [row[:5] + row[9:] for row in rows_of(report)]
+        return code, log, rows_without_times, report.split("\r\n\r\n")[1]
+
+    assert outcome(tostop=True) == outcome(tostop=False), script
+
+
+# A worker's parent tracks its helpers, and the parent of that is breakrate.
+SIGNAL_BREAKRATE = 'kill -TERM $(cut -d " " -f 4 /proc/$PPID/stat)'
+
 a_worker_may_log_with_tostop()
+for script in [
+    "while read -r line; do echo got $line >&2; echo $line; done",
+    "seq 100000 >&2; cat; seq 100000 >&2; exit 3",
+    r"cat; printf 'Ren\351e\t\033[1m\r\nno newline' >&2",
+    "[ -t 2 ] && stty size <&2 >&2; cat",
+    "echo one > /dev/tty; echo two > /dev/stderr; timeout 60 echo three >&2; cat",
+    "echo bye >&2; exec 2>&-; sleep 0.2; cat",
+    f"cat; {SIGNAL_BREAKRATE}; sleep 0.2; seq 100000 >&2",
+]:
+    tostop_makes_no_difference(script)
 an_echo_alone_passes_no_rate()
 an_echo_hides_no_slow_worker("")
 an_echo_hides_no_slow_worker("--message 'Ann B12'")
