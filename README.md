@@ -40,6 +40,8 @@ The `Headroom` line names the fastest pass, and is the one that says if the limi
 ## The worker
 It reads lines such as `17 Ann B12`, which are a request's number and the `--message`. It answers each with a line whose first word is that number, in any order, so `cat` is a worker. **It has to flush its replies,** or they count as late or missing. The first request goes after `--startup` (500ms), so raise that for a worker that's slow to start. Lines that it prints before then are read, and answer nothing.
 
+Its standard error is passed through. If that's a terminal with `stty tostop`, which would suspend a worker for logging, the worker gets a terminal of its own, and breakrate copies what it writes there to yours. Your terminal's settings are never changed.
+
 ### Flushing, and a terminal's echo
 The best way to make a worker flush is in its own code, or by an option such as `python3 -u`. For a program that prints through C's stdio, `stdbuf -oL WORKER` does it. If it only flushes on a terminal, give it one that doesn't echo:
 
@@ -155,6 +157,6 @@ Very few requests or long delays call for a longer `--duration`, and no remark s
 - That the clock never goes backward is checked at each reading, and the program would crash if it did.
 
 ## What's only tested
-Parsing the options, beginning at `--from` and doubling, starting the named worker, reading its output during `--startup`, telling when the pipe is full, waking on time or when a pipe is ready, giving up on a request only when `--grace` runs out, and stopping workers and their children are only tested. So are signals, exit codes, the printed percentiles, the count of strays across a warm-up and its trial, the remarks `hung up early` and `breakrate itself fell … behind`, and the text of the report. That `--headroom` adds at most one trial, and changes none of the others, is only tested too. So is whether the backlog rule, whose arithmetic is proved, tells growth from wobble.
+Parsing the options, beginning at `--from` and doubling, starting the named worker, reading its output during `--startup`, passing its standard error through, telling when the pipe is full, waking on time or when a pipe is ready, giving up on a request only when `--grace` runs out, and stopping workers and their children are only tested. So are signals, exit codes, the printed percentiles, the count of strays across a warm-up and its trial, the remarks `hung up early` and `breakrate itself fell … behind`, and the text of the report. That `--headroom` adds at most one trial, and changes none of the others, is only tested too. So is whether the backlog rule, whose arithmetic is proved, tells growth from wobble.
 
 The tests in src/ run the whole program in simulated time, with faults, and compare it with plain models. They also draw workers within the backlog rule's limits, and check that those with no queue pass and those that are 10% or more too slow fail. The odds above are estimates from simulated trials. The scripts in test/ use real processes, pipes, terminals and signals.

@@ -169,6 +169,7 @@ pub fn Feeder.feed(edit self, edit worker: Worker) {
     (may_go_on returned false or is_canceled_soon returned true) and not @is_over()
   }
 
+  claim before is_canceled_soon() { last Worker.read returned false }
   claim never uses Net.write except [Worker.write]
   claim never uses Net.read except [Worker.read]
   claim never uses Stopwatch.new

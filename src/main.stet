@@ -7,6 +7,7 @@ import tasks
 import ./feeder { may_go_on }
 import ./lines { Message }
 import ./meter { meets_target }
+import ./relay { Screen }
 import ./report
 import ./search { Headroom, Outcome, Precision, Range, Search, leaves_headroom }
 import ./timetable { Length, Pause, Rate, Timetable }
@@ -109,7 +110,7 @@ claim before trial.run(_, plan, _) {
   }
 }
 
-fn Options.plan(self) -> Plan {
+fn Options.plan(self, screen: Screen?) -> Plan {
   Plan {
     length: @duration,
     target: Target { percentile: @percentile, max_delay: @max_delay },
@@ -118,6 +119,7 @@ fn Options.plan(self) -> Plan {
     warmup: @warmup.map(length => Warmup { length, rate: @warmup_rate, settle: @settle else 10s }),
     drain: @drain,
     grace: @grace,
+    screen,
   }
 }
 
@@ -209,7 +211,7 @@ fn run(options: Options) -> u8 {
     headroom: options.headroom,
   })
 
-  plan = options.plan()
+  plan = options.plan(relay.screen_with_tostop())
   find_limit(command, plan, edit search) catch CannotStart(why) {
     // The worker is what has to be mended, so a summary that can't be written doesn't hide that.
     if not search.outcomes.is_empty() {

@@ -6,13 +6,14 @@ import ./feeder { Feeder, nothing_is_left_over, replies_are_in_output }
 import ./ledger { Counts }
 import ./lines { Message, ends_mid_line, has_reply_to }
 import ./meter { Measurements, Meter, Reply, count_within, ends_on_time, meets_target, times_of }
+import ./relay { Screen }
 import ./timetable { Length, Pause, Rate, Timetable }
 import ./verdict { Target, Verdict, judge }
 import ./warmup { Warmup, WarmupResult }
 import ./worker { Ending, Worker, went_away_first }
 
 // What all the trials have in common. `startup` comes before the first request, and `drain` after
-// the last reply would be late. `grace` is for `Worker.finish`.
+// the last reply would be late. `grace` is for `Worker.finish`, and `screen` for `Worker.start`.
 pub data Plan {
   length: Length,
   target: Target,
@@ -21,6 +22,7 @@ pub data Plan {
   warmup: Warmup? = none,
   drain: Pause,
   grace: Pause,
+  screen: Screen? = none,
 }
 
 fn Plan.timetable(self, rate: Rate) -> Timetable { Timetable { rate, length: @length } }
@@ -62,6 +64,27 @@ pub fn Trial.has_begun(self) -> Bool {
 pub data Interrupted { rate: Rate, warmup: WarmupResult?, counts: Counts, ending: Ending }
 
 pub fn run(command: Command, plan: Plan, rate: Rate) -> Trial {
+  claim if succeeds and result.verdict.passes() {
+    meets_target(result.replies, Timetable { rate, length: plan.length }, plan.target)
+  }
+
+  // Each trial starts one worker of its own, and is whatever `measure` makes of that.
+  claim Worker.start.calls.size == 1 and measure.calls.size <= 1
+  claim after Worker.start returned _ { measure called }
+  claim before measure(_, given, tried) { given == plan and tried == rate }
+  claim if succeeds { last measure returned done and identical(done, result) }
+  claim if fails Interrupted(_) { measure failed _ }
+  claim never uses Net.write except [measure, relay.Relay.copy_all]
+
+  // A cancel here would look like a worker that can't be started.
+  var worker = tasks.uncanceled(forever, () => Worker.start(command, plan.screen))
+  errors = plan.screen.map(screen => worker.relay_to(screen))
+  relay.copy_during(errors, () => measure(edit worker, plan, rate))
+}
+
+fn measure(edit worker: Worker, plan: Plan, rate: Rate) -> Trial {
+  proved require worker.written.is_empty() and worker.output_read.is_empty()
+
   claim if succeeds { result.rate == rate }
   claim if succeeds {
     counts = result.measurements.evidence.counts
@@ -143,9 +166,9 @@ pub fn run(command: Command, plan: Plan, rate: Rate) -> Trial {
   }
 
   // The worker has no work left over by then, since its output has a reply to all that it was sent.
-  claim before Feeder.feed(_, worker) {
-    not ends_mid_line(worker.written) and every number in 1..=worker.written.count_of('\n') {
-      has_reply_to(worker.output_read, number, plan.message)
+  claim before Feeder.feed(_, fed) {
+    not ends_mid_line(fed.written) and every number in 1..=fed.written.count_of('\n') {
+      has_reply_to(fed.output_read, number, plan.message)
     }
   }
 
@@ -161,9 +184,8 @@ pub fn run(command: Command, plan: Plan, rate: Rate) -> Trial {
     (last Feeder.feed(fed, _) returned _ and fed.is_over()) or Worker.read returned false
   }
 
-  // Each trial starts one worker of its own, and finishes it even if it's interrupted.
-  claim Worker.start.calls.size == 1
-  claim after Worker.start returned _ { Worker.finish called }
+  // The worker is finished even if the trial is interrupted.
+  claim Worker.finish called
 
   // The worker is only written to by its feeders, with the plan's message. That's on the warm-up's
   // timetable if there is one, and then on this trial's.
@@ -195,12 +217,12 @@ pub fn run(command: Command, plan: Plan, rate: Rate) -> Trial {
     feeder.may_go_on,
     feeder.is_canceled_soon,
   ]
-  claim before feeder.is_canceled_soon() { last Worker.read returned false }
+  claim never uses feeder.is_canceled_soon except [Feeder.feed]
 
   // The requests that count as sent are those whose newline the pipe took.
   claim if succeeds {
-    any Worker.finish(worker, _, _) returned _ {
-      lines = worker.written.count_of('\n')
+    any Worker.finish(finished, _, _) returned _ {
+      lines = finished.written.count_of('\n')
       earlier = plan.warmup_total(rate)
       result.measurements.evidence.counts.unsent == timetable.total() - max(lines - earlier, 0)
         and if result.warmup is some(warmup) {
@@ -212,23 +234,25 @@ pub fn run(command: Command, plan: Plan, rate: Rate) -> Trial {
   // A worker's input never ends partway through a request, unless its ending says so or the worker
   // went away first.
   claim went_away_first()
-    or every Feeder.finish(_, worker, _) returned ending {
-      if ends_mid_line(worker.written) { ending.was_cut_off }
+    or every Feeder.finish(_, finished, _) returned ending {
+      if ends_mid_line(finished.written) { ending.was_cut_off }
     }
 
   // Each reply that counted was a whole line of the worker's output, with a number that's past the
   // warm-up's, and wasn't an echo of its request.
   claim if succeeds {
-    any Worker.finish(worker, _, _) returned _ {
+    any Worker.finish(finished, _, _) returned _ {
       every reply in result.replies {
         reply.number >= 1
-          and has_reply_to(worker.output_read, plan.warmup_total(rate) + reply.number, plan.message)
+          and has_reply_to(
+            finished.output_read,
+            plan.warmup_total(rate) + reply.number,
+            plan.message,
+          )
       }
     }
   }
 
-  // A cancel here would look like a worker that can't be started.
-  var worker = tasks.uncanceled(forever, () => Worker.start(command))
   var warmer = warm_up(edit worker, plan, rate)
   if edit warmer is some(cold) and not cold.meter.ledger.is_all_answered() {
     ending = cold.finish(edit worker, plan.grace)

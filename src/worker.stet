@@ -4,6 +4,7 @@ import clock { Timer }
 import exec { Exec }
 import net { Net }
 import tasks
+import ./relay { Relay, Screen }
 
 // Dropping a Worker kills it.
 pub type Worker {
@@ -26,13 +27,16 @@ pub type Status = exited(Int) | killed(Int) | unkillable
 
 const read_bytes = 64 << 10
 
-pub fn Worker.start(command: Command) -> Worker {
+pub fn Worker.start(command: Command, screen: Screen? = none) -> Worker {
   claim if succeeds { result.written.is_empty() and result.output_read.is_empty() }
 
   options = exec.Start {
     input: :pipe,
     output: :pipe,
-    error: :inherit,
+    error: if screen is none { :inherit } else { :terminal },
+    terminal_modes: screen?.modes,
+    rows: screen?.rows else 0,
+    columns: screen?.columns else 0,
     // Whatever the worker starts ends with it, and can't slow down the next trial.
     group: :tree(0s),
     input_permit: exec.any_input(),
@@ -47,6 +51,12 @@ pub fn Worker.start(command: Command) -> Worker {
   input = Exec.stream(child, :input) else panic("the input is a pipe")
   output = Exec.stream(child, :output) else panic("the output is a pipe")
   Worker { child, input, output }
+}
+
+// What shows its standard error on the screen that it was started with.
+pub fn Worker.relay_to(self, screen: Screen) -> Relay {
+  terminal = Exec.stream(@child, :error) else panic("it was started with a screen")
+  Relay { from: terminal, to: screen.stream }
 }
 
 // Returns how many of the bytes the pipe had room for, or none if the worker has closed its input.
