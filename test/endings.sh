@@ -37,6 +37,14 @@ one_trial 1 'FAIL 0 1 0 .* SIGUSR1 (replies missing, slow, hung up early)' \
 one_trial 0 'pass 1 0 0 .* exit 0' --message 'Ann B12' sh -c 'tee got; seq 100000'
 [ "$(cat got)" = '1 Ann B12' ] || fail "the worker got: $(cat got)"
 
+# It gets the message's own bytes, whether or not they're UTF-8.
+for message in 'Ren\351e B12' 'Ren\303\251e' 'a\364\217\273\251'; do
+  "$PROGRAM" --max 2 --duration 1s --max-delay 20s --message "$(printf "$message")" tee got \
+    > out 2> err || fail "$message: no rate passed"
+  grep -qx 'Passed: 2' out || fail "$message: 2 a second didn't pass"
+  printf "1 $message\n2 $message\n" | cmp - got || fail "$message: the worker got other bytes"
+done
+
 one_trial 0 'pass 1 0 0 .* stopped: SIGTERM' --grace 1s sh -c 'cat; exec sleep 60'
 one_trial 0 'pass 1 0 0 .* stopped: SIGKILL' --grace 200ms sh -c 'trap "" TERM; cat; sleep 60'
 
