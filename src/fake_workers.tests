@@ -1,4 +1,5 @@
 // Workers for the simulated machine, which run in simulated time.
+import codec
 import io
 import random
 import tasks
@@ -19,6 +20,10 @@ pub fn play(name: Str) -> u8 {
   if name == "looks-up" {
     look_up()
     return 0
+  }
+
+  if name == "records" {
+    return record() catch _ { 3 }
   }
 
   if name == "parses" {
@@ -77,6 +82,18 @@ fn parse() -> u8 {
 
   io.print_error("read {count}")
   if unread.is_empty() { 0 } else { 1 }
+}
+
+// Echoes its input as a terminal would. When that ends, it logs all that it has read, in hex.
+fn record() -> u8 {
+  var input = List<u8>()
+  while io.read_stdin_chunk() is some(chunk) {
+    input.extend(chunk)
+    io.write_stdout(chunk.replace("\n", "\r\n"))
+  }
+
+  io.print_error(codec.hex(input))
+  0
 }
 
 type Crash { code: u8 }

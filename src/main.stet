@@ -3,6 +3,7 @@ import cli
 import exec
 import io
 import sockets
+import system
 import tasks
 import ./feeder { may_go_on }
 import ./lines { Message }
@@ -106,6 +107,17 @@ claim before trial.run(_, plan, _) {
         == (length, options.warmup_rate, options.settle else 10s)
       (none, none) => true
       else => false
+    }
+  }
+}
+
+// The message is the bytes that were typed, which cli has escaped wherever they aren't UTF-8.
+claim before trial.run(_, plan, _) {
+  any cli.read<Options> returned options {
+    (plan.message is none) == (options.message is none) and every typed: List<u8> {
+      if options.message == system.decode_file_name(typed) {
+        plan.message is some(message) and message == typed
+      }
     }
   }
 }

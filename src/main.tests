@@ -1,6 +1,9 @@
 // These tests run the real main on a simulated machine, against the workers in fake_workers.tests.
+import codec
 import exec { Exec, Script }
+import shlex
 import sim
+import system
 import tasks
 import unix
 import server/scenarios { CommandResult, main_host, run_command, start_command }
@@ -242,6 +245,26 @@ test "an echo doesn't finish a warm-up" with scenarios {
   with_tool(() => {
     expect verdicts(run_command("--max 1 --warmup 3s --message 'Ann B12' only-echoes"))
       == ["1 FAIL 0 (warm-up unfinished, 3 stray lines)"]
+  })
+}
+
+// No argument can have a NUL.
+type ArgumentByte = u8 where it >= 1
+
+test "any message of one line reaches the worker byte for byte, and its echo is a stray" (
+  drawn: List<ArgumentByte>,
+) with scenarios {
+  message = drawn.map(byte => u8(byte))
+  option = shlex.join(["--message={system.decode_file_name(message)}"])
+  with_tool(() => {
+    result = run_command("--max 1 --duration 2s {option} records")
+    if message.has('\n') {
+      expect result.exit_code == 2 and result.stderr.contains("has to be one line")
+      return
+    }
+
+    expect result.stderr == codec.hex(concat(["1 ", message, "\n2 ", message, "\n"])) + "\n"
+    expect verdicts(result) == ["1 FAIL 0 (replies missing, slow, 2 stray lines)"]
   })
 }
 
