@@ -12,6 +12,7 @@
 9. The recommended rate never has less headroom than was asked for: it's at least `--headroom` percent below the fastest pass.
 10. A line that only repeats a request, with CR LF for its end, never helps a rate to pass, or a warm-up to finish.
 11. A trial that has ended keeps its verdict, whenever the first signal comes.
+12. The worker reads `--message` byte for byte.
 
 ## Other rules
 - Each rate is tried once. If the first fails, the search halves it, as far as 1 a second. It has found the limit when the slowest failure is within `--precision` percent of the fastest pass, or is the next whole rate.

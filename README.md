@@ -38,7 +38,7 @@ The `Headroom` line names the fastest pass, and is the one that says if the limi
 **If that last trial fails, distrust the passes above it,** and raise `--duration`: the worker's results vary from run to run, or it does worse at low rates, as one that holds its replies for a full batch does.
 
 ## The worker
-It reads lines such as `17 Ann B12`, which are a request's number and the `--message`. It answers each with a line whose first word is that number, in any order, so `cat` is a worker. **It has to flush its replies,** or they count as late or missing. The first request goes after `--startup` (500ms), so raise that for a worker that's slow to start. Lines that it prints before then are read, and answer nothing.
+It reads lines such as `17 Ann B12`, which are a request's number and the `--message`. That arrives as exactly the bytes that you gave, in any encoding, but can't have a newline. The worker answers each request with a line whose first word is that number, in any order, so `cat` is a worker. **It has to flush its replies,** or they count as late or missing. The first request goes after `--startup` (500ms), so raise that for a worker that's slow to start. Lines that it prints before then are read, and answer nothing.
 
 Its standard error is passed through. If that's a terminal with `stty tostop`, which would suspend a worker for logging, the worker gets a terminal of its own, and breakrate copies what it writes there to yours. Your terminal's settings are never changed.
 
@@ -116,6 +116,7 @@ Very few requests or long delays call for a longer `--duration`, and no remark s
 **The timetable**
 - Requests fall due evenly, to the microsecond, with no drift. Once a timetable has begun, nothing moves its start or changes its rate. A warm-up's is a timetable like any other.
 - No request goes early, or any part of one. What's written to the worker is the requests' lines, in order and each once, and only those that were due when the clock was last read.
+- The message in each line is the bytes of `--message`, whether or not they're UTF-8. That the parsed option still stands for those bytes is only tested.
 - While it feeds a worker, a trial never asks to sleep past the next request's time, unless it's waiting for room in the pipe or the worker has closed its input.
 
 **Replies and counts**

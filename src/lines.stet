@@ -3,7 +3,8 @@
 // terminal's echo of the request.
 part proofs/lines
 
-pub type Message = Text where not it.contains("\n"), "has to be one line"
+// It needn't be UTF-8.
+pub type Message = List<u8> where not it.has('\n')
 
 // Linux takes a write of this size to a pipe either whole or not at all (PIPE_BUF). So only a
 // request that's longer than this can be half written when its trial ends.
@@ -26,12 +27,16 @@ pub spec fn requests(message: Message?, count: Int) -> [u8] {
 
 pub spec fn ends_mid_line(bytes: [u8]) -> Bool { bytes.last() is some(byte) and byte != '\n' }
 
+fn after_number(message: Message?, end: u8) -> List<u8> {
+  if message is some(bytes) { [' '] + bytes + [end] } else { [end] }
+}
+
 // The requests that are next to be written. It holds one write's worth, however many are due.
 pub type Outbox {
   pub readonly bytes: List<u8> = [],
   pub readonly last_added: Int = 0,
   is_mid_request: Bool = false,
-  line_end: Text,
+  line_end: List<u8>,
   pub readonly message: ProofOnly<Message?>,
   pub readonly written: ProofOnly<List<u8>> = proof_only([]),
 }
@@ -42,10 +47,7 @@ pub type Outbox {
 pub fn Outbox.new(message: Message?) -> Outbox {
   claim result.message == message and result.last_added == 0
 
-  Outbox {
-    line_end: if message is some(text) { " {text}\n" } else { "\n" },
-    message: proof_only(message),
-  }
+  Outbox { line_end: after_number(message, '\n'), message: proof_only(message) }
 }
 
 // Adds as many requests as fit, up to the one numbered `last_due`.
@@ -103,7 +105,7 @@ const spare_head_bytes = 20
 // may be of any length.
 pub type Inbox {
   head: List<u8> = [],
-  echo_end: Text,
+  echo_end: List<u8>,
   pub readonly message: ProofOnly<Message?>,
   pub readonly unfinished: ProofOnly<List<u8>> = proof_only([]),
 }
@@ -156,10 +158,7 @@ pub spec fn has_reply_to(output: [u8], number: Int, message: Message?) -> Bool {
 pub fn Inbox.new(message: Message?) -> Inbox {
   claim result.unfinished.is_empty() and result.message == message
 
-  Inbox {
-    echo_end: if message is some(text) { " {text}\r" } else { "\r" },
-    message: proof_only(message),
-  }
+  Inbox { echo_end: after_number(message, '\r'), message: proof_only(message) }
 }
 
 // Returns the number that each line answers, for the lines that `chunk` completes.

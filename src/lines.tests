@@ -22,7 +22,7 @@ test "the rest of a request has nothing of the next" {
 
 test "a write has whole lines, and is atomic unless it's one long line" {
   message = "x".repeat(each(0, 30, 2045, 4093, 10_000))
-  var outbox = Outbox(message), written = List<u8>(), count = 0
+  var outbox = Outbox(message.bytes), written = List<u8>(), count = 0
   while count < 1200 {
     outbox.fill(1200)
     size = outbox.bytes.size
@@ -76,10 +76,9 @@ test "any request's echo answers nothing, unlike the request itself or a longer 
   more: Message,
   chunk_bytes: u8,
 ) {
-  request = if message is some(text) { "{number} {text}" } else { "{number}" }
-  output = "{request}\r\n{request}\n{request} {more}\r\n"
-  expect numbers_in(output.bytes.chunks(Int(chunk_bytes) + 1).list(), message)
-    == [none, number, number]
+  request = concat(["{number}", if message is some(bytes) { [' '] + bytes } else { [] }])
+  output = concat([request, "\r\n", request, "\n", request, " ", more, "\r\n"])
+  expect numbers_in(output.chunks(Int(chunk_bytes) + 1).list(), message) == [none, number, number]
 }
 
 test "a line is an echo only if it ends there, even after the longest number" {

@@ -6,7 +6,6 @@ import sockets
 import system
 import tasks
 import ./feeder { may_go_on }
-import ./lines { Message }
 import ./meter { meets_target }
 import ./relay { Screen }
 import ./report
@@ -17,12 +16,14 @@ import ./verdict { Percentile, Target }
 import ./warmup { Warmup }
 import ./worker { CannotStart }
 
+type Line = Text where not it.contains("\n"), "has to be one line"
+
 // Finds the fastest rate of requests that a worker can sustain. The worker reads numbered lines,
 // and answers each with a line that starts with the same number.
 data Options {
   worker: cli.Setting,  // the program to test
   arguments: cli.Rest,  // its arguments
-  message: Message?,    // text to send after each request's number
+  message: Line?,       // text to send after each request's number
   // the first rate to try, in requests a second; by default 100 or --max, whichever is lower
   from: Rate?,
   max: Rate = 1_000_000,     // the fastest rate to try
@@ -93,7 +94,7 @@ claim before report.summary(search, _) {
 claim before trial.run(_, plan, rate) {
   any cli.read<Options> returned options {
     rate <= options.max
-      and (plan.length, plan.message) == (options.duration, options.message)
+      and plan.length == options.duration
       and (plan.target.max_delay, plan.target.percentile) == (options.max_delay, options.percentile)
       and (plan.startup, plan.drain, plan.grace) == (options.startup, options.drain, options.grace)
   }
@@ -126,7 +127,7 @@ fn Options.plan(self, screen: Screen?) -> Plan {
   Plan {
     length: @duration,
     target: Target { percentile: @percentile, max_delay: @max_delay },
-    message: @message,
+    message: @message.map(text => system.raw_name_bytes(text)),
     startup: @startup,
     warmup: @warmup.map(length => Warmup { length, rate: @warmup_rate, settle: @settle else 10s }),
     drain: @drain,

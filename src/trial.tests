@@ -16,7 +16,7 @@ const plain = Plan {
 }
 
 // With a number of up to three digits, a pipe holds 16 of these requests.
-const bulky = Plan { ..plain, message: "x".repeat(4000) }
+const bulky = Plan { ..plain, message: "x".repeat(4000).bytes }
 
 fn with_workers(scene: fn()) {
   scenarios.run(() => 0, autostart: false, other_programs: name => fake_workers.play(name), () => {
