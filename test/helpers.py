@@ -1,0 +1,48 @@
+#!/usr/bin/env python3
+"""Runs the built program, $PROGRAM, against workers that leave helpers behind."""
+import os
+import shlex
+import subprocess
+import sys
+
+# It makes its file once it's ready.
+HELPER = """
+import os, sys, time
+held = b"x" * int(sys.argv[1])
+with open("helper", "w") as file:
+    print(os.getpid(), file=file)
+time.sleep(60)
+"""
+
+
+def helper_holding(size):
+    return shlex.join([sys.executable, "-c", HELPER, str(size)])
+
+
+LARGE = helper_holding(2**30) + " > /dev/null"
+
+
+def report_of(helper, ending, options):
+    """Runs a worker that starts `helper`, and then runs `ending` at its first request.
+
+    Returns its row's `worker` column, and the standard error.
+    """
+    script = f"{helper} & until [ -s helper ]; do sleep 0.05; done; read -r line; {ending}"
+    command = [os.environ["PROGRAM"], "--max", "1", *options.split(), "sh", "-c", script]
+    run = subprocess.run(command, capture_output=True, text=True, timeout=100)
+    print(run.stdout)
+    with open("helper") as file:
+        assert not os.path.exists(f"/proc/{int(file.read())}"), "the helper is still there"
+    os.remove("helper")
+    row = run.stdout.splitlines()[1].split("(")[0].split()
+    assert row[:2] == ["1", "FAIL"]
+    return " ".join(row[9:]), run.stderr
+
+
+NO_GRACE = "--max-delay 60s --grace 0s"
+
+# It closes its output, which ends the trial, and then outstays its grace.
+EXITS_ON_SIGTERM = "trap 'exit 7' TERM; exec >&-; sleep 60 & wait"
+
+assert report_of(LARGE, "exit 7", f"--startup 2s {NO_GRACE}") == ("exit 7", "")
+assert report_of(LARGE, EXITS_ON_SIGTERM, "--max-delay 60s") == ("stopped: exit 7", "")
