@@ -46,3 +46,19 @@ EXITS_ON_SIGTERM = "trap 'exit 7' TERM; exec >&-; sleep 60 & wait"
 
 assert report_of(LARGE, "exit 7", f"--startup 2s {NO_GRACE}") == ("exit 7", "")
 assert report_of(LARGE, EXITS_ON_SIGTERM, "--max-delay 60s") == ("stopped: exit 7", "")
+
+# Whatever its helper is like, a worker's row and standard error say only what it did itself.
+SMALL = helper_holding(0) + " > /dev/null"
+HELPERS = [SMALL, LARGE, f"setsid {LARGE}", f"(trap '' TERM; exec {SMALL})"]
+ENDINGS = [
+    ("exit 0", NO_GRACE, "exit 0"),
+    ("kill -TERM $$", NO_GRACE, "SIGTERM"),
+    ("kill -KILL $$", NO_GRACE, "SIGKILL"),
+    ("exec >&-; sleep 0.1; exit 7", "--max-delay 60s --grace 20s", "exit 7"),
+    (EXITS_ON_SIGTERM, "--max-delay 60s", "stopped: exit 7"),
+]
+
+for helper in HELPERS:
+    for ending, options, expected in ENDINGS:
+        found = report_of(helper, f"echo bye >&2; {ending}", f"--startup 0s {options}")
+        assert found == (expected, "bye\n"), (helper, ending, found)
