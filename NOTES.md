@@ -32,7 +32,7 @@
 - `late only at first` follows `slow` if that's the only one of the three faults, some requests were due at or after half of `--duration`, and all of those were on time. Other remarks, such as strays, don't hide it.
 - A worker has at least 10ms to take the rest of a request and exit before SIGTERM, even with `--grace 0s`, so that a crash isn't shown as `stopped`.
 - `tostop` and the terminal's size are read once, when the search begins. With `tostop`, the terminal has a second to take the last of a worker's standard error once that worker has ended, so one that's paused may lose some.
-- Any process that a worker leaves behind is killed when it ends.
+- The helpers of a worker that ends by itself get SIGTERM and then SIGKILL, with no time between them.
 - After SIGINT, SIGTERM or SIGHUP, an unfinished trial is shown but not judged, and the program ends by that signal. Its warm-up's row has no delays, even if the warm-up had finished. A trial whose warm-up has failed has ended, and is judged.
 - A trial whose last reply or deadline has come by the time breakrate sees a signal is judged, even if breakrate was suspended. But one whose worker's output ends within about a millisecond of that isn't, since one `kill` may have hit them both.
 - If a worker can't be started partway through a search, and then the summary can't be written either, both are reported and the exit code is 2.

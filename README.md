@@ -62,6 +62,8 @@ A trial's timetable lasts `--duration` (5s). The rate fails for any of these:
 
 The `worker` column says how the worker ended. After a trial its input is closed, and if it's still running after `--grace` (1s) it's `stopped`, by SIGTERM and then SIGKILL. Its ending doesn't change the verdict, so a worker that answers everything in time and then crashes has passed.
 
+Any helpers that a worker leaves behind are killed, silently, before the next trial. **A worker is `stopped` only if its own process was still running when its grace ran out,** whatever its helpers were doing. The limit is that one which is partway through exiting then, as a very large one may be with `--grace 0s`, still counts as running. A longer `--grace` cures that.
+
 If a trial ends or is interrupted when the pipe has taken only part of a request, the worker is given the rest of that one before its input is closed. That time comes out of its `--grace`. The request is then unanswered, and a reply to it counts as nothing. If the grace runs out first, the request is unsent, and the row's last remark is `last request cut off`. A worker that exits or closes its input before then doesn't get that remark.
 
 A row that says `breakrate itself fell … behind` may not be the worker's fault: the machine stalled, or the rate was beyond this program. The program fed `cat` about ten million requests a second on a four-core machine.
@@ -158,6 +160,6 @@ Very few requests or long delays call for a longer `--duration`, and no remark s
 - That the clock never goes backward is checked at each reading, and the program would crash if it did.
 
 ## What's only tested
-Parsing the options, beginning at `--from` and doubling, starting the named worker, reading its output during `--startup`, passing its standard error through, telling when the pipe is full, waking on time or when a pipe is ready, giving up on a request only when `--grace` runs out, and stopping workers and their children are only tested. So are signals, exit codes, the printed percentiles, the count of strays across a warm-up and its trial, the remarks `hung up early` and `breakrate itself fell … behind`, and the text of the report. That `--headroom` adds at most one trial, and changes none of the others, is only tested too. So is whether the backlog rule, whose arithmetic is proved, tells growth from wobble.
+Parsing the options, beginning at `--from` and doubling, starting the named worker, reading its output during `--startup`, passing its standard error through, telling when the pipe is full, waking on time or when a pipe is ready, giving up on a request only when `--grace` runs out, stopping workers and their helpers, and telling whether a worker was `stopped` are only tested. So are signals, exit codes, the printed percentiles, the count of strays across a warm-up and its trial, the remarks `hung up early` and `breakrate itself fell … behind`, and the text of the report. That `--headroom` adds at most one trial, and changes none of the others, is only tested too. So is whether the backlog rule, whose arithmetic is proved, tells growth from wobble.
 
 The tests in src/ run the whole program in simulated time, with faults, and compare it with plain models. They also draw workers within the backlog rule's limits, and check that those with no queue pass and those that are 10% or more too slow fail. The odds above are estimates from simulated trials. The scripts in test/ use real processes, pipes, terminals and signals.

@@ -1,8 +1,22 @@
 // Workers for the simulated machine, which run in simulated time.
 import codec
+import exec { FakeChildren }
 import io
 import random
 import tasks
+import unix { Machine, ProcessInfo }
+
+// Knows which of the simulated children are running, which unix's FakeMachine doesn't.
+pub data WorkersMachine {}
+
+pub WorkersMachine is Machine {
+  fn process(self, pid: Int) -> Machine.process {
+    if not FakeChildren.new().is_running(pid) { return :failed(:missing) }
+    :ok(ProcessInfo { name: "worker", parent: 0, memory: none })
+  }
+
+  forward memory, system, stay_awake
+}
 
 // A worker's name says how it treats each request.
 pub fn play(name: Str) -> u8 {

@@ -4,6 +4,7 @@ import clock { Timer }
 import exec { Exec }
 import net { Net }
 import tasks
+import unix { Machine }
 import ./relay { Relay, Screen }
 
 // Dropping a Worker kills it.
@@ -18,8 +19,8 @@ pub type Worker {
 
 pub data CannotStart { reason: LogLine }
 
-// `was_stopped` means that it outstayed its grace, and was sent SIGTERM. `was_cut_off` means that
-// the grace ran out before its input had taken all of its last request.
+// `was_stopped` means that its own process outstayed its grace, and was sent SIGTERM. `was_cut_off`
+// means that the grace ran out before its input had taken all of its last request.
 pub data Ending { status: Status, was_stopped: Bool, was_cut_off: Bool = false }
 
 // A worker is `unkillable` if it was still there after SIGKILL, as on a disk that has hung.
@@ -39,6 +40,7 @@ pub fn Worker.start(command: Command, screen: Screen? = none) -> Worker {
     columns: screen?.columns else 0,
     // Whatever the worker starts ends with it, and can't slow down the next trial.
     group: :tree(0s),
+    ends_group: :after(0s),  // With :at_once, the runtime would log that it had killed them.
     input_permit: exec.any_input(),
   }
 
@@ -155,8 +157,8 @@ fn Worker.wait_or_stop(edit self, rest: [u8], grace: Duration) -> (Ending, Int) 
     if early is :timed_out { exec.wait_for_end(child) } else { early }
   })
 
-  was_stopped = result is :timed_out
-  if was_stopped { result = exec.stop(child, :term, grace) }
+  was_stopped = result is :timed_out and not @has_exited()
+  if result is :timed_out { result = exec.stop(child, :term, grace) }
   status: Status = match result {
     :exited(code) => :exited(code)
     :killed(signal) => :killed(signal)
@@ -166,6 +168,10 @@ fn Worker.wait_or_stop(edit self, rest: [u8], grace: Duration) -> (Ending, Int) 
 
   (Ending { status, was_stopped, was_cut_off }, size)
 }
+
+// A wait also lasts until the worker's helpers are gone, and a large one is slow to die. This asks
+// only about its own process.
+fn Worker.has_exited(self) -> Bool { Machine.process(Exec.pid(@child)) is :failed(:missing) }
 
 data Written { size: Int, was_canceled: Bool }
 

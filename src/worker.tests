@@ -1,7 +1,8 @@
 import exec { FakeExec, FakeStreams, Script, ScriptStep, Scripts }
 import sim
+import ./fake_workers { WorkersMachine }
 
-with Exec, Scripts = FakeExec.new(), Net = FakeStreams.new()
+with Exec, Scripts = FakeExec.new(), Net = FakeStreams.new(), Machine = WorkersMachine {}
 
 fn ending_of(script: Script) -> Ending {
   Exec.register("worker", script)
@@ -43,6 +44,15 @@ test "a worker that stays gets SIGTERM, and then SIGKILL" {
     == Ending { status: :killed(15), was_stopped: true }
   expect ending_of(Script { steps: [:sleep(1h)], ignores_signals: true })
     == Ending { status: :killed(9), was_stopped: true }
+}
+
+// The script stands for a helper that's slow to die.
+test "a worker whose own process is gone wasn't stopped, though what's left of it is" {
+  is_gone = each(true, false)
+  Machine.process.answer_next(:failed(if is_gone { :missing } else { :denied }))
+  expect ending_of(Script { steps: [:sleep(1500ms)], ignores_signals: true, code: 7 })
+    == Ending { status: :exited(7), was_stopped: not is_gone }
+  expect Exec.signals.has(:term)
 }
 
 test "a worker has its whole grace before each signal" {
