@@ -10,7 +10,7 @@ import ./meter { Meter, count_for }
 import ./stopwatch { Stopwatch }
 import ./timetable { Pause, Timetable }
 import ./verdict { Target }
-import ./worker { Ending, Worker }
+import ./worker { Ending, Worker, went_away_first }
 
 part proofs/feeder
 
@@ -222,6 +222,10 @@ pub fn Feeder.finish(edit self, edit worker: Worker, grace: Duration) -> Ending 
   claim before Worker.write(to, bytes) {
     ends_mid_line(to.written) and bytes.find('\n') == bytes.size - 1
   }
+
+  // A worker's input never ends partway through a request, unless its ending says so or the worker
+  // went away first.
+  claim not ends_mid_line(worker.written) or result.was_cut_off or went_away_first()
 
   (ending, written) = worker.finish(@outbox.rest_of_request(), grace)
   @meter.record_sent(@outbox.remove_written(written))

@@ -113,12 +113,16 @@ claim before trial.run(_, plan, _) {
 }
 
 // The message is the bytes that were typed, which cli has escaped wherever they aren't UTF-8.
+claim every typed: List<u8> {
+  system.raw_name_bytes(system.decode_file_name(typed)) == typed
+}
+
 claim before trial.run(_, plan, _) {
   any cli.read<Options> returned options {
-    (plan.message is none) == (options.message is none) and every typed: List<u8> {
-      if options.message == system.decode_file_name(typed) {
-        plan.message is some(message) and message == typed
-      }
+    match (plan.message, options.message) {
+      (some(message), some(text)) => message == system.raw_name_bytes(text)
+      (none, none) => true
+      else => false
     }
   }
 }

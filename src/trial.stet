@@ -10,7 +10,7 @@ import ./relay { Screen }
 import ./timetable { Length, Pause, Rate, Timetable }
 import ./verdict { Target, Verdict, judge }
 import ./warmup { Warmup, WarmupResult }
-import ./worker { Ending, Worker, went_away_first }
+import ./worker { Ending, Worker }
 
 // What all the trials have in common. `startup` comes before the first request, and `drain` after
 // the last reply would be late. `grace` is for `Worker.finish`, and `screen` for `Worker.start`.
@@ -178,10 +178,10 @@ fn measure(edit worker: Worker, plan: Plan, rate: Rate) -> Trial {
   }
 
   // A trial that reached its last reply or its deadline is judged, whenever a signal comes. So is
-  // one whose warm-up ran out of time. No other is, unless its worker's output ended.
+  // one whose warm-up ran out of time. One whose feeding was interrupted isn't.
   claim if fails Interrupted(_) { last Feeder.feed(fed, _) returned _ and not fed.is_over() }
   claim if succeeds {
-    (last Feeder.feed(fed, _) returned _ and fed.is_over()) or Worker.read returned false
+    last Feeder.feed(fed, _) returned _ and not fed.was_interrupted
   }
 
   // The worker is finished even if the trial is interrupted.
@@ -230,13 +230,6 @@ fn measure(edit worker: Worker, plan: Plan, rate: Rate) -> Trial {
         }
     }
   }
-
-  // A worker's input never ends partway through a request, unless its ending says so or the worker
-  // went away first.
-  claim went_away_first()
-    or every Feeder.finish(_, finished, _) returned ending {
-      if ends_mid_line(finished.written) { ending.was_cut_off }
-    }
 
   // Each reply that counted was a whole line of the worker's output, with a number that's past the
   // warm-up's, and wasn't an echo of its request.
