@@ -177,7 +177,6 @@ pub fn Inbox.add(edit self, chunk: [u8]) -> List<Int?> {
 
     (piece, after) = rest.cut('\n')
     proof parts_join(@unfinished + piece, '\n', after else "")
-    prove if after is some(more) { @unfinished + rest == @unfinished + piece + ['\n'] + more }
     @head.extend(piece.first_items(head_bytes - @head.size))
     @unfinished = proof_only(@unfinished + piece)
     rest = after else return numbers

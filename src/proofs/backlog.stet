@@ -127,7 +127,6 @@ proof fn wait_of_even_spacing(timetable: Timetable, from: Int, to: Int) {
   if during > 0 {
     one_pair(timetable, before + 1, before + during)
     due_exactly_when(timetable, before + 1, from)
-    due_exactly_when(timetable, before + 1, to)
     due_exactly_when(timetable, before + during, from)
   }
 }
