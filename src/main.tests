@@ -33,15 +33,15 @@ test "it narrows in on a worker that can do 100 a second" with scenarios {
       Failed: 105  110  120  160
       Recommended: 100 requests a second
       """
-    expect run_command("--from 40 --duration 1s takes-10ms")
+    expect run_command("--from 40 --duration 1s takes 10ms")
       == CommandResult { stdout: "{report}\n" }
-    expect Exec.calls.count(words => words == ["takes-10ms"]) == 7
+    expect Exec.calls.count(words => words == ["takes", "10ms"]) == 7
   })
 }
 
 test "--precision decides when the search is close enough" with scenarios {
   with_tool(() => {
-    expect run_command("--from 40 --duration 1s --precision 20 takes-10ms").stdout
+    expect run_command("--from 40 --duration 1s --precision 20 takes 10ms").stdout
       .ends_with("Passed: 40  80  100\nFailed: 120  160\nRecommended: 100 requests a second\n")
   })
 }
@@ -119,7 +119,7 @@ fn first_verdict(command: Str) -> Text { verdicts(run_command(command))[0] }
 
 test "a worker whose delays are random passes every rate" with scenarios {
   set_time_limit(120s)
-  command = each("--max-delay 1s looks-up 0 100 400", "looks-up 0 20 80")
+  command = each("--max-delay 1s looks-up 0s 100ms 400ms", "looks-up 0s 20ms 80ms")
   seed = each(0..20)
   with_tool(() => {
     result = run_command("--max 3200 {command} {seed}")
@@ -135,20 +135,20 @@ test "a worker whose delays are random passes every rate" with scenarios {
 
 test "a worker whose every reply takes 2s passes every rate" with scenarios {
   with_tool(() => {
-    result = run_command("--max 400 --max-delay 3s looks-up 0 2000 2000 0")
+    result = run_command("--max 400 --max-delay 3s looks-up 0s 2s 2s 0")
     expect verdicts(result) == ["100 pass 500", "200 pass 1,000", "400 pass 2,000"]
   })
 }
 
 test "--max-delay and --percentile decide how many replies may be how late" with scenarios {
   with_tool(() => {
-    expect first_verdict("--from 50 --max 50 --max-delay 10ms takes-10ms") == "50 pass 250"
-    expect first_verdict("--from 50 --max 50 --max-delay 9.999ms takes-10ms")
+    expect first_verdict("--from 50 --max 50 --max-delay 10ms takes 10ms") == "50 pass 250"
+    expect first_verdict("--from 50 --max 50 --max-delay 9.999ms takes 10ms")
       == "50 FAIL 250 (slow)"
 
     // The pause makes 9 of the 50 replies late.
-    expect first_verdict("--from 10 --max 10 --percentile 82 pauses-at-11") == "10 pass 50"
-    expect first_verdict("--from 10 --max 10 --percentile 82.001 pauses-at-11")
+    expect first_verdict("--from 10 --max 10 --percentile 82 pauses-at 11 1s") == "10 pass 50"
+    expect first_verdict("--from 10 --max 10 --percentile 82.001 pauses-at 11 1s")
       == "10 FAIL 50 (slow, late only at first)"
   })
 }
@@ -165,26 +165,26 @@ test "there's no hint if the second half is late too, or has no requests" with s
   with_tool(() => {
     expect first_verdict("--from 100 --max 100 --duration 1.5s starts-cold")
       == "100 FAIL 150 (slow)"
-    expect first_verdict("--from 1 --max 1 --duration 1s --max-delay 1ms takes-10ms")
+    expect first_verdict("--from 1 --max 1 --duration 1s --max-delay 1ms takes 10ms")
       == "1 FAIL 1 (slow)"
   })
 }
 
 test "there's no hint if a rate has another fault" with scenarios {
   with_tool(() => {
-    expect first_verdict("--from 10 --max 10 drops-7") == "10 FAIL 49 (replies missing, slow)"
+    expect first_verdict("--from 10 --max 10 drops 7") == "10 FAIL 49 (replies missing, slow)"
   })
 }
 
 test "a worker that's 3% too slow fails on its backlog alone" with scenarios {
   with_tool(() => {
-    expect first_verdict("--from 103 --max 103 --max-delay 1s takes-10ms")
+    expect first_verdict("--from 103 --max 103 --max-delay 1s takes 10ms")
       == "103 FAIL 515 (backlog growing)"
   })
 }
 
 test "random delays neither hide a queue nor look like one" with scenarios {
-  worker = "looks-up 10 100 400 {each(0..20)}"
+  worker = "looks-up 10ms 100ms 400ms {each(0..20)}"
   with_tool(() => {
     expect first_verdict("--from 110 --max 110 --max-delay 2s {worker}")
       == "110 FAIL 550 (backlog growing)"
@@ -193,7 +193,7 @@ test "random delays neither hide a queue nor look like one" with scenarios {
 }
 
 test "a pause neither hides a queue nor looks like one" with scenarios {
-  worker = "takes-10ms-and-pauses-at-{each(100, 200)}"
+  worker = "takes 10ms pauses-at {each(100, 200)} 300ms"
   with_tool(() => {
     expect first_verdict("--from 50 --max 50 --max-delay 1s {worker}") == "50 pass 250"
     expect first_verdict("--from 110 --max 110 --max-delay 2s {worker}")
@@ -214,16 +214,18 @@ test "nothing is recommended if nothing passes" with scenarios {
 
 test "a crash is shown beside its rate" with scenarios {
   with_tool(() => {
-    result = run_command("--from 6 --duration 1s crashes-at-7")
-    expect result.stdout.contains("exit 3  (replies missing, slow, backlog growing, hung up early)")
+    result = run_command("--from 6 --duration 1s crashes-at 7")
+    expect result.stdout.contains(
+      "exit 42  (replies missing, slow, backlog growing, hung up early)"
+    )
     expect result.stdout.ends_with("Recommended: 6 requests a second\n")
   })
 }
 
 test "a crash isn't shown as our doing, even with no grace" with scenarios {
   with_tool(() => {
-    result = run_command("--from 7 --duration 1s --grace 0s crashes-at-7")
-    expect result.stdout.contains("  exit 3  (replies missing, slow, hung up early)\n")
+    result = run_command("--from 7 --duration 1s --grace 0s crashes-at 7")
+    expect result.stdout.contains("  exit 42  (replies missing, slow, hung up early)\n")
   })
 }
 
@@ -280,7 +282,7 @@ fn first_counts(report: Str) -> List<Int> { counts_in(report.lines()[1]) }
 
 test "a worker that's behind when its trial ends reads only whole requests" with scenarios {
   with_tool(() => {
-    result = run_command("--from 200 --max 200 --precision 100 {long_message(9000)} parses 0 10")
+    result = run_command("--from 200 --max 200 --precision 100 {long_message(9000)} parses 0s 10ms")
     expect result.stdout.lines()[1].ends_with("  exit 0  (replies missing, slow, backlog growing)")
     counts = first_counts(result.stdout)
     expect counts.sum() == 1000
@@ -290,7 +292,7 @@ test "a worker that's behind when its trial ends reads only whole requests" with
 
 test "so does one that's behind when a signal comes" with scenarios {
   with_tool(() => {
-    process = start_command("--from 200 --max 200 {long_message(9000)} parses 0 10")
+    process = start_command("--from 200 --max 200 {long_message(9000)} parses 0s 10ms")
     _ = tasks.sleep(3s)
     process.signal(:int)
     expect process.wait_for_exit(1s) == 130
@@ -311,7 +313,7 @@ fn one_huge_request(worker: Str) -> Text {
 test "a request that's finished in the grace is unanswered, even if a reply follows"
     with scenarios {
   with_tool(() => {
-    result = run_command(one_huge_request("parses 3000 0"))
+    result = run_command(one_huge_request("parses 3s 0s"))
     expect first_counts(result.stdout) == [0, 1, 0] and result.exit_code == 1
     expect result.stdout.ends_with("""
         exit 0  (replies missing, slow)
@@ -368,7 +370,8 @@ test "however a trial ends, its worker gets whole requests or its row says so" (
 ) with scenarios {
   with_tool(() => {
     options = "--from 20 --max 20 --duration 1s --startup 0s --drain 0s --grace {grace}ms"
-    process = start_command("{options} {long_message(message_kb * 1000 + 1)} parses {pause} {work}")
+    process =
+      start_command("{options} {long_message(message_kb * 1000 + 1)} parses {pause}ms {work}ms")
     _ = tasks.sleep((signal_at + 1) * 1ms)
     process.signal(:int)
     expect process.wait_for_exit(1m) is not none
@@ -576,7 +579,7 @@ test "a signal leaves the rows of just the trials that had ended, and starts no 
   has_warmup: Bool,
   at: SignalMs,
 ) with scenarios {
-  name = if drops_one { "drops-7" } else { "instant" }
+  name = if drops_one { "drops 7" } else { "instant" }
   warmup = if has_warmup { "--warmup 1s --settle 500ms" } else { "" }
   command = "--from 2 --max 16 --duration 1s --drain 200ms {warmup} lingers {name}"
   with_tool(() => {
@@ -602,9 +605,9 @@ test "a signal leaves the rows of just the trials that had ended, and starts no 
 // reply, or else the deadline.
 test "a trial is judged even if we only see that it has ended after the signal" with scenarios {
   (options, expected) = each(
-    ("takes-10ms", "50 pass 50"),
+    ("takes 10ms", "50 pass 50"),
     (
-      "--max-delay 50ms --drain 0s drops-7",
+      "--max-delay 50ms --drain 0s drops 7",
       "50 FAIL 49 (replies missing, slow, breakrate itself fell 40ms behind)",
     ),
   )
@@ -626,7 +629,7 @@ test "a worker that dies with the signal is interrupted, and one that died befor
     with scenarios {
   (at, expected) = each((1100ms, "-"), (1102ms, "FAIL"))
   with_tool(() => {
-    process = start_command("--from 10 crashes-at-7")
+    process = start_command("--from 10 crashes-at 7")
     _ = tasks.sleep(at)
     _ = tasks.sleep(0s)
     process.signal(:term)
@@ -646,7 +649,7 @@ test "wherever a search is cut short, its last line says where it stands" (
   work: Pace,
 ) with scenarios {
   with_tool(() => {
-    command = "--from 4 --max 8 --duration 1s --startup 0s --max-delay 300ms parses 0 {work}"
+    command = "--from 4 --max 8 --duration 1s --startup 0s --max-delay 300ms parses 0s {work}ms"
     whole = verdicts(run_command(command))
     process = start_command(command)
     _ = tasks.sleep(at * 1ms)
@@ -701,7 +704,7 @@ test "our own lag is shown only if it's over half of --max-delay" with scenarios
 // The pipe is full for most of the worker's pause, which is over long before the freeze.
 test "a pipe that was full earlier doesn't excuse our own lag" with scenarios {
   with_tool(() => {
-    command = "--from 100 --max 100 --precision 100 --message {"x".repeat(4000)} pauses-at-11"
+    command = "--from 100 --max 100 --precision 100 --message {"x".repeat(4000)} pauses-at 11 1s"
     expect row_after_freeze(command, at: 3005ms).contains("breakrate itself fell 495ms behind")
   })
 }
@@ -711,7 +714,7 @@ test "a pipe that was full earlier doesn't excuse our own lag" with scenarios {
 test "a reply after the deadline is missing, even if we wake too late to stop" with scenarios {
   with_tool(() => {
     process =
-      start_command("--from 11 --max 11 --duration 1s --percentile 90 --drain 0s pauses-at-11")
+      start_command("--from 11 --max 11 --duration 1s --percentile 90 --drain 0s pauses-at 11 1s")
     _ = tasks.sleep(1500ms)
     process.signal(:stop)
     _ = tasks.sleep(1s)
@@ -782,7 +785,7 @@ const ten_then_two = "--from 1 --max 1 --duration 2s --warmup 1s --warmup-rate 1
 test "a dropped warm-up request fails the rate when --settle runs out" with scenarios {
   with_tool(() => {
     start = Clock.monotonic()
-    result = run_command("{ten_then_two} drops-3")
+    result = run_command("{ten_then_two} drops 3")
     expect Clock.monotonic() - start == 2s and result.exit_code == 1
     expect Exec.stdin_of(Exec.calls.size - 1).count("\n") == 10
     expect report_of(result.stdout) == [
@@ -800,18 +803,18 @@ test "a dropped warm-up request fails the rate when --settle runs out" with scen
 test "a crash in the warm-up fails the rate at once" with scenarios {
   with_tool(() => {
     start = Clock.monotonic()
-    result = run_command("{ten_then_two} crashes-at-5")
+    result = run_command("{ten_then_two} crashes-at 5")
     expect Clock.monotonic() - start == 900ms + 1ms  // It waits that long for a signal.
     expect report_of(result.stdout)[..2] == [
       "10 warmup 4 1 5 never never never",
-      "1 FAIL 0 0 2 - - - - exit 7 (warm-up unfinished, hung up early)",
+      "1 FAIL 0 0 2 - - - - exit 42 (warm-up unfinished, hung up early)",
     ]
   })
 }
 
 test "a second reply to a warm-up request is a stray, even during the trial" with scenarios {
   with_tool(() => {
-    expect report_of(run_command("{ten_then_two} repeats-1-at-11").stdout)[1]
+    expect report_of(run_command("{ten_then_two} repeats-first-at 11").stdout)[1]
       == "1 pass 2 0 0 0s 0s 0s +0 exit 0 (1 stray line)"
   })
 }
@@ -849,7 +852,7 @@ test "a signal in the warm-up shows both rows" with scenarios {
 test "a worker has 10s to settle by default, whatever --max-delay and --drain are" with scenarios {
   with_tool(() => {
     start = Clock.monotonic()
-    _ = run_command("--max 1 --warmup 3s --max-delay 1h --drain 1h drops-3")
+    _ = run_command("--max 1 --warmup 3s --max-delay 1h --drain 1h drops 3")
     expect Clock.monotonic() - start == 500ms + 3s + 10s
   })
 }
@@ -866,7 +869,7 @@ test "a worker that leaves after its whole warm-up fails in the usual way" with 
 test "our own lag in a warm-up is shown only if that's unfinished" with scenarios {
   (worker, ending) = each(
     ("instant", "  exit 0"),
-    ("drops-3", "  exit 0  (warm-up unfinished, breakrate itself fell 450ms behind)"),
+    ("drops 3", "  exit 0  (warm-up unfinished, breakrate itself fell 450ms behind)"),
   )
 
   with_tool(() => {
@@ -890,7 +893,8 @@ test "however a warm-up ends, each request is in its own row, and the input is w
   with_tool(() => {
     warmup = "--warmup 200ms --warmup-rate 20 --settle {settle}ms"
     options = "--max 1 --duration 1s --startup 0s --drain 0s {warmup} --grace {grace}ms"
-    process = start_command("{options} {long_message(message_kb * 1000 + 1)} parses {pause} {work}")
+    process =
+      start_command("{options} {long_message(message_kb * 1000 + 1)} parses {pause}ms {work}ms")
     _ = tasks.sleep((signal_at + 1) * 1ms)
     process.signal(:int)
     expect process.wait_for_exit(1m) is not none
@@ -940,7 +944,7 @@ test "--headroom comes off the fastest pass, and gets the remark about --max" wi
 
 test "the headroom's line has no remark if a faster rate failed" with scenarios {
   with_tool(() => {
-    result = run_command("--from 200 --precision 100 --duration 1s --headroom 50 drops-401")
+    result = run_command("--from 200 --precision 100 --duration 1s --headroom 50 drops 401")
     expect summary_of(result.stdout) == [
       "Passed: 200  400",
       "Failed: 800",
@@ -1038,8 +1042,9 @@ test "a rate that leaves the headroom is warmed up and tried, even below --from"
 // At 85 a second, this worker keeps its last five replies back.
 test "if the headroom's trial fails, a slower pass is recommended" with scenarios {
   with_tool(() => {
-    result =
-      run_command("--from 50 --max 100 --duration 1s --max-delay 1s --headroom 15 answers-in-tens")
+    result = run_command(
+      "--from 50 --max 100 --duration 1s --max-delay 1s --headroom 15 answers-in-batches 10"
+    )
     expect result.exit_code == 0
     expect summary_of(result.stdout) == [
       "Passed: 50  100",
@@ -1053,7 +1058,7 @@ test "if the headroom's trial fails, a slower pass is recommended" with scenario
 // At 50 a second, a reply waits up to 180ms for the rest of its ten.
 test "if it fails and there's no slower pass, nothing is recommended" with scenarios {
   with_tool(() => {
-    result = run_command("--max 100 --duration 1s --headroom 50 answers-in-tens")
+    result = run_command("--max 100 --duration 1s --headroom 50 answers-in-batches 10")
     expect result.exit_code == 1
     expect summary_of(result.stdout) == [
       "Passed: 100",
@@ -1094,7 +1099,7 @@ test "a search that's cut short recommends only a pass that leaves the headroom"
 // 400 passes and 800 fails, which takes 4.1s. The trial of 320 is next.
 test "a signal in the headroom's trial leaves no doubt about the limit" with scenarios {
   with_tool(() => {
-    expect interrupted_advice("--from 400 --precision 100 --headroom 20 drops-401", at: 5s)
+    expect interrupted_advice("--from 400 --precision 100 --headroom 20 drops 401", at: 5s)
       == "Headroom: 20% below 400 a second\n{none_yet}"
   })
 }
@@ -1113,7 +1118,7 @@ test "however a search ends, it recommends its fastest pass that leaves the head
 ) with scenarios {
   with_tool(() => {
     options = "--from 20 --max 80 --duration 1s --startup 0s --max-delay 1s --drain 0s"
-    process = start_command("{options} --headroom {headroom} answers-in-tens")
+    process = start_command("{options} --headroom {headroom} answers-in-batches 10")
     _ = tasks.sleep(at * 1ms)
     if cut == :signal { process.signal(:int) }
     if cut == :missing_worker { Exec.only_scripts = true }
@@ -1139,7 +1144,7 @@ test "whatever fails, every row adds up, and only a rate that passed is recommen
   extra = each("", "--warmup 1s --warmup-rate 2", "--headroom 10")
   scenarios.run(main, autostart: false, other_programs: name => fake_workers.play(name), () => {
     result = simulate(
-      () => run_command("--from 4 --max 8 --precision 50 --duration 1s {extra} crashes-at-7")
+      () => run_command("--from 4 --max 8 --precision 50 --duration 1s {extra} crashes-at 7")
     )
     var passed = List<Text>()
     for line in result.stdout.lines() {

@@ -25,8 +25,11 @@ fn with_workers(scene: fn()) {
   })
 }
 
-fn trial_of(name: Str, rate: Rate, plan: Plan = plain) -> Trial {
-  run(exec.any_program(name), plan, rate) catch _ { panic("the worker didn't start") }
+fn trial_of(worker: Str, rate: Rate, plan: Plan = plain) -> Trial {
+  words = worker.words().map(word => "{word}")
+  run(exec.any_program(words[0], words[1..]), plan, rate) catch _ {
+    panic("the worker didn't start")
+  }
 }
 
 fn Trial.counts(self) -> Counts { @measurements.evidence.counts }
@@ -34,7 +37,7 @@ fn Trial.counts(self) -> Counts { @measurements.evidence.counts }
 test "a worker that keeps up passes, and the trial ends with its last reply" with scenarios {
   with_workers(() => {
     start = Clock.monotonic()
-    trial = trial_of("takes-10ms", 50)
+    trial = trial_of("takes 10ms", 50)
     expect Clock.monotonic() - start == 500ms + 1980ms + 10ms
     expect trial.verdict.passes() and not trial.hung_up
     expect trial.counts() == Counts { answered: 100, unanswered: 0, unsent: 0 }
@@ -47,7 +50,7 @@ test "a worker that keeps up passes, and the trial ends with its last reply" wit
 // Most of those weren't sent until the pause was over.
 test "time spent behind a full pipe counts as delay" with scenarios {
   with_workers(() => {
-    trial = trial_of("pauses-at-11", 100, each(plain, bulky))
+    trial = trial_of("pauses-at 11 1s", 100, each(plain, bulky))
     expect trial.measurements.evidence.on_time == 200 - 90
     expect trial.measurements.slowest == 1s and trial.measurements.tail == 980ms
     expect trial.own_lag is none
@@ -57,7 +60,7 @@ test "time spent behind a full pipe counts as delay" with scenarios {
 
 test "sending resumes when the pipe has room, even if no reply says so" with scenarios {
   with_workers(() => {
-    trial = trial_of("pauses-and-answers-at-100", 50, bulky)
+    trial = trial_of("pauses-at 1 1s answers-in-batches 100", 50, bulky)
     expect trial.counts() == Counts { answered: 100, unanswered: 0, unsent: 0 }
     expect trial.measurements.slowest == 1980ms
   })
@@ -73,14 +76,14 @@ test "requests that take several writes go without a wait between them" with sce
 
 test "a worker that's slightly too slow fails on its backlog alone" with scenarios {
   with_workers(() => {
-    expect trial_of("takes-10ms", 103).verdict
+    expect trial_of("takes 10ms", 103).verdict
       == Verdict { has_missing: false, is_slow: false, is_growing: true }
   })
 }
 
 test "a dropped request is unanswered" with scenarios {
   with_workers(() => {
-    trial = trial_of("drops-7", 100)
+    trial = trial_of("drops 7", 100)
     expect trial.counts() == Counts { answered: 199, unanswered: 1, unsent: 0 }
     expect trial.verdict == Verdict { has_missing: true, is_slow: false, is_growing: false }
   })
@@ -101,9 +104,9 @@ test "a worker that never reads leaves requests unsent, and is stopped on time" 
 
 test "a crash ends the trial, and the rest are unsent" with scenarios {
   with_workers(() => {
-    trial = trial_of("crashes-at-7", 100)
+    trial = trial_of("crashes-at 7", 100)
     expect trial.counts() == Counts { answered: 6, unanswered: 1, unsent: 193 }
-    expect trial.hung_up and trial.ending == Ending { status: :exited(3), was_stopped: false }
+    expect trial.hung_up and trial.ending == Ending { status: :exited(42), was_stopped: false }
   })
 }
 
@@ -185,7 +188,7 @@ test "a reply that's missing after the settling fails the rate, with nothing mor
     with scenarios {
   with_workers(() => {
     start = Clock.monotonic()
-    trial = trial_of("drops-7", 10, warmed)
+    trial = trial_of("drops 7", 10, warmed)
     expect Clock.monotonic() - start == 500ms + 500ms + 1s
     expect trial.warmed().evidence.counts == Counts { answered: 49, unanswered: 1, unsent: 0 }
     expect trial.counts() == Counts { answered: 0, unanswered: 0, unsent: 20 }
@@ -198,7 +201,7 @@ test "overdue requests are sent while the worker settles, up to the deadline" wi
   settle = each(599ms, 601ms)
   with_workers(() => {
     plan = Plan { ..bulky, warmup: Warmup { length: 500ms, rate: 100, settle } }
-    trial = trial_of("pauses-at-11", 10, plan)
+    trial = trial_of("pauses-at 11 1s", 10, plan)
     expect trial.warmed().evidence.counts.answered == if settle == 601ms { 50 } else { 10 }
     expect trial.verdict.passes() == (settle == 601ms)
   })
@@ -219,7 +222,7 @@ test "a trial agrees with a model of a queue" (rate: ModestRate, is_bulky: Bool)
 
   with_workers(() => {
     plan = Plan { ..if is_bulky { bulky } else { plain }, length: 1s, drain: 1005ms }
-    trial = trial_of("takes-10ms", rate, plan)
+    trial = trial_of("takes 10ms", rate, plan)
     expect trial.counts().answered == answered and trial.measurements.evidence.on_time == on_time
     expect trial.counts().unanswered + trial.counts().unsent == rate - answered
     expect trial.own_lag is none
@@ -250,7 +253,7 @@ test "a warm-up agrees with that model, and leaves no trace in its trial" (
     cold = Plan { ..if is_bulky { bulky } else { plain }, length: 200ms }
     warmup = Warmup { length: length * 1ms, rate, settle: settle * 1ms + 500us }
     start = Clock.monotonic()
-    trial = trial_of("takes-10ms", 50, Plan { ..cold, warmup })
+    trial = trial_of("takes 10ms", 50, Plan { ..cold, warmup })
     took = Clock.monotonic() - start
     counts = trial.warmed().evidence.counts
     expect counts.answered == answered and counts.unanswered + counts.unsent == total - answered
@@ -258,7 +261,7 @@ test "a warm-up agrees with that model, and leaves no trace in its trial" (
     expect trial.own_lag is none and not trial.hung_up
     if trial.has_begun() {
       expect took == 500ms + max(warmup.length, free_at * 1us) + 190ms
-      expect trial.measurements == trial_of("takes-10ms", 50, cold).measurements
+      expect trial.measurements == trial_of("takes 10ms", 50, cold).measurements
     } else {
       expect trial.counts() == Counts { answered: 0, unanswered: 0, unsent: 10 }
     }
