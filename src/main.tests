@@ -9,8 +9,16 @@ import unix
 import server/scenarios { CommandResult, main_host, run_command, start_command }
 import ./fake_workers
 
-fn with_tool(scene: fn()) {
+// Runs `scene` on a simulated machine that has breakrate and the fake workers.
+fn with_machine(scene: fn()) {
   scenarios.run(main, autostart: false, other_programs: name => fake_workers.play(name), () => {
+    scene()
+  })
+}
+
+// The same, but no task resumes late, so every time is exact.
+pub fn with_workers(scene: fn()) {
+  with_machine(() => {
     sim.set_max_delay(0ms)
     scene()
   })
@@ -18,7 +26,7 @@ fn with_tool(scene: fn()) {
 
 // The simulated clock ticks in milliseconds, so at 80 a second every other request goes 0.5ms late.
 test "it narrows in on a worker that can do 100 a second" with scenarios {
-  with_tool(() => {
+  with_workers(() => {
     report = """
           rate/s result   answered unanswered     unsent     p50     p99     max    backlog  worker
               40   pass         40          0          0    10ms    10ms    10ms         +0  exit 0
@@ -40,14 +48,14 @@ test "it narrows in on a worker that can do 100 a second" with scenarios {
 }
 
 test "--precision decides when the search is close enough" with scenarios {
-  with_tool(() => {
+  with_workers(() => {
     expect run_command("--from 40 --duration 1s --precision 20 takes 10ms").stdout
       .ends_with("Passed: 40  80  100\nFailed: 120  160\nRecommended: 100 requests a second\n")
   })
 }
 
 test "it says so when the limit is above --max" with scenarios {
-  with_tool(() => {
+  with_workers(() => {
     result = run_command("--from 10 --max 30 --duration 1s --percentile 99.9 stutters --max 5")
     expect result.exit_code == 0 and result.stdout.contains(" p99.9 ")
     expect result.stdout.ends_with("""
@@ -63,7 +71,7 @@ test "it says so when the limit is above --max" with scenarios {
 }
 
 test "without --from, the first rate is 100 or --max, whichever is lower" with scenarios {
-  with_tool(() => {
+  with_workers(() => {
     result = run_command("--max 50 --duration 1s instant")
     expect verdicts(result) == ["50 pass 50"] and result.exit_code == 0
     expect result.stdout.ends_with(
@@ -77,7 +85,7 @@ test "without --from, the first rate is 100 or --max, whichever is lower" with s
 }
 
 test "a --from that's given can't be above --max, even if it's 100" with scenarios {
-  with_tool(() => {
+  with_workers(() => {
     result = run_command("--from 100 --max 50 instant")
     expect result.exit_code == 2 and result.stdout == ""
     expect result.stderr.contains("--from is above --max")
@@ -93,7 +101,7 @@ test "only rates that were given can clash, and the search starts within them" (
 ) with scenarios {
   from_option = if from is some(rate) { "--from {rate}" } else { "" }
   max_option = if limit is some(rate) { "--max {rate}" } else { "" }
-  with_tool(() => {
+  with_workers(() => {
     result = run_command("{from_option} {max_option} --duration 1ms deaf")
     clashes = from is some(first) and limit is some(most) and first > most
     expect result.exit_code == if clashes { 2 } else { 1 }
@@ -121,7 +129,7 @@ test "a worker whose delays are random passes every rate" with scenarios {
   set_time_limit(120s)
   command = each("--max-delay 1s looks-up 0s 100ms 400ms", "looks-up 0s 20ms 80ms")
   seed = each(0..20)
-  with_tool(() => {
+  with_workers(() => {
     result = run_command("--max 3200 {command} {seed}")
     expect result.exit_code == 0
     expect result.stdout.ends_with("""
@@ -134,14 +142,14 @@ test "a worker whose delays are random passes every rate" with scenarios {
 }
 
 test "a worker whose every reply takes 2s passes every rate" with scenarios {
-  with_tool(() => {
+  with_workers(() => {
     result = run_command("--max 400 --max-delay 3s looks-up 0s 2s 2s 0")
     expect verdicts(result) == ["100 pass 500", "200 pass 1,000", "400 pass 2,000"]
   })
 }
 
 test "--max-delay and --percentile decide how many replies may be how late" with scenarios {
-  with_tool(() => {
+  with_workers(() => {
     expect first_verdict("--from 50 --max 50 --max-delay 10ms takes 10ms") == "50 pass 250"
     expect first_verdict("--from 50 --max 50 --max-delay 9.999ms takes 10ms")
       == "50 FAIL 250 (slow)"
@@ -154,7 +162,7 @@ test "--max-delay and --percentile decide how many replies may be how late" with
 }
 
 test "a worker that's only slow while it's cold gets a hint, and still fails" with scenarios {
-  with_tool(() => {
+  with_workers(() => {
     row = run_command("--from 100 --max 100 --duration 4s starts-cold").stdout.lines()[1]
     expect row.words().list()[..5] == ["100", "FAIL", "400", "0", "0"]
     expect row.ends_with("  exit 0  (slow, late only at first)")
@@ -162,7 +170,7 @@ test "a worker that's only slow while it's cold gets a hint, and still fails" wi
 }
 
 test "there's no hint if the second half is late too, or has no requests" with scenarios {
-  with_tool(() => {
+  with_workers(() => {
     expect first_verdict("--from 100 --max 100 --duration 1.5s starts-cold")
       == "100 FAIL 150 (slow)"
     expect first_verdict("--from 1 --max 1 --duration 1s --max-delay 1ms takes 10ms")
@@ -171,13 +179,13 @@ test "there's no hint if the second half is late too, or has no requests" with s
 }
 
 test "there's no hint if a rate has another fault" with scenarios {
-  with_tool(() => {
+  with_workers(() => {
     expect first_verdict("--from 10 --max 10 drops 7") == "10 FAIL 49 (replies missing, slow)"
   })
 }
 
 test "a worker that's 3% too slow fails on its backlog alone" with scenarios {
-  with_tool(() => {
+  with_workers(() => {
     expect first_verdict("--from 103 --max 103 --max-delay 1s takes 10ms")
       == "103 FAIL 515 (backlog growing)"
   })
@@ -185,7 +193,7 @@ test "a worker that's 3% too slow fails on its backlog alone" with scenarios {
 
 test "random delays neither hide a queue nor look like one" with scenarios {
   worker = "looks-up 10ms 100ms 400ms {each(0..20)}"
-  with_tool(() => {
+  with_workers(() => {
     expect first_verdict("--from 110 --max 110 --max-delay 2s {worker}")
       == "110 FAIL 550 (backlog growing)"
     expect first_verdict("--from 90 --max 90 --max-delay 2s {worker}") == "90 pass 450"
@@ -194,7 +202,7 @@ test "random delays neither hide a queue nor look like one" with scenarios {
 
 test "a pause neither hides a queue nor looks like one" with scenarios {
   worker = "takes 10ms pauses-at {each(100, 200)} 300ms"
-  with_tool(() => {
+  with_workers(() => {
     expect first_verdict("--from 50 --max 50 --max-delay 1s {worker}") == "50 pass 250"
     expect first_verdict("--from 110 --max 110 --max-delay 2s {worker}")
       == "110 FAIL 550 (backlog growing)"
@@ -202,7 +210,7 @@ test "a pause neither hides a queue nor looks like one" with scenarios {
 }
 
 test "nothing is recommended if nothing passes" with scenarios {
-  with_tool(() => {
+  with_workers(() => {
     result = run_command("--from 3 deaf")
     expect result.exit_code == 1
     expect result.stdout.contains("stopped: SIGTERM  (replies missing, slow, backlog growing)")
@@ -213,7 +221,7 @@ test "nothing is recommended if nothing passes" with scenarios {
 }
 
 test "a crash is shown beside its rate" with scenarios {
-  with_tool(() => {
+  with_workers(() => {
     result = run_command("--from 6 --duration 1s crashes-at 7")
     expect result.stdout.contains(
       "exit 42  (replies missing, slow, backlog growing, hung up early)"
@@ -223,7 +231,7 @@ test "a crash is shown beside its rate" with scenarios {
 }
 
 test "a crash isn't shown as our doing, even with no grace" with scenarios {
-  with_tool(() => {
+  with_workers(() => {
     result = run_command("--from 7 --duration 1s --grace 0s crashes-at 7")
     expect result.stdout.contains("  exit 42  (replies missing, slow, hung up early)\n")
   })
@@ -231,7 +239,7 @@ test "a crash isn't shown as our doing, even with no grace" with scenarios {
 
 test "a terminal's echo answers nothing" with scenarios {
   message = each("", "--message ''", "--message 'Ann B12'")
-  with_tool(() => {
+  with_workers(() => {
     result = run_command("--max 2 --duration 1s {message} only-echoes")
     expect verdicts(result) == [
       "2 FAIL 0 (replies missing, slow, 2 stray lines)",
@@ -244,7 +252,7 @@ test "a terminal's echo answers nothing" with scenarios {
 }
 
 test "an echo doesn't finish a warm-up" with scenarios {
-  with_tool(() => {
+  with_workers(() => {
     expect verdicts(run_command("--max 1 --warmup 3s --message 'Ann B12' only-echoes"))
       == ["1 FAIL 0 (warm-up unfinished, 3 stray lines)"]
   })
@@ -258,7 +266,7 @@ test "any message of one line reaches the worker byte for byte, and its echo is 
 ) with scenarios {
   message = drawn.map(byte => u8(byte))
   option = shlex.join(["--message={system.decode_file_name(message)}"])
-  with_tool(() => {
+  with_workers(() => {
     result = run_command("--max 1 --duration 2s {option} records")
     if message.has('\n') {
       expect result.exit_code == 2 and result.stderr.contains("has to be one line")
@@ -281,7 +289,7 @@ fn counts_in(row: Str) -> List<Int> {
 fn first_counts(report: Str) -> List<Int> { counts_in(report.lines()[1]) }
 
 test "a worker that's behind when its trial ends reads only whole requests" with scenarios {
-  with_tool(() => {
+  with_workers(() => {
     result = run_command("--from 200 --max 200 --precision 100 {long_message(9000)} parses 0s 10ms")
     expect result.stdout.lines()[1].ends_with("  exit 0  (replies missing, slow, backlog growing)")
     counts = first_counts(result.stdout)
@@ -291,7 +299,7 @@ test "a worker that's behind when its trial ends reads only whole requests" with
 }
 
 test "so does one that's behind when a signal comes" with scenarios {
-  with_tool(() => {
+  with_workers(() => {
     process = start_command("--from 200 --max 200 {long_message(9000)} parses 0s 10ms")
     _ = tasks.sleep(3s)
     process.signal(:int)
@@ -312,7 +320,7 @@ fn one_huge_request(worker: Str) -> Text {
 
 test "a request that's finished in the grace is unanswered, even if a reply follows"
     with scenarios {
-  with_tool(() => {
+  with_workers(() => {
     result = run_command(one_huge_request("parses 3s 0s"))
     expect first_counts(result.stdout) == [0, 1, 0] and result.exit_code == 1
     expect result.stdout.ends_with("""
@@ -327,7 +335,7 @@ test "a request that's finished in the grace is unanswered, even if a reply foll
 }
 
 test "a request that's unfinished when the grace runs out is unsent and cut off" with scenarios {
-  with_tool(() => {
+  with_workers(() => {
     start = Clock.monotonic()
     result = run_command(one_huge_request("deaf"))
     expect Clock.monotonic() - start == 3.6s and first_counts(result.stdout) == [0, 0, 1]
@@ -338,7 +346,7 @@ test "a request that's unfinished when the grace runs out is unsent and cut off"
 }
 
 test "an interrupted row says so too" with scenarios {
-  with_tool(() => {
+  with_workers(() => {
     process = start_command(one_huge_request("deaf"))
     _ = tasks.sleep(1s)
     process.signal(:int)
@@ -348,7 +356,7 @@ test "an interrupted row says so too" with scenarios {
 }
 
 test "a worker that exits in its grace had nothing cut off" with scenarios {
-  with_tool(() => {
+  with_workers(() => {
     Exec.register("leaves", Script { steps: [:sleep(3s)], code: 7 })
     result = run_command(one_huge_request("leaves"))
     expect first_counts(result.stdout) == [0, 0, 1]
@@ -368,7 +376,7 @@ test "however a trial ends, its worker gets whole requests or its row says so" (
   grace: Millis,
   signal_at: Millis,
 ) with scenarios {
-  with_tool(() => {
+  with_workers(() => {
     options = "--from 20 --max 20 --duration 1s --startup 0s --drain 0s --grace {grace}ms"
     process =
       start_command("{options} {long_message(message_kb * 1000 + 1)} parses {pause}ms {work}ms")
@@ -409,7 +417,7 @@ test "a bad command line starts nothing" with scenarios {
     "--message 'two\nlines'",
   )
 
-  with_tool(() => {
+  with_workers(() => {
     result = run_command("{options} instant")
     expect result.exit_code == 2 and result.stdout == ""
     expect not Exec.calls.any(words => words == ["instant"])
@@ -417,7 +425,7 @@ test "a bad command line starts nothing" with scenarios {
 }
 
 test "a worker that doesn't exist is an error, and not a failed rate" with scenarios {
-  with_tool(() => {
+  with_workers(() => {
     Exec.only_scripts = true
     expect run_command("absent") == CommandResult {
       exit_code: 2,
@@ -428,7 +436,7 @@ test "a worker that doesn't exist is an error, and not a failed rate" with scena
 
 // Each trial takes about 0.8s, so the third worker is running when its file goes.
 test "the rates so far are summed up if the worker can't be started again" with scenarios {
-  with_tool(() => {
+  with_workers(() => {
     process = start_command("--duration 300ms instant")
     _ = tasks.sleep(2s)
     Exec.only_scripts = true
@@ -446,7 +454,7 @@ test "the rates so far are summed up if the worker can't be started again" with 
 }
 
 test "a missing worker is still the error if the summary can't be written" with scenarios {
-  with_tool(() => {
+  with_workers(() => {
     process = start_command("--from 2 --duration 1s deaf")
     _ = tasks.sleep(100ms)
     Exec.only_scripts = true
@@ -459,7 +467,7 @@ test "a missing worker is still the error if the summary can't be written" with 
 }
 
 test "the search stops when nobody reads the report" with scenarios {
-  with_tool(() => {
+  with_workers(() => {
     process = start_command("--from 1 instant")
     process.close_output()
     expect process.wait_for_exit(1m) == 3
@@ -470,7 +478,7 @@ test "the search stops when nobody reads the report" with scenarios {
 // The second trial's timetable starts 1.9s in, so its third request is the last to be sent.
 test "a signal ends the search, and the unfinished trial isn't judged" with scenarios {
   signal = each(unix.SignalKind.int, unix.SignalKind.term, unix.SignalKind.hup)
-  with_tool(() => {
+  with_workers(() => {
     process = start_command("--from 10 --duration 1s instant")
     _ = tasks.sleep(2020ms)
     process.signal(signal)
@@ -495,7 +503,7 @@ test "whenever a signal comes, the worker's ending is reported" with scenarios {
     (5s, "replies missing, slow", "2"),
   )
 
-  with_tool(() => {
+  with_workers(() => {
     process = start_command("--from 2 --duration 1s --grace 10s deaf")
     _ = tasks.sleep(at)
     process.signal(:int)
@@ -517,7 +525,7 @@ fn report_after(signal: unix.SignalKind, at: Duration, command: Str) -> List<Tex
 test "a trial that passed before a signal is still recommended" with scenarios {
   signal = each(unix.SignalKind.int, unix.SignalKind.term, unix.SignalKind.hup)
   (limit, caveat) = each(("", "The search was cut short"), ("--max 100", "That's --max"))
-  with_tool(() => {
+  with_workers(() => {
     expect report_after(signal, at: 2500ms, "{limit} lingers instant") == [
       "100 pass 100 0 0 0s 0s 0s +0 stopped: SIGTERM",
       "",
@@ -532,7 +540,7 @@ test "a trial that passed before a signal is still recommended" with scenarios {
 
 test "a trial that failed before a signal is still summed up" with scenarios {
   advice = "No rate passed before the search was cut short, so none is recommended."
-  with_tool(() => {
+  with_workers(() => {
     expect report_after(:term, at: 3500ms, "deaf") == [
       "100 FAIL 0 100 0 never never never +19 stopped: SIGTERM "
         + "(replies missing, slow, backlog growing)",
@@ -553,7 +561,7 @@ test "a trial that failed before a signal is still summed up" with scenarios {
 }
 
 test "a signal leaves time for both graces of a worker that ignores SIGTERM" with scenarios {
-  with_tool(() => {
+  with_workers(() => {
     Exec.register("stubborn", Script { steps: [:sleep(24h)], ignores_signals: true })
     process = start_command("--from 2 --grace 10s stubborn")
     _ = tasks.sleep(1s)
@@ -582,7 +590,7 @@ test "a signal leaves the rows of just the trials that had ended, and starts no 
   name = if drops_one { "drops 7" } else { "instant" }
   warmup = if has_warmup { "--warmup 1s --settle 500ms" } else { "" }
   command = "--from 2 --max 16 --duration 1s --drain 200ms {warmup} lingers {name}"
-  with_tool(() => {
+  with_workers(() => {
     undisturbed = start_command(command)
     _ = tasks.sleep(at * 1ms + 999ms)
     ended_before = judged_rows(undisturbed.stdout())
@@ -612,7 +620,7 @@ test "a trial is judged even if we only see that it has ended after the signal" 
     ),
   )
 
-  with_tool(() => {
+  with_workers(() => {
     process = start_command("--from 50 --duration 1s --max-delay 1s {options}")
     _ = tasks.sleep(1485ms)
     process.signal(:stop)
@@ -628,7 +636,7 @@ test "a trial is judged even if we only see that it has ended after the signal" 
 test "a worker that dies with the signal is interrupted, and one that died before it has failed"
     with scenarios {
   (at, expected) = each((1100ms, "-"), (1102ms, "FAIL"))
-  with_tool(() => {
+  with_workers(() => {
     process = start_command("--from 10 crashes-at 7")
     _ = tasks.sleep(at)
     _ = tasks.sleep(0s)
@@ -648,7 +656,7 @@ test "wherever a search is cut short, its last line says where it stands" (
   at: CutMs,
   work: Pace,
 ) with scenarios {
-  with_tool(() => {
+  with_workers(() => {
     command = "--from 4 --max 8 --duration 1s --startup 0s --max-delay 300ms parses 0s {work}ms"
     whole = verdicts(run_command(command))
     process = start_command(command)
@@ -673,7 +681,7 @@ test "wherever a search is cut short, its last line says where it stands" (
 
 // The machine freezes from 1.05s to 1.55s, and the seventh request is due at 1.1s.
 test "a failure that may be our own says so" with scenarios {
-  with_tool(() => {
+  with_workers(() => {
     process = start_command("--from 10 --max 10 --duration 2s instant")
     _ = tasks.sleep(1050ms)
     main_host().pause(500ms)
@@ -695,7 +703,7 @@ fn row_after_freeze(command: Str, at: Duration) -> Text {
 
 test "our own lag is shown only if it's over half of --max-delay" with scenarios {
   max_delay = each(899ms, 900ms)
-  with_tool(() => {
+  with_workers(() => {
     row = row_after_freeze("--from 10 --max 10 --max-delay {max_delay} instant", at: 1050ms)
     expect row.contains("breakrate itself fell 450ms behind") == (max_delay == 899ms)
   })
@@ -703,7 +711,7 @@ test "our own lag is shown only if it's over half of --max-delay" with scenarios
 
 // The pipe is full for most of the worker's pause, which is over long before the freeze.
 test "a pipe that was full earlier doesn't excuse our own lag" with scenarios {
-  with_tool(() => {
+  with_workers(() => {
     command = "--from 100 --max 100 --precision 100 --message {"x".repeat(4000)} pauses-at 11 1s"
     expect row_after_freeze(command, at: 3005ms).contains("breakrate itself fell 495ms behind")
   })
@@ -712,7 +720,7 @@ test "a pipe that was full earlier doesn't excuse our own lag" with scenarios {
 // The timetable starts 500ms in, so its deadline is at 1.6s. The last reply comes at 2.41s, while
 // only breakrate is stopped.
 test "a reply after the deadline is missing, even if we wake too late to stop" with scenarios {
-  with_tool(() => {
+  with_workers(() => {
     process =
       start_command("--from 11 --max 11 --duration 1s --percentile 90 --drain 0s pauses-at 11 1s")
     _ = tasks.sleep(1500ms)
@@ -732,7 +740,7 @@ fn report_of(stdout: Str) -> List<Text> {
 }
 
 test "one worker gets the warm-up and then the trial, and the numbers go on" with scenarios {
-  with_tool(() => {
+  with_workers(() => {
     report = """
           rate/s result   answered unanswered     unsent     p50     p99     max    backlog  worker
              100 warmup         50          0          0      0s      0s      0s
@@ -753,7 +761,7 @@ test "one worker gets the warm-up and then the trial, and the numbers go on" wit
 
 // Request 51 goes 1s after the first, and request 450 another 3.99s later.
 test "a worker that's only slow while it's cold passes after a warm-up" with scenarios {
-  with_tool(() => {
+  with_workers(() => {
     start = Clock.monotonic()
     result = run_command("--from 100 --max 100 --duration 4s --warmup 500ms starts-cold")
     expect Clock.monotonic() - start == 500ms + 1s + 3990ms
@@ -763,7 +771,7 @@ test "a worker that's only slow while it's cold passes after a warm-up" with sce
 }
 
 test "--warmup-rate holds for every trial, and is no part of the search" with scenarios {
-  with_tool(() => {
+  with_workers(() => {
     result =
       run_command("--from 100 --max 200 --duration 1s --warmup 1s --warmup-rate 1000 instant")
     expect report_of(result.stdout) == [
@@ -783,7 +791,7 @@ test "--warmup-rate holds for every trial, and is no part of the search" with sc
 const ten_then_two = "--from 1 --max 1 --duration 2s --warmup 1s --warmup-rate 10 --settle 500ms"
 
 test "a dropped warm-up request fails the rate when --settle runs out" with scenarios {
-  with_tool(() => {
+  with_workers(() => {
     start = Clock.monotonic()
     result = run_command("{ten_then_two} drops 3")
     expect Clock.monotonic() - start == 2s and result.exit_code == 1
@@ -801,7 +809,7 @@ test "a dropped warm-up request fails the rate when --settle runs out" with scen
 }
 
 test "a crash in the warm-up fails the rate at once" with scenarios {
-  with_tool(() => {
+  with_workers(() => {
     start = Clock.monotonic()
     result = run_command("{ten_then_two} crashes-at 5")
     expect Clock.monotonic() - start == 900ms + 1ms  // It waits that long for a signal.
@@ -813,14 +821,14 @@ test "a crash in the warm-up fails the rate at once" with scenarios {
 }
 
 test "a second reply to a warm-up request is a stray, even during the trial" with scenarios {
-  with_tool(() => {
+  with_workers(() => {
     expect report_of(run_command("{ten_then_two} repeats-first-at 11").stdout)[1]
       == "1 pass 2 0 0 0s 0s 0s +0 exit 0 (1 stray line)"
   })
 }
 
 test "a warm-up request that's unfinished when the grace runs out is cut off" with scenarios {
-  with_tool(() => {
+  with_workers(() => {
     start = Clock.monotonic()
     result = run_command(one_huge_request("--warmup 1s --settle 500ms deaf"))
     expect Clock.monotonic() - start == 3s
@@ -832,7 +840,7 @@ test "a warm-up request that's unfinished when the grace runs out is cut off" wi
 }
 
 test "a signal in the warm-up shows both rows" with scenarios {
-  with_tool(() => {
+  with_workers(() => {
     process = start_command("--from 100 --max 100 --warmup 10s instant")
     _ = tasks.sleep(1995ms)
     process.signal(:int)
@@ -850,7 +858,7 @@ test "a signal in the warm-up shows both rows" with scenarios {
 }
 
 test "a worker has 10s to settle by default, whatever --max-delay and --drain are" with scenarios {
-  with_tool(() => {
+  with_workers(() => {
     start = Clock.monotonic()
     _ = run_command("--max 1 --warmup 3s --max-delay 1h --drain 1h drops 3")
     expect Clock.monotonic() - start == 500ms + 3s + 10s
@@ -858,7 +866,7 @@ test "a worker has 10s to settle by default, whatever --max-delay and --drain ar
 }
 
 test "a worker that leaves after its whole warm-up fails in the usual way" with scenarios {
-  with_tool(() => {
+  with_workers(() => {
     Exec.register("leaves", Script { steps: [:read_until("1\n"), :stdout("ready\n1\n")], code: 7 })
     expect verdicts(run_command("--max 1 --duration 1s --warmup 1s leaves"))
       == ["1 FAIL 0 (replies missing, slow, hung up early, 1 stray line)"]
@@ -872,7 +880,7 @@ test "our own lag in a warm-up is shown only if that's unfinished" with scenario
     ("drops 3", "  exit 0  (warm-up unfinished, breakrate itself fell 450ms behind)"),
   )
 
-  with_tool(() => {
+  with_workers(() => {
     process = start_command("--max 1 --warmup 2s --warmup-rate 10 {worker}")
     _ = tasks.sleep(1050ms)
     main_host().pause(500ms)
@@ -890,7 +898,7 @@ test "however a warm-up ends, each request is in its own row, and the input is w
   grace: Millis,
   signal_at: Millis,
 ) with scenarios {
-  with_tool(() => {
+  with_workers(() => {
     warmup = "--warmup 200ms --warmup-rate 20 --settle {settle}ms"
     options = "--max 1 --duration 1s --startup 0s --drain 0s {warmup} --grace {grace}ms"
     process =
@@ -916,7 +924,7 @@ test "however a warm-up ends, each request is in its own row, and the input is w
 
 test "--settle and --warmup-rate need --warmup" with scenarios {
   (option, value) = each(("--settle", "10s"), ("--warmup-rate", "10"))
-  with_tool(() => {
+  with_workers(() => {
     result = run_command("{option} {value} instant")
     expect result.exit_code == 2 and result.stdout == ""
     expect result.stderr.contains("{option} needs --warmup")
@@ -930,7 +938,7 @@ fn summary_of(stdout: Str) -> List<Str> {
 }
 
 test "--headroom comes off the fastest pass, and gets the remark about --max" with scenarios {
-  with_tool(() => {
+  with_workers(() => {
     result = run_command("--from 80 --max 100 --duration 1s --headroom 20 instant")
     expect verdicts(result) == ["80 pass 80", "100 pass 100"] and result.exit_code == 0
     expect summary_of(result.stdout) == [
@@ -943,7 +951,7 @@ test "--headroom comes off the fastest pass, and gets the remark about --max" wi
 }
 
 test "the headroom's line has no remark if a faster rate failed" with scenarios {
-  with_tool(() => {
+  with_workers(() => {
     result = run_command("--from 200 --precision 100 --duration 1s --headroom 50 drops 401")
     expect summary_of(result.stdout) == [
       "Passed: 200  400",
@@ -955,14 +963,14 @@ test "the headroom's line has no remark if a faster rate failed" with scenarios 
 }
 
 test "the rate that leaves the headroom is rounded down" with scenarios {
-  with_tool(() => {
+  with_workers(() => {
     expect run_command("--from 7 --max 9 --duration 1s --headroom 15 instant").stdout
       .ends_with("\nRecommended: 7 requests a second\n")
   })
 }
 
 test "a summary can have both a warm-up and a headroom" with scenarios {
-  with_tool(() => {
+  with_workers(() => {
     result =
       run_command("--from 1000 --max 2000 --duration 1s --warmup 500ms --headroom 50 instant")
     expect summary_of(result.stdout) == [
@@ -976,7 +984,7 @@ test "a summary can have both a warm-up and a headroom" with scenarios {
 }
 
 test "nothing is recommended if the headroom leaves less than 1 a second" with scenarios {
-  with_tool(() => {
+  with_workers(() => {
     result = run_command("--max 1 --duration 1s --headroom 20 instant")
     expect result.exit_code == 1
     expect summary_of(result.stdout) == [
@@ -989,7 +997,7 @@ test "nothing is recommended if the headroom leaves less than 1 a second" with s
 }
 
 test "the headroom isn't mentioned if nothing passes" with scenarios {
-  with_tool(() => {
+  with_workers(() => {
     Exec.register("leaves", Script { steps: [] })
     result = run_command("--max 2 --duration 1s --headroom 20 leaves")
     expect result.exit_code == 1
@@ -999,7 +1007,7 @@ test "the headroom isn't mentioned if nothing passes" with scenarios {
 }
 
 test "a headroom of 0 is the same as none" with scenarios {
-  with_tool(() => {
+  with_workers(() => {
     result = run_command("--max 100 --duration 1s --headroom 0 instant")
     expect result == run_command("--max 100 --duration 1s instant")
     expect summary_of(result.stdout) == [
@@ -1012,7 +1020,7 @@ test "a headroom of 0 is the same as none" with scenarios {
 
 test "--headroom is a whole number from 0 to 99" with scenarios {
   percent = each("100", "-1", "2.5", "20%", "''")
-  with_tool(() => {
+  with_workers(() => {
     result = run_command("--headroom {percent} instant")
     expect result.exit_code == 2 and result.stdout == "" and result.stderr.contains("--headroom")
     expect not Exec.calls.any(words => words == ["instant"])
@@ -1021,7 +1029,7 @@ test "--headroom is a whole number from 0 to 99" with scenarios {
 }
 
 test "a rate that leaves the headroom is warmed up and tried, even below --from" with scenarios {
-  with_tool(() => {
+  with_workers(() => {
     result = run_command("--max 100 --duration 1s --warmup 500ms --headroom 80 instant")
     expect result.exit_code == 0 and Exec.calls.count(words => words == ["instant"]) == 2
     expect report_of(result.stdout) == [
@@ -1041,7 +1049,7 @@ test "a rate that leaves the headroom is warmed up and tried, even below --from"
 
 // At 85 a second, this worker keeps its last five replies back.
 test "if the headroom's trial fails, a slower pass is recommended" with scenarios {
-  with_tool(() => {
+  with_workers(() => {
     result = run_command(
       "--from 50 --max 100 --duration 1s --max-delay 1s --headroom 15 answers-in-batches 10"
     )
@@ -1057,7 +1065,7 @@ test "if the headroom's trial fails, a slower pass is recommended" with scenario
 
 // At 50 a second, a reply waits up to 180ms for the rest of its ten.
 test "if it fails and there's no slower pass, nothing is recommended" with scenarios {
-  with_tool(() => {
+  with_workers(() => {
     result = run_command("--max 100 --duration 1s --headroom 50 answers-in-batches 10")
     expect result.exit_code == 1
     expect summary_of(result.stdout) == [
@@ -1083,7 +1091,7 @@ const none_yet =
 
 test "a search that's cut short recommends only a pass that leaves the headroom" with scenarios {
   caveat = "The search was cut short, so the limit may be higher."
-  with_tool(() => {
+  with_workers(() => {
     expect interrupted_advice("--headroom 20 instant", at: 4s)
       == "Headroom: 20% below 200 a second. {caveat}\nRecommended: 100 requests a second"
     expect interrupted_advice("--headroom 20 instant", at: 2s)
@@ -1098,7 +1106,7 @@ test "a search that's cut short recommends only a pass that leaves the headroom"
 
 // 400 passes and 800 fails, which takes 4.1s. The trial of 320 is next.
 test "a signal in the headroom's trial leaves no doubt about the limit" with scenarios {
-  with_tool(() => {
+  with_workers(() => {
     expect interrupted_advice("--from 400 --precision 100 --headroom 20 drops 401", at: 5s)
       == "Headroom: 20% below 400 a second\n{none_yet}"
   })
@@ -1116,7 +1124,7 @@ test "however a search ends, it recommends its fastest pass that leaves the head
   cut: Cut?,
   at: CutMs,
 ) with scenarios {
-  with_tool(() => {
+  with_workers(() => {
     options = "--from 20 --max 80 --duration 1s --startup 0s --max-delay 1s --drain 0s"
     process = start_command("{options} --headroom {headroom} answers-in-batches 10")
     _ = tasks.sleep(at * 1ms)
@@ -1142,7 +1150,7 @@ test "however a search ends, it recommends its fastest pass that leaves the head
 test "whatever fails, every row adds up, and only a rate that passed is recommended"
     with scenarios {
   extra = each("", "--warmup 1s --warmup-rate 2", "--headroom 10")
-  scenarios.run(main, autostart: false, other_programs: name => fake_workers.play(name), () => {
+  with_machine(() => {
     result = simulate(
       () => run_command("--from 4 --max 8 --precision 50 --duration 1s {extra} crashes-at 7")
     )

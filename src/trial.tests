@@ -2,8 +2,8 @@ import exec { Exec, FakeExec, FakeStreams, Script, ScriptStep, Scripts }
 import net { Net }
 import sim
 import server/scenarios
-import ./fake_workers
 import ./ledger { Counts }
+import ./main { with_workers }
 import ./meter { Measurements }
 
 const plain = Plan {
@@ -17,13 +17,6 @@ const plain = Plan {
 
 // With a number of up to three digits, a pipe holds 16 of these requests.
 const bulky = Plan { ..plain, message: "x".repeat(4000).bytes }
-
-fn with_workers(scene: fn()) {
-  scenarios.run(() => 0, autostart: false, other_programs: name => fake_workers.play(name), () => {
-    sim.set_max_delay(0ms)
-    scene()
-  })
-}
 
 fn trial_of(worker: Str, rate: Rate, plan: Plan = plain) -> Trial {
   words = worker.words().map(word => "{word}")
