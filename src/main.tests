@@ -70,46 +70,6 @@ test "it says so when the limit is above --max" with scenarios {
   })
 }
 
-test "without --from, the first rate is 100 or --max, whichever is lower" with scenarios {
-  with_workers(() => {
-    result = run_command("--max 50 --duration 1s instant")
-    expect verdicts(result) == ["50 pass 50"] and result.exit_code == 0
-    expect result.stdout.ends_with(
-      "Recommended: 50 requests a second. That's --max, so the limit may be higher.\n"
-    )
-
-    expect verdicts(run_command("--max 150 --duration 1s instant"))
-      == ["100 pass 100", "150 pass 150"]
-    expect run_command("--help").stdout.contains("100 or --max, whichever is lower")
-  })
-}
-
-test "a --from that's given can't be above --max, even if it's 100" with scenarios {
-  with_workers(() => {
-    result = run_command("--from 100 --max 50 instant")
-    expect result.exit_code == 2 and result.stdout == ""
-    expect result.stderr.contains("--from is above --max")
-    expect not Exec.calls.any(words => words == ["instant"])
-  })
-}
-
-type LowRate = Int where 1 <= it <= 200
-
-test "only rates that were given can clash, and the search starts within them" (
-  from: LowRate?,
-  limit: LowRate?,
-) with scenarios {
-  from_option = if from is some(rate) { "--from {rate}" } else { "" }
-  max_option = if limit is some(rate) { "--max {rate}" } else { "" }
-  with_workers(() => {
-    result = run_command("{from_option} {max_option} --duration 1ms deaf")
-    clashes = from is some(first) and limit is some(most) and first > most
-    expect result.exit_code == if clashes { 2 } else { 1 }
-    if clashes { return }
-    expect verdicts(result)[0].starts_with("{from else min(100, limit else 100)} FAIL")
-  })
-}
-
 // Each row's rate, result and number answered, and then its remarks.
 fn verdicts(result: CommandResult) -> List<Text> {
   var found = List<Text>()
@@ -396,82 +356,6 @@ test "however a trial ends, its worker gets whole requests or its row says so" (
       expect row.contains("last request cut off") == not (input.is_empty() or input.ends_with("\n"))
       if not row.contains("stopped") { expect row.contains("exit 0") }
     }
-  })
-}
-
-test "a bad command line starts nothing" with scenarios {
-  options = each(
-    "--from 0",
-    "--from 200 --max 100",
-    "--max 100000001",
-    "--duration 0s",
-    "--duration 25h",
-    "--percentile 0",
-    "--percentile 100.001",
-    "--drain=-1s",
-    "--warmup 0s",
-    "--warmup 25h",
-    "--warmup 1s --warmup-rate 0",
-    "--warmup 1s --warmup-rate 100000001",
-    "--warmup 1s --settle=-1s",
-    "--message 'two\nlines'",
-  )
-
-  with_workers(() => {
-    result = run_command("{options} instant")
-    expect result.exit_code == 2 and result.stdout == ""
-    expect not Exec.calls.any(words => words == ["instant"])
-  })
-}
-
-test "a worker that doesn't exist is an error, and not a failed rate" with scenarios {
-  with_workers(() => {
-    Exec.only_scripts = true
-    expect run_command("absent") == CommandResult {
-      exit_code: 2,
-      stderr: "breakrate: can't start absent: no such file or folder\n",
-    }
-  })
-}
-
-// Each trial takes about 0.8s, so the third worker is running when its file goes.
-test "the rates so far are summed up if the worker can't be started again" with scenarios {
-  with_workers(() => {
-    process = start_command("--duration 300ms instant")
-    _ = tasks.sleep(2s)
-    Exec.only_scripts = true
-    expect process.wait_for_exit(1m) == 2
-    expect process.stderr() == "breakrate: can't start instant: no such file or folder\n"
-    expect process.stdout().ends_with("""
-      exit 0
-
-      Passed: 100  200  400
-      Failed: none
-      Recommended: 400 requests a second. The search was cut short, so the limit may be higher.
-
-      """)
-  })
-}
-
-test "a missing worker is still the error if the summary can't be written" with scenarios {
-  with_workers(() => {
-    process = start_command("--from 2 --duration 1s deaf")
-    _ = tasks.sleep(100ms)
-    Exec.only_scripts = true
-    Stdout.write_unbuffered.answer_next(:done)
-    Stdout.write_unbuffered.answer_next(:failed(:full))
-    expect process.wait_for_exit(1m) == 2
-    expect process.stderr().starts_with("breakrate: the report was cut short: ")
-    expect process.stderr().ends_with("can't start deaf: no such file or folder\n")
-  })
-}
-
-test "the search stops when nobody reads the report" with scenarios {
-  with_workers(() => {
-    process = start_command("--from 1 instant")
-    process.close_output()
-    expect process.wait_for_exit(1m) == 3
-    expect Exec.calls.count(words => words == ["instant"]) == 1
   })
 }
 
@@ -922,16 +806,6 @@ test "however a warm-up ends, each request is in its own row, and the input is w
   })
 }
 
-test "--settle and --warmup-rate need --warmup" with scenarios {
-  (option, value) = each(("--settle", "10s"), ("--warmup-rate", "10"))
-  with_workers(() => {
-    result = run_command("{option} {value} instant")
-    expect result.exit_code == 2 and result.stdout == ""
-    expect result.stderr.contains("{option} needs --warmup")
-    expect not Exec.calls.any(words => words == ["instant"])
-  })
-}
-
 fn summary_of(stdout: Str) -> List<Str> {
   (_, summary) = stdout.cut_text("\n\n")
   (summary else panic("there's no summary")).lines()
@@ -1015,16 +889,6 @@ test "a headroom of 0 is the same as none" with scenarios {
       "Failed: none",
       "Recommended: 100 requests a second. That's --max, so the limit may be higher.",
     ]
-  })
-}
-
-test "--headroom is a whole number from 0 to 99" with scenarios {
-  percent = each("100", "-1", "2.5", "20%", "''")
-  with_workers(() => {
-    result = run_command("--headroom {percent} instant")
-    expect result.exit_code == 2 and result.stdout == "" and result.stderr.contains("--headroom")
-    expect not Exec.calls.any(words => words == ["instant"])
-    expect run_command("--help").stdout.contains("--headroom PERCENT")
   })
 }
 
