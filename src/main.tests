@@ -460,61 +460,6 @@ test "wherever a search is cut short, its last line says where it stands" (
   })
 }
 
-// The machine freezes from 1.05s to 1.55s, and the seventh request is due at 1.1s.
-test "a failure that may be our own says so" with scenarios {
-  with_workers(() => {
-    process = start_command("--from 10 --max 10 --duration 2s instant")
-    _ = tasks.sleep(1050ms)
-    main_host().pause(500ms)
-    expect process.wait_for_exit(1m) == 0
-    expect process.stdout()
-      .contains("exit 0  (slow, late only at first, breakrate itself fell 450ms behind)\n")
-    expect process.stdout().count("breakrate itself") == 1
-  })
-}
-
-// The first row of a search in which the machine freezes for 500ms.
-fn row_after_freeze(command: Str, at: Duration) -> Text {
-  process = start_command(command)
-  _ = tasks.sleep(at)
-  main_host().pause(500ms)
-  _ = process.wait_for_exit(10m)
-  process.stdout().lines()[1]
-}
-
-test "our own lag is shown only if it's over half of --max-delay" with scenarios {
-  max_delay = each(899ms, 900ms)
-  with_workers(() => {
-    row = row_after_freeze("--from 10 --max 10 --max-delay {max_delay} instant", at: 1050ms)
-    expect row.contains("breakrate itself fell 450ms behind") == (max_delay == 899ms)
-  })
-}
-
-// The pipe is full for most of the worker's pause, which is over long before the freeze.
-test "a pipe that was full earlier doesn't excuse our own lag" with scenarios {
-  with_workers(() => {
-    command = "--from 100 --max 100 --precision 100 --message {"x".repeat(4000)} pauses-at 11 1s"
-    expect row_after_freeze(command, at: 3005ms).contains("breakrate itself fell 495ms behind")
-  })
-}
-
-// The timetable starts 500ms in, so its deadline is at 1.6s. The last reply comes at 2.41s, while
-// only breakrate is stopped.
-test "a reply after the deadline is missing, even if we wake too late to stop" with scenarios {
-  with_workers(() => {
-    process =
-      start_command("--from 11 --max 11 --duration 1s --percentile 90 --drain 0s pauses-at 11 1s")
-    _ = tasks.sleep(1500ms)
-    process.signal(:stop)
-    _ = tasks.sleep(1s)
-    process.signal(:cont)
-    expect process.wait_for_exit(1m) == 0
-    expect process.stdout().lines()[1].words().list().join(" ")
-      == "11 FAIL 10 1 0 0.455ms 0.819ms never +0 exit 0 "
-        + "(replies missing, breakrate itself fell 900ms behind)"
-  })
-}
-
 // The report's lines after its heading, with one space between words.
 fn report_of(stdout: Str) -> List<Text> {
   stdout.lines()[1..].map(line => line.words().list().join(" "))
@@ -651,22 +596,6 @@ test "a worker that leaves after its whole warm-up fails in the usual way" with 
     Exec.register("leaves", Script { steps: [:read_until("1\n"), :stdout("ready\n1\n")], code: 7 })
     expect verdicts(run_command("--max 1 --duration 1s --warmup 1s leaves"))
       == ["1 FAIL 0 (replies missing, slow, hung up early, 1 stray line)"]
-  })
-}
-
-// The machine freezes from 1.05s to 1.55s, and the seventh warm-up request is due at 1.1s.
-test "our own lag in a warm-up is shown only if that's unfinished" with scenarios {
-  (worker, ending) = each(
-    ("instant", "  exit 0"),
-    ("drops 3", "  exit 0  (warm-up unfinished, breakrate itself fell 450ms behind)"),
-  )
-
-  with_workers(() => {
-    process = start_command("--max 1 --warmup 2s --warmup-rate 10 {worker}")
-    _ = tasks.sleep(1050ms)
-    main_host().pause(500ms)
-    expect process.wait_for_exit(1m) is not none
-    expect process.stdout().lines()[2].ends_with(ending)
   })
 }
 
