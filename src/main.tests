@@ -1,9 +1,6 @@
 // These tests run the real main on a simulated machine, against the workers in fake_workers.tests.
-import codec
 import exec { Exec, Script }
-import shlex
 import sim
-import system
 import tasks
 import unix
 import server/scenarios { CommandResult, main_host, run_command, start_command }
@@ -91,168 +88,6 @@ test "nothing is recommended if nothing passes" with scenarios {
     expect result.stdout.ends_with(
       "Passed: none\nFailed: 1  3\nNo rate passed, so none is recommended.\n"
     )
-  })
-}
-
-test "a terminal's echo answers nothing" with scenarios {
-  message = each("", "--message ''", "--message 'Ann B12'")
-  with_workers(() => {
-    result = run_command("--max 2 --duration 1s {message} only-echoes")
-    expect verdicts(result) == [
-      "2 FAIL 0 (replies missing, slow, 2 stray lines)",
-      "1 FAIL 0 (replies missing, slow, 1 stray line)",
-    ]
-
-    expect result.exit_code == 1
-    expect result.stdout.ends_with("\nNo rate passed, so none is recommended.\n")
-  })
-}
-
-test "an echo doesn't finish a warm-up" with scenarios {
-  with_workers(() => {
-    expect verdicts(run_command("--max 1 --warmup 3s --message 'Ann B12' only-echoes"))
-      == ["1 FAIL 0 (warm-up unfinished, 3 stray lines)"]
-  })
-}
-
-// No argument can have a NUL.
-type ArgumentByte = u8 where it >= 1
-
-test "any message of one line reaches the worker byte for byte, and its echo is a stray" (
-  drawn: List<ArgumentByte>,
-) with scenarios {
-  message = drawn.map(byte => u8(byte))
-  option = shlex.join(["--message={system.decode_file_name(message)}"])
-  with_workers(() => {
-    result = run_command("--max 1 --duration 2s {option} records")
-    if message.has('\n') {
-      expect result.exit_code == 2 and result.stderr.contains("has to be one line")
-      return
-    }
-
-    expect result.stderr == codec.hex(concat(["1 ", message, "\n2 ", message, "\n"])) + "\n"
-    expect verdicts(result) == ["1 FAIL 0 (replies missing, slow, 2 stray lines)"]
-  })
-}
-
-fn long_message(bytes: Int) -> Text { "--message {"x".repeat(bytes)}" }
-
-// A row's answered, unanswered and unsent requests.
-fn counts_in(row: Str) -> List<Int> {
-  words = row.replace(",", "").words().list().map(word => word.to_int())
-  words[2..5].map(count => count else panic("it isn't a count"))
-}
-
-fn first_counts(report: Str) -> List<Int> { counts_in(report.lines()[1]) }
-
-test "a worker that's behind when its trial ends reads only whole requests" with scenarios {
-  with_workers(() => {
-    result = run_command("--from 200 --max 200 --precision 100 {long_message(9000)} parses 0s 10ms")
-    expect result.stdout.lines()[1].ends_with("  exit 0  (replies missing, slow, backlog growing)")
-    counts = first_counts(result.stdout)
-    expect counts.sum() == 1000
-    expect result.stderr.lines()[0] == "read {counts[0] + counts[1]}"
-  })
-}
-
-test "so does one that's behind when a signal comes" with scenarios {
-  with_workers(() => {
-    process = start_command("--from 200 --max 200 {long_message(9000)} parses 0s 10ms")
-    _ = tasks.sleep(3s)
-    process.signal(:int)
-    expect process.wait_for_exit(1s) == 130
-    expect process.stdout().lines()[1].ends_with("  exit 0  (interrupted)")
-    counts = first_counts(process.stdout())
-    expect counts.sum() == 1000
-    expect process.stderr() == "read {counts[0] + counts[1]}\n"
-    expect process.stdout().lines().last()
-      == "No rate passed before the search was cut short, so none is recommended."
-  })
-}
-
-// Its request is more than a pipe holds. The trial ends 2.6s in, and the grace lasts until 3.6s.
-fn one_huge_request(worker: Str) -> Text {
-  "--from 1 --max 1 --duration 1s {long_message(100_000)} {worker}"
-}
-
-test "a request that's finished in the grace is unanswered, even if a reply follows"
-    with scenarios {
-  with_workers(() => {
-    result = run_command(one_huge_request("parses 3s 0s"))
-    expect first_counts(result.stdout) == [0, 1, 0] and result.exit_code == 1
-    expect result.stdout.ends_with("""
-        exit 0  (replies missing, slow)
-
-      Passed: none
-      Failed: 1
-      No rate passed, so none is recommended.
-
-      """)
-  })
-}
-
-test "a request that's unfinished when the grace runs out is unsent and cut off" with scenarios {
-  with_workers(() => {
-    start = Clock.monotonic()
-    result = run_command(one_huge_request("deaf"))
-    expect Clock.monotonic() - start == 3.6s and first_counts(result.stdout) == [0, 0, 1]
-    expect result.stdout.contains(
-      "  stopped: SIGTERM  (replies missing, slow, last request cut off)\n"
-    )
-  })
-}
-
-test "an interrupted row says so too" with scenarios {
-  with_workers(() => {
-    process = start_command(one_huge_request("deaf"))
-    _ = tasks.sleep(1s)
-    process.signal(:int)
-    expect process.wait_for_exit(1001ms) == 130 and first_counts(process.stdout()) == [0, 0, 1]
-    expect process.stdout().contains("  stopped: SIGTERM  (interrupted, last request cut off)\n")
-  })
-}
-
-test "a worker that exits in its grace had nothing cut off" with scenarios {
-  with_workers(() => {
-    Exec.register("leaves", Script { steps: [:sleep(3s)], code: 7 })
-    result = run_command(one_huge_request("leaves"))
-    expect first_counts(result.stdout) == [0, 0, 1]
-    expect result.stdout.contains("  exit 7  (replies missing, slow)\n")
-  })
-}
-
-type Millis = Int where 0 <= it <= 2000
-type WorkMs = Int where 1 <= it <= 200
-type MessageKb = Int where 0 <= it <= 120
-
-// The first trial's deadline is 1.1s in, unless the signal comes first.
-test "however a trial ends, its worker gets whole requests or its row says so" (
-  message_kb: MessageKb,
-  pause: Millis,
-  work: WorkMs,
-  grace: Millis,
-  signal_at: Millis,
-) with scenarios {
-  with_workers(() => {
-    options = "--from 20 --max 20 --duration 1s --startup 0s --drain 0s --grace {grace}ms"
-    process =
-      start_command("{options} {long_message(message_kb * 1000 + 1)} parses {pause}ms {work}ms")
-    _ = tasks.sleep((signal_at + 1) * 1ms)
-    process.signal(:int)
-    expect process.wait_for_exit(1m) is not none
-
-    // The heading and the summary take five lines. Each of the others is a worker's row.
-    lines = process.stdout().lines()
-    workers = Exec.calls.count(words => words[0] == "parses")
-    expect lines.size == workers + 5
-    for index, row in lines[1..=workers] {
-      counts = counts_in(row)
-      input = Exec.stdin_of(Exec.calls.size - workers + index)
-      expect row.trim().starts_with("{counts.sum()} ")
-      expect input.count("\n") == counts[0] + counts[1]
-      expect row.contains("last request cut off") == not (input.is_empty() or input.ends_with("\n"))
-      if not row.contains("stopped") { expect row.contains("exit 0") }
-    }
   })
 }
 
@@ -553,18 +388,6 @@ test "a second reply to a warm-up request is a stray, even during the trial" wit
   })
 }
 
-test "a warm-up request that's unfinished when the grace runs out is cut off" with scenarios {
-  with_workers(() => {
-    start = Clock.monotonic()
-    result = run_command(one_huge_request("--warmup 1s --settle 500ms deaf"))
-    expect Clock.monotonic() - start == 3s
-    expect report_of(result.stdout)[..2] == [
-      "1 warmup 0 0 1 never never never",
-      "1 FAIL 0 0 1 - - - - stopped: SIGTERM (warm-up unfinished, last request cut off)",
-    ]
-  })
-}
-
 test "a signal in the warm-up shows both rows" with scenarios {
   with_workers(() => {
     process = start_command("--from 100 --max 100 --warmup 10s instant")
@@ -596,39 +419,6 @@ test "a worker that leaves after its whole warm-up fails in the usual way" with 
     Exec.register("leaves", Script { steps: [:read_until("1\n"), :stdout("ready\n1\n")], code: 7 })
     expect verdicts(run_command("--max 1 --duration 1s --warmup 1s leaves"))
       == ["1 FAIL 0 (replies missing, slow, hung up early, 1 stray line)"]
-  })
-}
-
-// The warm-up has four requests, and the trial has one.
-test "however a warm-up ends, each request is in its own row, and the input is whole" (
-  message_kb: MessageKb,
-  pause: Millis,
-  work: WorkMs,
-  settle: Millis,
-  grace: Millis,
-  signal_at: Millis,
-) with scenarios {
-  with_workers(() => {
-    warmup = "--warmup 200ms --warmup-rate 20 --settle {settle}ms"
-    options = "--max 1 --duration 1s --startup 0s --drain 0s {warmup} --grace {grace}ms"
-    process =
-      start_command("{options} {long_message(message_kb * 1000 + 1)} parses {pause}ms {work}ms")
-    _ = tasks.sleep((signal_at + 1) * 1ms)
-    process.signal(:int)
-    expect process.wait_for_exit(1m) is not none
-
-    [_, warmup_row, row, ..] = process.stdout().lines() else panic("a row is missing")
-    (warmed, counts) = (counts_in(warmup_row), counts_in(row))
-    expect warmed.sum() == 4 and counts.sum() == 1
-
-    input = Exec.stdin_of(Exec.calls.size - 1)
-    expect input.count("\n") == warmed[0] + warmed[1] + counts[0] + counts[1]
-    expect row.contains("last request cut off") == not (input.is_empty() or input.ends_with("\n"))
-    if warmed[0] < 4 { expect input.lines().size <= 4 and counts == [0, 0, 1] }
-
-    was_interrupted = row.contains("interrupted")
-    expect row.contains("warm-up unfinished") == (warmed[0] < 4 and not was_interrupted)
-    expect warmup_row.words().list().join(" ").ends_with(" - - -") == was_interrupted
   })
 }
 

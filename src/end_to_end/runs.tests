@@ -47,6 +47,16 @@ pub fn remove_workers() { Exec.only_scripts = true }
 // How many workers with this name have been started.
 pub fn starts_of(name: Str) -> Int { Exec.calls.count(words => words[0] == name) }
 
+// All that each of the workers with this name was sent, in the order that they were started.
+pub fn inputs_of(name: Str) -> List<Text> {
+  var inputs = List<Text>()
+  for index, words in Exec.calls {
+    if words[0] == name { inputs.push(Exec.stdin_of(index)) }
+  }
+
+  inputs
+}
+
 // The rows under the heading, whether they're of trials or of warm-ups.
 pub fn Run.rows(self) -> List<Row> {
   lines = @stdout.cut_text("\n\n").0.lines()
