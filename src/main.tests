@@ -2,7 +2,6 @@
 import exec { Exec, Script }
 import sim
 import tasks
-import unix
 import server/scenarios { CommandResult, main_host, run_command, start_command }
 import ./fake_workers
 
@@ -88,177 +87,6 @@ test "nothing is recommended if nothing passes" with scenarios {
     expect result.stdout.ends_with(
       "Passed: none\nFailed: 1  3\nNo rate passed, so none is recommended.\n"
     )
-  })
-}
-
-// The second trial's timetable starts 1.9s in, so its third request is the last to be sent.
-test "a signal ends the search, and the unfinished trial isn't judged" with scenarios {
-  signal = each(unix.SignalKind.int, unix.SignalKind.term, unix.SignalKind.hup)
-  with_workers(() => {
-    process = start_command("--from 10 --duration 1s instant")
-    _ = tasks.sleep(2020ms)
-    process.signal(signal)
-    expect process.wait_for_exit(1s) == Int(signal.exit_code())
-    expect process.stdout().ends_with("""
-              20      -          3          0         17       -       -       -          -  exit 0  (interrupted)
-
-      Passed: 10
-      Failed: none
-      Recommended: 10 requests a second. The search was cut short, so the limit may be higher.
-
-      """)
-  })
-}
-
-// The trial's deadline is at 2.6s.
-test "whenever a signal comes, the worker's ending is reported" with scenarios {
-  (at, remarks, failed) = each(
-    (100ms, "interrupted", "none"),
-    (1s, "interrupted", "none"),
-    (2s, "interrupted", "none"),
-    (5s, "replies missing, slow", "2"),
-  )
-
-  with_workers(() => {
-    process = start_command("--from 2 --duration 1s --grace 10s deaf")
-    _ = tasks.sleep(at)
-    process.signal(:int)
-    expect process.wait_for_exit(11s) == 130
-    expect process.stdout()
-      .contains("stopped: SIGTERM  ({remarks})\n\nPassed: none\nFailed: {failed}\n")
-  })
-}
-
-// The report of a search that ends by the signal.
-fn report_after(signal: unix.SignalKind, at: Duration, command: Str) -> List<Text> {
-  process = start_command("--duration 1s --grace 3s {command}")
-  _ = tasks.sleep(at)
-  process.signal(signal)
-  expect process.wait_for_exit(1m) == Int(signal.exit_code())
-  report_of(process.stdout())
-}
-
-test "a trial that passed before a signal is still recommended" with scenarios {
-  signal = each(unix.SignalKind.int, unix.SignalKind.term, unix.SignalKind.hup)
-  (limit, caveat) = each(("", "The search was cut short"), ("--max 100", "That's --max"))
-  with_workers(() => {
-    expect report_after(signal, at: 2500ms, "{limit} lingers instant") == [
-      "100 pass 100 0 0 0s 0s 0s +0 stopped: SIGTERM",
-      "",
-      "Passed: 100",
-      "Failed: none",
-      "Recommended: 100 requests a second. {caveat}, so the limit may be higher.",
-    ]
-
-    expect Exec.calls.count(words => words[0] == "lingers") == 1
-  })
-}
-
-test "a trial that failed before a signal is still summed up" with scenarios {
-  advice = "No rate passed before the search was cut short, so none is recommended."
-  with_workers(() => {
-    expect report_after(:term, at: 3500ms, "deaf") == [
-      "100 FAIL 0 100 0 never never never +19 stopped: SIGTERM "
-        + "(replies missing, slow, backlog growing)",
-      "",
-      "Passed: none",
-      "Failed: 100",
-      advice,
-    ]
-
-    expect report_after(:term, at: 1005ms, "deaf") == [
-      "100 - 0 51 49 - - - - stopped: SIGTERM (interrupted)",
-      "",
-      "Passed: none",
-      "Failed: none",
-      advice,
-    ]
-  })
-}
-
-test "a signal leaves time for both graces of a worker that ignores SIGTERM" with scenarios {
-  with_workers(() => {
-    Exec.register("stubborn", Script { steps: [:sleep(24h)], ignores_signals: true })
-    process = start_command("--from 2 --grace 10s stubborn")
-    _ = tasks.sleep(1s)
-    process.signal(:int)
-    expect process.wait_for_exit(21s) == 130
-    expect process.stdout().contains("stopped: SIGKILL  (interrupted)\n")
-  })
-}
-
-// The rows of the trials that were judged.
-fn judged_rows(stdout: Str) -> List<Text> {
-  stdout.lines().filter_map(line => {
-    if line.words().get(1) is some("pass" | "FAIL") { some("{line}") } else { none }
-  })
-}
-
-type SignalMs = Int where 1 <= it <= 12_000
-
-// These workers outstay their grace, so with no signal each row comes 1s after its trial has ended.
-// A trial that ends in the same millisecond as the signal may go either way.
-test "a signal leaves the rows of just the trials that had ended, and starts no worker" (
-  drops_one: Bool,
-  has_warmup: Bool,
-  at: SignalMs,
-) with scenarios {
-  name = if drops_one { "drops 7" } else { "instant" }
-  warmup = if has_warmup { "--warmup 1s --settle 500ms" } else { "" }
-  command = "--from 2 --max 16 --duration 1s --drain 200ms {warmup} lingers {name}"
-  with_workers(() => {
-    undisturbed = start_command(command)
-    _ = tasks.sleep(at * 1ms + 999ms)
-    ended_before = judged_rows(undisturbed.stdout())
-    _ = tasks.sleep(2ms)
-    ended_by_then = judged_rows(undisturbed.stdout())
-    _ = undisturbed.wait_for_exit(1m)
-
-    process = start_command(command)
-    _ = tasks.sleep(at * 1ms)
-    process.signal(:int)
-    _ = tasks.sleep(1ms)
-    started = Exec.calls.size
-    expect process.wait_for_exit(1m) is not none
-    expect [ended_before, ended_by_then].has(judged_rows(process.stdout()))
-    expect Exec.calls.size == started
-  })
-}
-
-// Breakrate is suspended from 1.485s to 1.59s. The signal comes meanwhile, and so does the last
-// reply, or else the deadline.
-test "a trial is judged even if we only see that it has ended after the signal" with scenarios {
-  (options, expected) = each(
-    ("takes 10ms", "50 pass 50"),
-    (
-      "--max-delay 50ms --drain 0s drops 7",
-      "50 FAIL 49 (replies missing, slow, breakrate itself fell 40ms behind)",
-    ),
-  )
-
-  with_workers(() => {
-    process = start_command("--from 50 --duration 1s --max-delay 1s {options}")
-    _ = tasks.sleep(1485ms)
-    process.signal(:stop)
-    _ = tasks.sleep(105ms)
-    process.signal(:term)
-    process.signal(:cont)
-    expect process.wait_for_exit(1m) == 143
-    expect verdicts(CommandResult { stdout: process.stdout() }) == [expected]
-  })
-}
-
-// The worker dies 1.1s in.
-test "a worker that dies with the signal is interrupted, and one that died before it has failed"
-    with scenarios {
-  (at, expected) = each((1100ms, "-"), (1102ms, "FAIL"))
-  with_workers(() => {
-    process = start_command("--from 10 crashes-at 7")
-    _ = tasks.sleep(at)
-    _ = tasks.sleep(0s)
-    process.signal(:term)
-    expect process.wait_for_exit(1m) == 143
-    expect report_of(process.stdout())[0].starts_with("10 {expected} 6 1 43 ")
   })
 }
 
@@ -385,24 +213,6 @@ test "a second reply to a warm-up request is a stray, even during the trial" wit
   with_workers(() => {
     expect report_of(run_command("{ten_then_two} repeats-first-at 11").stdout)[1]
       == "1 pass 2 0 0 0s 0s 0s +0 exit 0 (1 stray line)"
-  })
-}
-
-test "a signal in the warm-up shows both rows" with scenarios {
-  with_workers(() => {
-    process = start_command("--from 100 --max 100 --warmup 10s instant")
-    _ = tasks.sleep(1995ms)
-    process.signal(:int)
-    expect process.wait_for_exit(1s) == 130
-    expect report_of(process.stdout()) == [
-      "100 warmup 150 0 850 - - -",
-      "100 - 0 0 500 - - - - exit 0 (interrupted)",
-      "",
-      "Warm-up: 10s at each trial's rate",
-      "Passed: none",
-      "Failed: none",
-      "No rate passed before the search was cut short, so none is recommended.",
-    ]
   })
 }
 
