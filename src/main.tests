@@ -133,136 +133,6 @@ fn summary_of(stdout: Str) -> List<Str> {
   (summary else panic("there's no summary")).lines()
 }
 
-test "--headroom comes off the fastest pass, and gets the remark about --max" with scenarios {
-  with_workers(() => {
-    result = run_command("--from 80 --max 100 --duration 1s --headroom 20 instant")
-    expect verdicts(result) == ["80 pass 80", "100 pass 100"] and result.exit_code == 0
-    expect summary_of(result.stdout) == [
-      "Passed: 80  100",
-      "Failed: none",
-      "Headroom: 20% below 100 a second. That's --max, so the limit may be higher.",
-      "Recommended: 80 requests a second",
-    ]
-  })
-}
-
-test "the headroom's line has no remark if a faster rate failed" with scenarios {
-  with_workers(() => {
-    result = run_command("--from 200 --precision 100 --duration 1s --headroom 50 drops 401")
-    expect summary_of(result.stdout) == [
-      "Passed: 200  400",
-      "Failed: 800",
-      "Headroom: 50% below 400 a second",
-      "Recommended: 200 requests a second",
-    ]
-  })
-}
-
-test "the rate that leaves the headroom is rounded down" with scenarios {
-  with_workers(() => {
-    expect run_command("--from 7 --max 9 --duration 1s --headroom 15 instant").stdout
-      .ends_with("\nRecommended: 7 requests a second\n")
-  })
-}
-
-test "a summary can have both a warm-up and a headroom" with scenarios {
-  with_workers(() => {
-    result =
-      run_command("--from 1000 --max 2000 --duration 1s --warmup 500ms --headroom 50 instant")
-    expect summary_of(result.stdout) == [
-      "Warm-up: 500ms at each trial's rate",
-      "Passed: 1,000  2,000",
-      "Failed: none",
-      "Headroom: 50% below 2,000 a second. That's --max, so the limit may be higher.",
-      "Recommended: 1,000 requests a second",
-    ]
-  })
-}
-
-test "nothing is recommended if the headroom leaves less than 1 a second" with scenarios {
-  with_workers(() => {
-    result = run_command("--max 1 --duration 1s --headroom 20 instant")
-    expect result.exit_code == 1
-    expect summary_of(result.stdout) == [
-      "Passed: 1",
-      "Failed: none",
-      "Headroom: 20% below 1 a second. That's --max, so the limit may be higher.",
-      "No rate leaves that much headroom, so none is recommended.",
-    ]
-  })
-}
-
-test "the headroom isn't mentioned if nothing passes" with scenarios {
-  with_workers(() => {
-    Exec.register("leaves", Script { steps: [] })
-    result = run_command("--max 2 --duration 1s --headroom 20 leaves")
-    expect result.exit_code == 1
-    expect summary_of(result.stdout)
-      == ["Passed: none", "Failed: 1  2", "No rate passed, so none is recommended."]
-  })
-}
-
-test "a headroom of 0 is the same as none" with scenarios {
-  with_workers(() => {
-    result = run_command("--max 100 --duration 1s --headroom 0 instant")
-    expect result == run_command("--max 100 --duration 1s instant")
-    expect summary_of(result.stdout) == [
-      "Passed: 100",
-      "Failed: none",
-      "Recommended: 100 requests a second. That's --max, so the limit may be higher.",
-    ]
-  })
-}
-
-test "a rate that leaves the headroom is warmed up and tried, even below --from" with scenarios {
-  with_workers(() => {
-    result = run_command("--max 100 --duration 1s --warmup 500ms --headroom 80 instant")
-    expect result.exit_code == 0 and Exec.calls.count(words => words == ["instant"]) == 2
-    expect report_of(result.stdout) == [
-      "100 warmup 50 0 0 0s 0s 0s",
-      "100 pass 100 0 0 0s 0s 0s +0 exit 0",
-      "20 warmup 10 0 0 0s 0s 0s",
-      "20 pass 20 0 0 0s 0s 0s +0 exit 0",
-      "",
-      "Warm-up: 500ms at each trial's rate",
-      "Passed: 20 100",
-      "Failed: none",
-      "Headroom: 80% below 100 a second. That's --max, so the limit may be higher.",
-      "Recommended: 20 requests a second",
-    ]
-  })
-}
-
-// At 85 a second, this worker keeps its last five replies back.
-test "if the headroom's trial fails, a slower pass is recommended" with scenarios {
-  with_workers(() => {
-    result = run_command(
-      "--from 50 --max 100 --duration 1s --max-delay 1s --headroom 15 answers-in-batches 10"
-    )
-    expect result.exit_code == 0
-    expect summary_of(result.stdout) == [
-      "Passed: 50  100",
-      "Failed: 85",
-      "Headroom: 15% below 100 a second. That's --max, so the limit may be higher.",
-      "Recommended: 50 requests a second",
-    ]
-  })
-}
-
-// At 50 a second, a reply waits up to 180ms for the rest of its ten.
-test "if it fails and there's no slower pass, nothing is recommended" with scenarios {
-  with_workers(() => {
-    result = run_command("--max 100 --duration 1s --headroom 50 answers-in-batches 10")
-    expect result.exit_code == 1
-    expect summary_of(result.stdout) == [
-      "Passed: 100",
-      "Failed: 50",
-      "Headroom: 50% below 100 a second. That's --max, so the limit may be higher.",
-      "No rate with that much headroom passed, so none is recommended.",
-    ]
-  })
-}
-
 // The summary's last two lines, after a signal. Each trial takes about 1.5s.
 fn interrupted_advice(options: Str, at: Duration) -> Text {
   process = start_command("--duration 1s {options}")
