@@ -75,6 +75,15 @@ pub fn Run.summary(self) -> List<Text> {
 // The summary's last line.
 pub fn Run.advice(self) -> Text { @summary().last() else panic("there's no summary") }
 
+pub fn Run.recommended(self) -> Int? {
+  ["Recommended:", rate, ..] = (try @summary().last()).words().list() else return none
+  number_in(rate)
+}
+
+fn number_in(figure: Str) -> Int {
+  figure.replace(",", "").to_int() else panic("it isn't a number")
+}
+
 pub fn Run.table(self) -> List<Text> { @rows().map(row => row.text()) }
 
 pub fn Run.judged_rows(self) -> List<Row> { @rows().filter(row => row.result() is "pass" | "FAIL") }
@@ -91,9 +100,7 @@ pub data Row { line: Text }
 
 fn Row.words(self) -> List<Str> { @line.words().list() }
 
-fn Row.number(self, column: Int) -> Int {
-  @words()[column].replace(",", "").to_int() else panic("it isn't a number")
-}
+fn Row.number(self, column: Int) -> Int { number_in(@words()[column]) }
 
 // The whole row, with one space between words.
 pub fn Row.text(self) -> Text { @words().join(" ") }
