@@ -1,9 +1,10 @@
 #!/usr/bin/env python3
-"""Runs the built program, $PROGRAM, against workers that leave helpers behind."""
+"""Workers that leave helpers behind."""
 import os
 import shlex
-import subprocess
 import sys
+
+from breakrate import breakrate, is_gone
 
 # It makes its file once it's ready.
 HELPER = """
@@ -25,18 +26,15 @@ LARGE = helper_holding(2**30) + " > /dev/null"
 def report_of(helper, ending, options):
     """Runs a worker that starts `helper`, and then runs `ending` at its first request.
 
-    Returns its row's `worker` column, and the standard error.
+    Returns its row's ending, and the standard error.
     """
     script = f"{helper} & until [ -s helper ]; do sleep 0.05; done; read -r line; {ending}"
-    command = [os.environ["PROGRAM"], "--max", "1", *options.split(), "sh", "-c", script]
-    run = subprocess.run(command, capture_output=True, text=True, timeout=100)
-    print(run.stdout)
-    with open("helper") as file:
-        assert not os.path.exists(f"/proc/{int(file.read())}"), "the helper is still there"
+    run = breakrate(f"--max 1 {options}", "sh", "-c", script)
+    assert is_gone("helper")
     os.remove("helper")
-    row = run.stdout.splitlines()[1].split("(")[0].split()
-    assert row[:2] == ["1", "FAIL"]
-    return " ".join(row[9:]), run.stderr
+    [row] = run.rows
+    assert (row.rate, row.result) == (1, "FAIL")
+    return row.ending, run.stderr
 
 
 NO_GRACE = "--max-delay 60s --grace 0s"

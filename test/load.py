@@ -1,30 +1,22 @@
 #!/usr/bin/env python3
-"""Runs the built program, $PROGRAM, with real pipes and real time.
-
-It expects no particular speed of the machine.
-"""
-import os
-import subprocess
+"""The timetable, the delays and the highest rates, with real pipes and real time."""
 import sys
 import time
 
+from breakrate import breakrate
+
 
 def search(options, *worker):
-    """Returns the report's rows, each split into words, and the recommended rate or None."""
-    command = [os.environ["PROGRAM"], *options.split(), *worker]
-    run = subprocess.run(command, stdout=subprocess.PIPE, text=True, timeout=100)
-    print(run.stdout)
-    table, summary = run.stdout.replace(",", "").split("\n\n")
-    rows = [line.split() for line in table.splitlines()[1:]]
-    advice = summary.splitlines()[-1].split()
-    recommended = int(advice[1]) if advice[0] == "Recommended:" else None
-    assert run.returncode == (0 if recommended else 1)
-    assert recommended == max((int(row[0]) for row in rows if row[1] == "pass"), default=None)
+    """Runs a search to its end, and checks what has to be true of any report."""
+    run = breakrate(options, *worker)
+    assert run.summary and run.exit_code == (0 if run.recommended else 1)
+    passes = [row.rate for row in run.rows if row.result == "pass"]
+    assert run.recommended == max(passes, default=None)
 
     # Every trial and warm-up here lasts a second, so it has as many requests as its rate.
-    for row in rows:
-        assert sum(map(int, row[2:5])) == int(row[0]), row
-    return rows, recommended
+    for row in run.rows:
+        assert sum(row.counts) == row.rate, row
+    return run
 
 
 def python_worker(code):
@@ -36,7 +28,7 @@ def seconds(delay):
 
 
 def a_slow_worker_is_never_overrated():
-    rows, recommended = search(
+    run = search(
         "--duration 1s --from 40 --precision 25 --max-delay 20s",
         *python_worker("""
 print(os.getpid(), file=open("workers", "a"))
@@ -47,14 +39,14 @@ for line in sys.stdin:
     )
 
     # Only the backlog can fail a rate here, and it allows a rise of one request in 3/8 of a second.
-    assert recommended <= 104
-    assert len(set(open("workers"))) == len(rows)
+    assert run.recommended <= 104
+    assert len(set(open("workers"))) == len(run.rows)
 
 
 def a_full_pipe_hides_no_delay():
     # The pipe holds 16 of these 100 requests, and the worker reads none for 3s after the first.
     # The 50th is due at 0.49s, so it and the median wait at least 2.5s, mostly to be sent.
-    rows, _ = search(
+    run = search(
         f"--duration 1s --from 100 --max 100 --precision 100 --max-delay 20s --message {'x' * 4000}",
         *python_worker("""
 first = sys.stdin.readline()
@@ -67,7 +59,7 @@ for line in sys.stdin:
 """),
     )
 
-    assert rows[0][2:5] == ["100", "0", "0"] and seconds(rows[0][5]) >= 2.5
+    assert run.rows[0].counts == [100, 0, 0] and seconds(run.rows[0].delays[0]) >= 2.5
 
 
 def no_request_arrives_early():
@@ -92,7 +84,7 @@ for line in sys.stdin:
 def a_trial_waits_for_its_warmup():
     # The warm-up's time is over after 1s, and its last reply comes half a second later still.
     earliest_start = time.monotonic() + 0.3
-    rows, _ = search(
+    run = search(
         "--duration 1s --warmup 1s --warmup-rate 10 --from 20 --max 20 --startup 300ms"
         " --max-delay 20s --settle 60s",
         *python_worker("""
@@ -105,7 +97,7 @@ for line in sys.stdin:
 """),
     )
 
-    assert rows[0][:5] == ["10", "warmup", "10", "0", "0"] and len(rows[0]) == 8
+    assert run.rows[0].text.startswith("10 warmup 10 0 0 ") and len(run.rows[0].words) == 8
     arrivals = {int(number): float(at) for number, at in map(str.split, open("warmed"))}
     assert list(arrivals) == list(range(1, 31))
     for index in range(10):
@@ -115,31 +107,31 @@ for line in sys.stdin:
 
 
 def replies_may_come_in_any_order():
-    rows, _ = search(
+    run = search(
         "--duration 1s --from 2 --max 2 --max-delay 20s",
         "sh", "-c", "read -r a; read -r b; echo $b; echo $a; cat",
     )
 
-    assert rows[0][:5] == ["2", "pass", "2", "0", "0"]
+    assert run.rows[0].text.startswith("2 pass 2 0 0 ")
 
 
 def the_highest_rate_is_survived_and_our_own_limit_is_named():
-    rows, recommended = search(
+    run = search(
         "--duration 1s --from 100000000 --max 100000000 --precision 100 --startup 0s --drain 0s",
         "cat",
     )
 
-    assert rows[0][1] == "FAIL" and "breakrate itself fell" in " ".join(rows[0])
-    assert recommended is not None
+    assert run.rows[0].result == "FAIL" and "breakrate itself fell" in run.rows[0].remarks
+    assert run.recommended is not None
 
 
 def the_highest_warmup_rate_is_survived_too():
-    rows, _ = search(
+    run = search(
         "--duration 1s --max 1 --warmup 1s --warmup-rate 100000000 --settle 0s --startup 0s", "cat"
     )
 
-    assert rows[1][:5] == ["1", "FAIL", "0", "0", "1"]
-    assert "(warm-up unfinished breakrate itself fell" in " ".join(rows[1])
+    assert run.rows[1].text.startswith("1 FAIL 0 0 1 ")
+    assert run.rows[1].remarks.startswith("warm-up unfinished, breakrate itself fell")
 
 
 a_slow_worker_is_never_overrated()

@@ -1,41 +1,27 @@
 #!/usr/bin/env python3
-"""Runs the built program, $PROGRAM, with real terminals.
-
-It expects no particular speed of the machine.
-"""
+"""Workers that are given a terminal, and searches that run on one."""
 import fcntl
 import os
 import select
 import shlex
 import struct
-import subprocess
 import sys
 import termios
 
-PROGRAM = os.environ["PROGRAM"]
-
-
-def rows_of(report):
-    """Returns the trials' rows, each split into words."""
-    rows = [line.split() for line in report.splitlines()]
-    return [row for row in rows if row[1:2] in (["pass"], ["FAIL"])]
+from breakrate import HEADING, Run, breakrate, start
 
 
 def search_under_script(options, *worker):
     """Runs a worker under `script`, whose terminal echoes each request."""
-    command = [PROGRAM, *shlex.split(options), "script", "-qc", shlex.join(worker), "/dev/null"]
-    run = subprocess.run(command, stdout=subprocess.PIPE, text=True, timeout=100)
-    print(run.stdout)
-    return run
+    return breakrate(options, "script", "-qc", shlex.join(worker), "/dev/null")
 
 
 def an_echo_alone_passes_no_rate():
     run = search_under_script("--max 2 --duration 1s --drain 3s --grace 100ms", "sleep", "20")
-    two, one = rows_of(run.stdout)
-    assert two[:5] == ["2", "FAIL", "0", "2", "0"] and two[-3:] == ["2", "stray", "lines)"]
-    assert one[:5] == ["1", "FAIL", "0", "1", "0"] and one[-3:] == ["1", "stray", "line)"]
-    assert run.stdout.endswith("\nNo rate passed, so none is recommended.\n")
-    assert run.returncode == 1
+    two, one = run.rows
+    assert two.text.startswith("2 FAIL 0 2 0 ") and two.remarks.endswith(" 2 stray lines")
+    assert one.text.startswith("1 FAIL 0 1 0 ") and one.remarks.endswith(" 1 stray line")
+    assert run.advice == "No rate passed, so none is recommended." and run.exit_code == 1
 
 
 # It keeps to 100 a second by the clock, so that it catches up if the machine stalls it.
@@ -55,11 +41,11 @@ def an_echo_hides_no_slow_worker(options):
         sys.executable, "-c", SLOW_WORKER,
     )
 
-    assert [row[:2] for row in rows_of(run.stdout)] == [["80", "pass"], ["160", "FAIL"]]
-    assert run.stdout.endswith("\nRecommended: 80 requests a second\n")
+    assert [(row.rate, row.result) for row in run.trials] == [(80, "pass"), (160, "FAIL")]
+    assert run.advice == "Recommended: 80 requests a second"
 
 
-def search_on_terminal(script, tostop):
+def search_on_terminal(options, script, tostop):
     """Runs a search in a new terminal's foreground, with a shell script for its worker.
 
     Returns the exit code and what the terminal showed.
@@ -69,8 +55,8 @@ def search_on_terminal(script, tostop):
     modes[3] = modes[3] | termios.TOSTOP if tostop else modes[3] & ~termios.TOSTOP
     termios.tcsetattr(terminal, termios.TCSANOW, modes)
     fcntl.ioctl(terminal, termios.TIOCSWINSZ, struct.pack("4H", 30, 100, 0, 0))
-    search = subprocess.Popen(
-        [PROGRAM, *"--max 2 --duration 1s --max-delay 10s --grace 10s".split(), "sh", "-c", script],
+    search = start(
+        f"--duration 1s --max-delay 10s --grace 10s {options}", "sh", "-c", script,
         stdin=terminal, stdout=terminal, stderr=terminal, start_new_session=True,
         preexec_fn=lambda: fcntl.ioctl(0, termios.TIOCSCTTY, 0),
     )
@@ -87,19 +73,27 @@ def search_on_terminal(script, tostop):
     return search.returncode, shown.decode("latin-1")
 
 
+def trial_on_terminal(script, tostop):
+    """Runs one trial. What the terminal showed before the report is taken for standard error."""
+    exit_code, shown = search_on_terminal("--max 2", script, tostop)
+    log, report = shown.split(HEADING)
+    assert report.count("\n") == report.count("\r\n")
+    return Run(exit_code, HEADING + report.replace("\r\n", "\n"), log)
+
+
 def a_worker_may_log_with_tostop():
-    code, shown = search_on_terminal("echo ready >&2; exec cat", tostop=True)
-    [row] = rows_of(shown)
-    assert shown.startswith("ready\r\n") and code == 0
-    assert row[:2] == ["2", "pass"] and row[9:] == ["exit", "0"]
+    run = trial_on_terminal("echo ready >&2; exec cat", tostop=True)
+    [row] = run.rows
+    assert run.stderr == "ready\r\n" and run.exit_code == 0
+    assert (row.rate, row.result, row.ending, row.remarks) == (2, "pass", "exit 0", "")
 
 
 def tostop_makes_no_difference(script):
     def outcome(tostop):
-        code, shown = search_on_terminal(script, tostop)
-        log, report = shown.split("    rate/s ")
-        rows_without_times = [row[:5] + row[9:] for row in rows_of(report)]
-        return code, log, rows_without_times, report.split("\r\n\r\n")[1]
+        run = trial_on_terminal(script, tostop)
+        rows = [(row.rate, row.result, row.counts, row.ending, row.remarks) for row in run.rows]
+        assert run.summary
+        return run.exit_code, run.stderr, rows, run.summary
 
     assert outcome(tostop=True) == outcome(tostop=False), script
 
