@@ -2,6 +2,7 @@
 
 The scripts run side by side, so none of them expects any particular speed of the machine.
 """
+import fnmatch
 import os
 import shlex
 import subprocess
@@ -21,6 +22,10 @@ class Row:
         self.delays = self.words[5:8]
         self.ending, _, remarks = " ".join(self.words[9:]).partition(" (")
         self.remarks = remarks.removesuffix(")")
+
+    def matches(self, pattern):
+        """In the pattern, a * stands for any text."""
+        return fnmatch.fnmatchcase(self.text, pattern)
 
     def __repr__(self):
         return self.text
@@ -73,6 +78,15 @@ def finish(search, timeout=100):
 
 def breakrate(options, *worker, **settings):
     return finish(start(options, *worker, **settings))
+
+
+def one_trial(exit_code, pattern, options, *worker):
+    """Runs a trial of one request, whose row has to match the pattern after its rate."""
+    limits = "--from 1 --max 1 --duration 1s --startup 0s --max-delay 20s --grace 20s"
+    run = breakrate(f"{limits} {options}", *worker)
+    assert run.exit_code == exit_code
+    assert any(row.matches(f"1 {pattern}") for row in run.trials), pattern
+    return run
 
 
 def read(name):

@@ -92,19 +92,6 @@ tr -s ' ' < out | grep -qx ' 1 warmup 0 0 1 never never never' || fail "no row f
 # One that has answered its whole warm-up has finished it, even if it then leaves.
 one_trial 1 'FAIL 0 .* exit 0 (replies missing, slow, hung up early)' --warmup 1s head -n 1
 
-# What a worker leaves behind is killed, even in a session of its own.
-one_trial 0 'pass 1 0 0 .* exit 0' sh -c 'setsid sleep 60 & echo $! > leftover; cat'
-is_gone leftover || fail "the worker's child outlived it"
-
-# So is one that ignores SIGTERM. It makes its file once it's ignoring that.
-rm leftover
-one_trial 0 'pass 1 0 0 .* exit 0' sh -c '
-  (trap "" TERM; exec sh -c "echo \$\$ > leftover; sleep 30; touch spared") &
-  until [ -s leftover ]; do sleep 0.1; done
-  cat'
-is_gone leftover || fail "the worker's child outlived it by ignoring SIGTERM"
-[ ! -e spared ] || fail "the search waited for the worker's child"
-
 # A worker that goes missing after its first trial still leaves a summary.
 printf '#!/bin/sh\nrm "$0"\nexec cat\n' > once
 chmod +x once
