@@ -52,7 +52,7 @@ def number_in(figure):
 
 def start(options, *worker, **settings):
     """Starts a search. `options` is split as by a shell, and `settings` are for Popen."""
-    print("breakrate", options[:200], *worker)
+    print("breakrate", ascii(options[:200]), *worker)
     with open("stderr", "wb") as stderr:
         settings = {"stdout": subprocess.PIPE, "stderr": stderr, **settings}
         return subprocess.Popen([os.environ["PROGRAM"], *shlex.split(options), *worker], **settings)

@@ -16,34 +16,9 @@ one_trial() {
   tr -s ' ' < out | grep -qx -- " 1 $row" || fail "$*: no row matches '$row'"
 }
 
-# wait_for TEST...: waits up to twenty seconds for the test to pass.
-wait_for() {
-  for _ in $(seq 200); do
-    if "$@"; then return; fi
-    sleep 0.1
-  done
-  fail "still not true: $*"
-}
-
-is_gone() { ! kill -0 "$(cat "$1")" 2> /dev/null; }
-
 one_trial 0 'pass 1 0 0 .* exit 0' cat
-one_trial 0 'pass 1 0 0 .* exit 4' sh -c 'cat; echo oops >&2; exit 4'
-grep -qx oops err || fail "the worker's errors weren't passed on"
 one_trial 1 'FAIL 0 1 0 .* SIGUSR1 (replies missing, slow, hung up early)' \
   sh -c 'read -r line; kill -USR1 $$'
-
-# The worker gets the message, and can write more than a pipe holds after its input ends.
-one_trial 0 'pass 1 0 0 .* exit 0' --message 'Ann B12' sh -c 'tee got; seq 100000'
-[ "$(cat got)" = '1 Ann B12' ] || fail "the worker got: $(cat got)"
-
-# It gets the message's own bytes, whether or not they're UTF-8.
-for message in 'Ren\351e B12' 'Ren\303\251e' 'a\364\217\273\251'; do
-  "$PROGRAM" --max 2 --duration 1s --max-delay 20s --message "$(printf "$message")" tee got \
-    > out 2> err || fail "$message: no rate passed"
-  grep -qx 'Passed: 2' out || fail "$message: 2 a second didn't pass"
-  printf "1 $message\n2 $message\n" | cmp - got || fail "$message: the worker got other bytes"
-done
 
 one_trial 0 'pass 1 0 0 .* stopped: SIGTERM' --grace 1s sh -c 'cat; exec sleep 60'
 one_trial 0 'pass 1 0 0 .* stopped: SIGKILL' --grace 200ms sh -c 'trap "" TERM; cat; sleep 60'
@@ -53,10 +28,6 @@ one_trial 1 'FAIL 0 1 0 .* stopped: SIGTERM (replies missing, slow, .* stray lin
   --max-delay 1s --grace 1s yes
 one_trial 1 'FAIL 0 1 0 .* stopped: SIGTERM (replies missing, slow.*)' \
   --max-delay 1s --grace 1s cat /dev/zero
-
-# A log that overfills the pipe is read during --startup, so none of it is taken for a reply.
-one_trial 1 'FAIL 0 1 0 .* exit 0 (replies missing, slow.*, 20,001 stray lines)' \
-  --startup 3s --max-delay 1s sh -c 'yes loading | head -n 20000; echo 1 skipped; cat > got'
 
 # huge_request ROW GRACE SCRIPT: the trial ends after 1.1s, with part of its request in the pipe.
 huge_request() {
@@ -91,55 +62,3 @@ tr -s ' ' < out | grep -qx ' 1 warmup 0 0 1 never never never' || fail "no row f
 
 # One that has answered its whole warm-up has finished it, even if it then leaves.
 one_trial 1 'FAIL 0 .* exit 0 (replies missing, slow, hung up early)' --warmup 1s head -n 1
-
-# A worker that goes missing after its first trial still leaves a summary.
-printf '#!/bin/sh\nrm "$0"\nexec cat\n' > once
-chmod +x once
-one_trial 2 'pass 1 0 0 .* exit 0' --max 2 ./once
-grep -qF "can't start" err || fail "the missing worker wasn't reported"
-grep -q '^Recommended: 1 request a second. The search was cut short' out || fail "no summary"
-
-# The rate that leaves the headroom is recommended only once a worker has passed it.
-one_trial 0 'pass 1 0 0 .* exit 0' --from 2 --max 2 --headroom 50 cat
-grep -qx 'Recommended: 1 request a second' out || fail "the headroom wasn't taken off"
-one_trial 1 'FAIL 0 .*' --from 2 --max 2 --headroom 50 sh -c 'mkdir started && exec cat'
-grep -qx 'No rate with that much headroom passed, so none is recommended.' out \
-  || fail "a rate that failed was recommended"
-
-# signal_during_trial SIGNAL EXIT_CODE
-signal_during_trial() {
-  rm -f worker
-  "$PROGRAM" --duration 1m sh -c 'echo $$ > worker; exec sleep 60' > out 2> err &
-  search=$!
-  wait_for test -s worker
-  kill "-$1" "$search"
-  code=0
-  wait "$search" || code=$?
-  [ "$code" = "$2" ] || fail "expected exit code $2 after SIG$1, but got $code"
-  wait_for is_gone worker
-}
-
-signal_during_trial TERM 143
-grep -qF 'stopped: SIGTERM  (interrupted)' out || fail "the interrupted trial wasn't reported"
-signal_during_trial KILL 137
-
-# signal_after_trial ROW SCRIPT: the worker runs SCRIPT, which lasts until its trial has ended and its
-# input is closed. That trial is still judged, and is the last.
-signal_after_trial() {
-  rm -f starts ended
-  "$PROGRAM" --from 2 --duration 1s --max-delay 20s --grace 3s \
-    sh -c "echo worker >> starts; $2; touch ended; exec sleep 60" > out 2> err &
-  search=$!
-  wait_for test -e ended
-  kill -TERM "$search"
-  code=0
-  wait "$search" || code=$?
-  [ "$code" = 143 ] || fail "expected exit code 143 after SIGTERM, but got $code"
-  tr -s ' ' < out | grep -qx -- " 2 $1" || fail "no row matches '$1'"
-  [ "$(cat starts)" = worker ] || fail "another worker was started"
-}
-
-signal_after_trial 'pass 2 0 0 .* stopped: SIGTERM' cat
-grep -q '^Recommended: 2 requests a second. The search was cut short' out || fail "no summary"
-signal_after_trial 'FAIL 0 .* stopped: SIGTERM (.*hung up early)' 'exec > /dev/null; cat'
-grep -qx 'Failed: 2' out || fail "the failure wasn't summed up"

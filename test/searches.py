@@ -1,0 +1,28 @@
+#!/usr/bin/env python3
+"""How a search with real workers is summed up, and the errors that end one."""
+import os
+
+from breakrate import one_trial
+
+
+def only_a_rate_that_passed_is_recommended_for_the_headroom():
+    options = "--from 2 --max 2 --headroom 50"
+    run = one_trial(0, "pass 1 0 0 * exit 0", options, "cat")
+    assert run.advice == "Recommended: 1 request a second"
+
+    run = one_trial(1, "FAIL 0 *", options, "sh", "-c", "mkdir started && exec cat")
+    assert run.advice == "No rate with that much headroom passed, so none is recommended."
+
+
+def a_worker_that_goes_missing_still_leaves_a_summary():
+    with open("once", "w") as file:
+        file.write('#!/bin/sh\nrm "$0"\nexec cat\n')
+    os.chmod("once", 0o755)
+
+    run = one_trial(2, "pass 1 0 0 * exit 0", "--max 2", "./once")
+    assert "can't start" in run.stderr
+    assert run.advice.startswith("Recommended: 1 request a second. The search was cut short")
+
+
+only_a_rate_that_passed_is_recommended_for_the_headroom()
+a_worker_that_goes_missing_still_leaves_a_summary()
