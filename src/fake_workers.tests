@@ -66,7 +66,8 @@ type Crash {}
 const crash_code = 42
 
 // Answers the worker's `count`th request, by repeating it unless a habit says otherwise. `takes`
-// and `pauses-at` may be followed by another habit, as in `takes 10ms pauses-at 100 300ms`.
+// and `pauses-at` may be followed by another habit, as in `takes 10ms pauses-at 100 300ms`. In
+// `answers-as 'N ok'`, the N stands for the request's number.
 fn serve(habits: [Text], count: Int, request: [u8]) {
   match habits {
     [] | ["instant"] => {}
@@ -83,6 +84,7 @@ fn serve(habits: [Text], count: Int, request: [u8]) {
     ["crashes-at", at] => if count == number(at) { fail Crash {} }
     ["repeats-first-at", at] => if count == number(at) { io.write_stdout("1\n") }
     ["answers-in-batches", size] => return answer_batch(number(size), count)
+    ["answers-as", form] => return io.write_stdout(form.replace("N", "{count}") + "\n")
     ["only-echoes"] => return io.write_stdout(request.replace("\n", "\r\n"))
     ["stutters", ..] => return io.write_stdout(concat(["working\n", request, request]))
     else => panic("there's no such worker")

@@ -2,9 +2,12 @@
 """Searches that are ended by real signals."""
 import os
 import time
-from signal import SIGKILL, SIGTERM
+from signal import SIGINT, SIGKILL, SIGTERM, default_int_handler, signal as set_handler
 
 from breakrate import finish, is_gone, read, start
+
+# A script that runs in the background may start with SIGINT ignored, and would pass that on.
+set_handler(SIGINT, default_int_handler)
 
 
 def wait_for(condition):
@@ -44,6 +47,17 @@ def sigkill_leaves_no_worker():
     signal_during_trial(SIGKILL)
 
 
+def a_second_sigint_ends_the_program_without_waiting_for_the_grace():
+    search = start_until_marked("--grace 20s", "echo $$ > mark; exec sleep 60")
+    for _ in range(2):
+        time.sleep(1)
+        search.send_signal(SIGINT)
+
+    run = finish(search, timeout=10)
+    assert (run.exit_code, run.stdout, run.stderr) == (-SIGINT, "", "")
+    wait_for(lambda: is_gone("mark"))
+
+
 def signal_after_trial(script):
     """The script has to last until its trial has ended and its input is closed."""
     run = end_by(SIGTERM, start_until_marked(
@@ -70,5 +84,6 @@ def a_trial_that_failed_is_still_judged_and_is_the_last():
 
 sigterm_stops_the_worker_and_reports_its_trial()
 sigkill_leaves_no_worker()
+a_second_sigint_ends_the_program_without_waiting_for_the_grace()
 a_trial_that_passed_is_still_judged_and_is_the_last()
 a_trial_that_failed_is_still_judged_and_is_the_last()

@@ -8,7 +8,7 @@ import struct
 import sys
 import termios
 
-from breakrate import HEADING, Run, breakrate, start
+from breakrate import HEADING, Row, Run, breakrate, start
 
 
 def search_under_script(options, *worker):
@@ -88,6 +88,20 @@ def a_worker_may_log_with_tostop():
     assert (row.rate, row.result, row.ending, row.remarks) == (2, "pass", "exit 0", "")
 
 
+def each_workers_log_comes_before_its_rows_with_tostop():
+    exit_code, shown = search_on_terminal(
+        "--from 1 --max 2 --warmup 1s", "echo ready >&2; exec cat", tostop=True
+    )
+
+    table = shown.split("\r\n\r\n")[0].split("\r\n")
+    first_log, heading, *first_rows, second_log, second_warmup, second_trial = table
+    assert first_log == second_log == "ready" and heading.startswith(HEADING) and exit_code == 0
+    rows = map(Row, [*first_rows, second_warmup, second_trial])
+    assert [(row.rate, row.result) for row in rows] == [
+        (1, "warmup"), (1, "pass"), (2, "warmup"), (2, "pass"),
+    ]
+
+
 def tostop_makes_no_difference(script):
     def outcome(tostop):
         run = trial_on_terminal(script, tostop)
@@ -102,6 +116,7 @@ def tostop_makes_no_difference(script):
 SIGNAL_BREAKRATE = 'kill -TERM $(cut -d " " -f 4 /proc/$PPID/stat)'
 
 a_worker_may_log_with_tostop()
+each_workers_log_comes_before_its_rows_with_tostop()
 for script in [
     "while read -r line; do echo got $line >&2; echo $line; done",
     "seq 100000 >&2; cat; seq 100000 >&2; exit 3",

@@ -28,6 +28,25 @@ test "any message of one line reaches the worker byte for byte, and its echo is 
   })
 }
 
+test "a line that begins with the number is a reply, even if it reports an error" {
+  with_workers(() => {
+    run = breakrate("--max 2 --duration 1s answers-as 'N ERROR bad request'")
+    expect run.verdicts() == ["2 pass 2"] and run.exit_code == 0
+  })
+}
+
+test "a line with a colon after its number, or blanks before it, is a stray" {
+  form = each("N: ok", "  N ok")
+  with_workers(() => {
+    run = breakrate("--max 2 --duration 1s answers-as '{form}'")
+    expect run.exit_code == 1
+    expect run.verdicts() == [
+      "2 FAIL 0 (replies missing, slow, 2 stray lines)",
+      "1 FAIL 0 (replies missing, slow, 1 stray line)",
+    ]
+  })
+}
+
 test "a terminal's echo answers nothing" {
   message = each("", "--message ''", "--message 'Ann B12'")
   with_workers(() => {

@@ -99,6 +99,22 @@ test "a trial that failed before a signal is still summed up" {
   })
 }
 
+test "a signal while the last worker is being stopped skips the headroom's trial" {
+  with_workers(() => {
+    command = "--max 2 --duration 1s --headroom 50 --grace 3s lingers instant"
+    run = interrupted(command, at: 2500ms, limit: 1m)
+    expect run.table() == ["2 pass 2 0 0 0s 0s 0s +0 stopped: SIGTERM"]
+      and starts_of("lingers") == 1
+    expect run.summary() == [
+      "Passed: 2",
+      "Failed: none",
+      "Headroom: 50% below 2 a second. That's --max, so the limit may be higher.",
+      "No rate with that much headroom passed before the search was cut short, "
+        + "so none is recommended.",
+    ]
+  })
+}
+
 type SignalMs = Int where 1 <= it <= 12_000
 
 // These workers outstay their grace, so with no signal each row comes 1s after its trial has ended.
