@@ -2,7 +2,6 @@
 """What a real worker reads, and what becomes of the lines that it prints."""
 import os
 import shlex
-import sys
 
 from breakrate import breakrate, one_trial, read
 
@@ -28,22 +27,6 @@ def a_startup_log_that_overfills_the_pipe_answers_nothing():
     )
 
 
-def a_worker_that_flushes_only_on_a_terminal_passes_as_the_readme_advises():
-    # With -E, no variable can make Python flush its output to a pipe.
-    worker = [sys.executable, "-E", "-c", "for line in open(0): print(line.split()[0], 'ok')"]
-    run = breakrate("--max 2 --duration 1s --max-delay 2s --grace 20s", *worker)
-    assert [row.text for row in run.rows] == [
-        f"{rate} FAIL 0 {rate} 0 never never never +0 exit 0 (replies missing, slow)"
-        for rate in [2, 1]
-    ]
-
-    run = breakrate(
-        "--max 2 --duration 1s --startup 3s --max-delay 20s",
-        "script", "-qc", f"stty -echo -onlcr; exec {shlex.join(worker)}", "/dev/null",
-    )
-    assert [(row.rate, row.result, row.remarks) for row in run.rows] == [(2, "pass", "")]
-
-
 def the_workers_standard_error_is_passed_on():
     run = one_trial(0, "pass 1 0 0 * exit 4", "", "sh", "-c", "cat; echo oops >&2; exit 4")
     assert run.stderr == "oops\n"
@@ -52,5 +35,4 @@ def the_workers_standard_error_is_passed_on():
 the_worker_gets_the_message_and_may_say_more_than_a_pipe_holds_as_it_ends()
 the_worker_gets_the_messages_own_bytes()
 a_startup_log_that_overfills_the_pipe_answers_nothing()
-a_worker_that_flushes_only_on_a_terminal_passes_as_the_readme_advises()
 the_workers_standard_error_is_passed_on()

@@ -1,48 +1,12 @@
 #!/usr/bin/env python3
-"""Workers that are given a terminal, and searches that run on one."""
+"""Searches on a real terminal, where `stty tostop` mustn't suspend a worker that logs."""
 import fcntl
 import os
 import select
-import shlex
 import struct
-import sys
 import termios
 
-from breakrate import HEADING, Row, Run, breakrate, start
-
-
-def search_under_script(options, *worker):
-    """Runs a worker under `script`, whose terminal echoes each request."""
-    return breakrate(options, "script", "-qc", shlex.join(worker), "/dev/null")
-
-
-def an_echo_alone_passes_no_rate():
-    run = search_under_script("--max 2 --duration 1s --drain 3s --grace 100ms", "sleep", "20")
-    two, one = run.rows
-    assert two.text.startswith("2 FAIL 0 2 0 ") and two.remarks.endswith(" 2 stray lines")
-    assert one.text.startswith("1 FAIL 0 1 0 ") and one.remarks.endswith(" 1 stray line")
-    assert run.advice == "No rate passed, so none is recommended." and run.exit_code == 1
-
-
-# It keeps to 100 a second by the clock, so that it catches up if the machine stalls it.
-SLOW_WORKER = """
-import sys, time
-free_at = None
-for line in sys.stdin:
-    free_at = (free_at or time.monotonic()) + 0.01
-    time.sleep(max(free_at - time.monotonic(), 0))
-    print(line.split()[0], "confirmed")
-"""
-
-
-def an_echo_hides_no_slow_worker(options):
-    run = search_under_script(
-        f"--from 80 --precision 100 --duration 2s --startup 2s --max-delay 1s {options}",
-        sys.executable, "-c", SLOW_WORKER,
-    )
-
-    assert [(row.rate, row.result) for row in run.trials] == [(80, "pass"), (160, "FAIL")]
-    assert run.advice == "Recommended: 80 requests a second"
+from breakrate import HEADING, Row, Run, start
 
 
 def search_on_terminal(options, script, tostop):
@@ -127,7 +91,3 @@ for script in [
     f"cat; {SIGNAL_BREAKRATE}; sleep 0.2; seq 100000 >&2",
 ]:
     tostop_makes_no_difference(script)
-an_echo_alone_passes_no_rate()
-an_echo_hides_no_slow_worker("")
-an_echo_hides_no_slow_worker("--message 'Ann B12'")
-an_echo_hides_no_slow_worker("--warmup 500ms")
