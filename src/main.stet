@@ -9,7 +9,7 @@ import ./feeder { may_go_on }
 import ./meter { meets_target }
 import ./relay { Screen }
 import ./report
-import ./search { Headroom, Outcome, Precision, Range, Search, leaves_headroom }
+import ./search { Headroom, Outcome, Precision, Settings, Search, leaves_headroom }
 import ./timetable { Length, Pause, Rate, Timetable }
 import ./trial { Interrupted, Plan }
 import ./verdict { Percentile, Target }
@@ -84,9 +84,9 @@ claim before report.summary(search, _) {
 // The search that's summed up had the command line's range, precision and headroom.
 claim before report.summary(search, _) {
   any cli.read<Options> returned options {
-    (search.range.first, search.range.max, search.range.precision)
+    (search.settings.first, search.settings.max, search.settings.precision)
         == (options.from else min(100, options.max), options.max, options.precision)
-      and search.range.headroom == options.headroom
+      and search.settings.headroom == options.headroom
   }
 }
 
@@ -166,9 +166,9 @@ fn find_limit(command: Command, plan: Plan, edit search: Search) {
   }
 
   // The search ends, and never tries a rate above --max.
-  spec range = (old search).range
-  claim search.range == range and trial.run.calls.size <= 54
-  claim before trial.run(_, given, rate) { given == plan and rate <= range.max }
+  spec settings = (old search).settings
+  claim search.settings == settings and trial.run.calls.size <= 54
+  claim before trial.run(_, given, rate) { given == plan and rate <= settings.max }
 
   // Unless it's interrupted, it goes on until there's nothing left to try.
   claim if succeeds {
@@ -181,7 +181,7 @@ fn find_limit(command: Command, plan: Plan, edit search: Search) {
   }
 
   while search.next_rate() is some(rate) {
-    invariant trial.run.calls.size == search.outcomes.size and search.range == range
+    invariant trial.run.calls.size == search.outcomes.size and search.settings == settings
     invariant every trial.run(_, _, tried) returned done {
       search.outcomes.has(Outcome { rate: tried, passed: done.verdict.passes() })
     }
@@ -221,7 +221,7 @@ fn run(options: Options) -> u8 {
 
   command = exec.any_program(options.worker.setting(), options.arguments.texts())
   first = options.from else min(100, options.max)
-  var search = Search(Range {
+  var search = Search(Settings {
     first,
     max: options.max,
     precision: options.precision,

@@ -125,44 +125,37 @@ pub fn Meter.record_line(edit self, number: Int?, now: Duration) {
   proved require @ledger.sent <= @ledger.timetable.due_by(now)
   proved require every reply in @replies { reply.read_at <= now }
 
+  // The line is a reply if it's read by the deadline, and names a request that's waiting for one.
+  spec named = (number else 0) - old @earlier
+  spec is_reply = now <= old @deadline and named > 0 and (old @ledger).waiting.has(named)
   claim @replies
-    == if now <= @deadline
-        and number is some(n)
-        and n > @earlier
-        and (old @ledger).waiting.has(n - @earlier) {
-          old @replies + [Reply { number: n - @earlier, read_at: now }]
-        } else {
-          old @replies
-        }
-
-  claim @ledger.sent == old @ledger.sent and @lines == old @lines + [number]
+    == if is_reply { old @replies + [Reply { number: named, read_at: now }] } else { old @replies }
   claim @on_time
-    == old @on_time + Int(
-      now <= @deadline
-        and number is some(n)
-        and n > @earlier
-        and (old @ledger).waiting.has(n - @earlier)
-        and now - @ledger.timetable.due_at(n - @earlier) <= @target.max_delay
-    )
+    == old @on_time + Int(is_reply and now - @ledger.timetable.due_at(named) <= @target.max_delay)
+  claim @ledger.sent == old @ledger.sent and @lines == old @lines + [number]
 
   @lines = proof_only(@lines + [number])
   if now > @deadline {
     @lines_past_deadline = proof_only(@lines_past_deadline + [number])
-  } else if number is some(n)
-      and n > @earlier
-      and @ledger.record_reply(n - @earlier, now) is some(delay) {
+  } else if @own_number(number) is some(own) and @ledger.record_reply(own, now) is some(delay) {
     if delay <= @target.max_delay {
       @on_time += 1
     } else if @ledger.timetable.is_in_second_half(now - delay) {
       @was_late_in_second_half = true
     }
 
-    @replies = proof_only(@replies + [Reply { number: n - @earlier, read_at: now }])
+    @replies = proof_only(@replies + [Reply { number: own, read_at: now }])
     @delays.add(delay)
     @backlog.record_reply(now, @ledger.answered)
   } else {
     @strays += 1
   }
+}
+
+// Turns the number in a worker's line into this timetable's own, or none if it's from before that.
+fn Meter.own_number(self, in_line: Int?) -> Int? {
+  number = try in_line
+  if number > @earlier { number - @earlier } else { none }
 }
 
 pub fn Meter.measurements(self) -> Measurements {

@@ -139,19 +139,19 @@ fn rates(search: Search, passed: Bool) -> Text {
 
 fn headroom_line(search: Search) -> Text {
   fastest = search.fastest_pass else return ""
-  if search.range.headroom == 0 { return "" }
-  "Headroom: {search.range.headroom}% below {fastest.with_commas()} a second{caveat(search)}\n"
+  if search.settings.headroom == 0 { return "" }
+  "Headroom: {search.settings.headroom}% below {fastest.with_commas()} a second{caveat(search)}\n"
 }
 
 fn advice(search: Search) -> Text {
   rate = search.recommended() else return "{why_none(search)}, so none is recommended."
   text = "Recommended: {rate.with_noun("request")} a second"
-  if search.range.headroom == 0 { text + caveat(search) } else { text }
+  if search.settings.headroom == 0 { text + caveat(search) } else { text }
 }
 
 // This ends whichever line names the fastest pass.
 fn caveat(search: Search) -> Text {
-  if search.fastest_pass == search.range.max {
+  if search.fastest_pass == search.settings.max {
     return ". That's --max, so the limit may be higher."
   }
 

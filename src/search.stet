@@ -1,6 +1,6 @@
 // Chooses the rates to try. It doubles the rate until one fails, and then halves the gap between
-// the fastest pass and the slowest failure. Last, it tries the rate that leaves the headroom, since
-// only a rate that has passed can be recommended.
+// the fastest pass and the next failure above it. Last, it tries the rate that leaves the headroom,
+// since only a rate that has passed can be recommended.
 import ./timetable { Rate }
 
 pub type Precision = Int where 0 <= it <= 100
@@ -8,7 +8,7 @@ pub type Headroom = Int where 0 <= it <= 99
 
 // The limit is found when the gap is within `precision` percent of the fastest pass. What's
 // recommended is at least `headroom` percent below that pass.
-pub data Range { first: Rate, max: Rate, precision: Precision, headroom: Headroom = 0 }
+pub data Settings { first: Rate, max: Rate, precision: Precision, headroom: Headroom = 0 }
   where first <= max
 
 pub data Outcome { rate: Rate, passed: Bool }
@@ -16,18 +16,19 @@ pub data Outcome { rate: Rate, passed: Bool }
 // Until the limit is found, every new rate lies between the two bounds, so even a worker whose
 // results are erratic can't get a pass above a failure. The headroom's trial moves neither bound.
 pub type Search {
-  pub readonly range: Range,
+  pub readonly settings: Settings,
   pub readonly outcomes: List<Outcome> = [],
   pub readonly fastest_pass: Rate? = none,
-  pub readonly slowest_failure: Rate? = none,
+  // The slowest failure but for the headroom's trial, which may fail below the fastest pass.
+  pub readonly bounding_failure: Rate? = none,
 }
   claim if @fastest_pass is some(rate) { @outcomes.has(Outcome { rate, passed: true }) }
-  claim if @slowest_failure is some(rate) { @outcomes.has(Outcome { rate, passed: false }) }
+  claim if @bounding_failure is some(rate) { @outcomes.has(Outcome { rate, passed: false }) }
   claim every outcome in @outcomes {
     if outcome.passed {
       @fastest_pass is some(rate) and outcome.rate <= rate
     } else {
-      (@slowest_failure is some(rate) and outcome.rate >= rate)
+      (@bounding_failure is some(rate) and outcome.rate >= rate)
         or (@has_found_limit() and @ceiling() == outcome.rate)
     }
   }
@@ -36,18 +37,18 @@ pub type Search {
       if a.rate == b.rate { a.passed == b.passed }
     }
   }
-  claim if @fastest_pass is some(low) and @slowest_failure is some(high) { low < high }
-  claim every outcome in @outcomes { outcome.rate <= @range.max }
+  claim if @fastest_pass is some(low) and @bounding_failure is some(high) { low < high }
+  claim every outcome in @outcomes { outcome.rate <= @settings.max }
   claim if @has_found_limit() and @untried_ceiling() is none {
     @outcomes.size <= 54
   } else {
-    @outcomes.size + most_trials_left(@fastest_pass, @slowest_failure, @range.max) <= 53
+    @outcomes.size + most_trials_left(@fastest_pass, @bounding_failure, @settings.max) <= 53
   }
 
 // The most that it can take to find the limit. At most 26 doublings leave a gap that 26 halvings
 // close, and a 27th, which stops at the highest rate, leaves one that 25 do.
-spec fn most_trials_left(fastest_pass: Rate?, slowest_failure: Rate?, max: Rate) -> Int {
-  match (fastest_pass, slowest_failure) {
+spec fn most_trials_left(fastest_pass: Rate?, bounding_failure: Rate?, max: Rate) -> Int {
+  match (fastest_pass, bounding_failure) {
     (none, none) => 1 + 26 + 26
     (some(low), none) => if low < max { 26 - halvings(low) + 26 } else { 0 }
     (none, some(high)) => halvings(high) + 26
@@ -68,10 +69,10 @@ pub spec fn leaves_headroom(rate: Int, pass: Int, percent: Int) -> Bool {
   (pass - rate) * 100 >= pass * percent
 }
 
-pub fn Search.new(range: Range) -> Search {
-  claim result.range == range and result.outcomes.is_empty()
+pub fn Search.new(settings: Settings) -> Search {
+  claim result.settings == settings and result.outcomes.is_empty()
 
-  Search { range }
+  Search { settings }
 }
 
 // Returns none when the search is over.
@@ -81,7 +82,7 @@ pub fn Search.next_rate(self) -> Rate? {
   }
 
   // It always comes to an end, however erratic the results.
-  claim if result is some(rate) { rate <= @range.max and @outcomes.size < 54 }
+  claim if result is some(rate) { rate <= @settings.max and @outcomes.size < 54 }
 
   // It isn't over until the limit is found and the ceiling has been tried.
   claim if result is none { @has_found_limit() }
@@ -97,20 +98,20 @@ pub fn Search.has_found_limit(self) -> Bool { @next_toward_limit() is none }
 fn Search.next_toward_limit(self) -> Rate? {
   // It doesn't give up early.
   claim if result is none {
-    match (@fastest_pass, @slowest_failure) {
+    match (@fastest_pass, @bounding_failure) {
       (none, none) => false
-      (some(low), none) => low >= @range.max
+      (some(low), none) => low >= @settings.max
       (none, some(high)) => high == 1
-      (some(low), some(high)) => high == low + 1 or high * 100 <= low * (100 + @range.precision)
+      (some(low), some(high)) => high == low + 1 or high * 100 <= low * (100 + @settings.precision)
     }
   }
 
-  match (@fastest_pass, @slowest_failure) {
-    (none, none) => @range.first
-    (some(low), none) => if low < @range.max { min(low * 2, @range.max) } else { none }
+  match (@fastest_pass, @bounding_failure) {
+    (none, none) => @settings.first
+    (some(low), none) => if low < @settings.max { min(low * 2, @settings.max) } else { none }
     (none, some(high)) => if high > 1 { high / 2 } else { none }
     (some(low), some(high)) => {
-      is_close = high - low <= max(1, low * @range.precision / 100)
+      is_close = high - low <= max(1, low * @settings.precision / 100)
       if is_close { none } else { (low + high) / 2 }
     }
   }
@@ -121,14 +122,14 @@ fn Search.next_toward_limit(self) -> Rate? {
 pub fn Search.ceiling(self) -> Rate? {
   // It leaves the headroom, and no faster rate does.
   claim if result is some(rate) {
-    @fastest_pass is some(fastest) and leaves_headroom(rate, fastest, @range.headroom)
+    @fastest_pass is some(fastest) and leaves_headroom(rate, fastest, @settings.headroom)
   }
 
   claim if @fastest_pass is some(fastest) {
-    not leaves_headroom((result else 0) + 1, fastest, @range.headroom)
+    not leaves_headroom((result else 0) + 1, fastest, @settings.headroom)
   }
 
-  Rate.of((try @fastest_pass) * (100 - @range.headroom) / 100)
+  Rate.of((try @fastest_pass) * (100 - @settings.headroom) / 100)
 }
 
 fn Search.untried_ceiling(self) -> Rate? {
@@ -139,12 +140,12 @@ fn Search.untried_ceiling(self) -> Rate? {
 pub fn Search.record(edit self, outcome: Outcome) {
   require @next_rate() == outcome.rate
 
-  claim @outcomes == old @outcomes + [outcome] and @range == old @range
+  claim @outcomes == old @outcomes + [outcome] and @settings == old @settings
 
   is_for_headroom = @has_found_limit()
   @outcomes.push(outcome)
   if is_for_headroom { return }
-  if outcome.passed { @fastest_pass = outcome.rate } else { @slowest_failure = outcome.rate }
+  if outcome.passed { @fastest_pass = outcome.rate } else { @bounding_failure = outcome.rate }
 }
 
 // The fastest rate that passed and leaves the headroom, or none if none did. It's below the ceiling
@@ -158,21 +159,22 @@ pub fn Search.recommended(self) -> Rate? {
 
   // It never has less headroom than was asked for, and every faster pass does.
   claim if result is some(rate) {
-    @fastest_pass is some(fastest) and leaves_headroom(rate, fastest, @range.headroom)
+    @fastest_pass is some(fastest) and leaves_headroom(rate, fastest, @settings.headroom)
   }
 
   claim every outcome in @outcomes {
     if outcome.passed and outcome.rate > (result else 0) {
-      @fastest_pass is some(fastest) and not leaves_headroom(outcome.rate, fastest, @range.headroom)
+      @fastest_pass is some(fastest)
+        and not leaves_headroom(outcome.rate, fastest, @settings.headroom)
     }
   }
 
   // With no headroom, it's the fastest pass.
-  claim if @range.headroom == 0 {
+  claim if @settings.headroom == 0 {
     (result is none) == @outcomes.all(outcome => not outcome.passed)
   }
 
-  claim if @range.headroom == 0 and result is some(rate) {
+  claim if @settings.headroom == 0 and result is some(rate) {
     every outcome in @outcomes { outcome.passed == (outcome.rate <= rate) }
   }
 

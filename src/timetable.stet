@@ -1,5 +1,5 @@
-// When each request of a trial is due. Requests are numbered from 1, and times are measured from
-// the start of the trial, which is when the first is due.
+// When each request of a trial or a warm-up is due. Each has a timetable of its own, whose requests
+// are numbered from 1, and whose times are measured from when the first is due.
 
 // These upper limits keep a rate times a length, in microseconds, within 64 bits.
 pub type Rate = Int where 1 <= it <= 100_000_000
