@@ -227,9 +227,9 @@ pub fn Feeder.finish(edit self, edit worker: Worker, grace: Duration) -> Ending 
   // went away first.
   claim not ends_mid_line(worker.written) or result.was_cut_off or went_away_first()
 
-  (ending, written) = worker.finish(@outbox.rest_of_request(), grace)
-  @meter.record_sent(@outbox.remove_written(written))
-  ending
+  finished = worker.finish(@outbox.rest_of_request(), grace)
+  @meter.record_sent(@outbox.remove_written(finished.taken))
+  finished.ending
 }
 
 // Lets other tasks run, and returns false if this one has been canceled.

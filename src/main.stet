@@ -127,7 +127,7 @@ claim before trial.run(_, plan, _) {
   }
 }
 
-fn Options.plan(self, screen: Screen?) -> Plan {
+fn Options.plan(self, tostop_screen: Screen?) -> Plan {
   Plan {
     length: @duration,
     target: Target { percentile: @percentile, max_delay: @max_delay },
@@ -136,7 +136,7 @@ fn Options.plan(self, screen: Screen?) -> Plan {
     warmup: @warmup.map(length => Warmup { length, rate: @warmup_rate, settle: @settle else 10s }),
     drain: @drain,
     grace: @grace,
-    screen,
+    tostop_screen,
   }
 }
 

@@ -13,7 +13,7 @@ import ./warmup { Warmup, WarmupResult }
 import ./worker { Ending, Worker }
 
 // What all the trials have in common. `startup` comes before the first request, and `drain` after
-// the last reply would be late. `grace` is for `Worker.finish`, and `screen` for `Worker.start`.
+// the last reply would be late. `grace` is for `Worker.finish`.
 pub data Plan {
   length: Length,
   target: Target,
@@ -22,7 +22,8 @@ pub data Plan {
   warmup: Warmup? = none,
   drain: Pause,
   grace: Pause,
-  screen: Screen? = none,
+  // Our standard error, only if it's a terminal with `stty tostop`, which a worker can't write to.
+  tostop_screen: Screen? = none,
 }
 
 fn Plan.timetable(self, rate: Rate) -> Timetable { Timetable { rate, length: @length } }
@@ -77,9 +78,9 @@ pub fn run(command: Command, plan: Plan, rate: Rate) -> Trial {
   claim never uses Net.write except [measure, relay.Relay.copy_all]
 
   // A cancel here would look like a worker that can't be started.
-  var worker = tasks.uncanceled(forever, () => Worker.start(command, plan.screen))
-  errors = plan.screen.map(screen => worker.relay_to(screen))
-  relay.copy_during(errors, () => measure(edit worker, plan, rate))
+  var worker = tasks.uncanceled(forever, () => Worker.start(command, plan.tostop_screen))
+  stderr_relay = worker.stderr_relay
+  relay.copy_during(stderr_relay, () => measure(edit worker, plan, rate))
 }
 
 fn measure(edit worker: Worker, plan: Plan, rate: Rate) -> Trial {

@@ -1,7 +1,7 @@
 // One running worker and its two pipes. Reads and writes never block, so a worker that has stopped
 // reading can't hold up the timetable or the replies.
 import clock { Timer }
-import exec { Exec }
+import exec { Exec, StopResult }
 import net { Net }
 import tasks
 import unix { Machine }
@@ -12,6 +12,8 @@ pub type Worker {
   child: exec.Child,
   input: net.ConnId,
   output: net.ConnId,
+  // What shows its standard error, if it was started with a `tostop_screen`.
+  pub readonly stderr_relay: Relay?,
   // All that its input has taken, and all that has been read from its output.
   pub readonly written: ProofOnly<List<u8>> = proof_only([]),
   pub readonly output_read: ProofOnly<List<u8>> = proof_only([]),
@@ -28,16 +30,17 @@ pub type Status = exited(Int) | killed(Int) | unkillable
 
 const read_bytes = 64 << 10
 
-pub fn Worker.start(command: Command, screen: Screen? = none) -> Worker {
+// Its standard error is ours, unless that's a `tostop_screen`. It then gets a terminal of its own.
+pub fn Worker.start(command: Command, tostop_screen: Screen? = none) -> Worker {
   claim if succeeds { result.written.is_empty() and result.output_read.is_empty() }
 
   options = exec.Start {
     input: :pipe,
     output: :pipe,
-    error: if screen is none { :inherit } else { :terminal },
-    terminal_modes: screen?.modes,
-    rows: screen?.rows else 0,
-    columns: screen?.columns else 0,
+    error: if tostop_screen is none { :inherit } else { :terminal },
+    terminal_modes: tostop_screen?.modes,
+    rows: tostop_screen?.rows else 0,
+    columns: tostop_screen?.columns else 0,
     // Whatever the worker starts ends with it, and can't slow down the next trial.
     group: :tree(0s),
     ends_group: :after(0s),  // With :at_once, the runtime would log that it had killed them.
@@ -52,13 +55,12 @@ pub fn Worker.start(command: Command, screen: Screen? = none) -> Worker {
 
   input = Exec.stream(child, :input) else panic("the input is a pipe")
   output = Exec.stream(child, :output) else panic("the output is a pipe")
-  Worker { child, input, output }
-}
+  stderr_relay = tostop_screen.map(screen => Relay {
+    from: Exec.stream(child, :error) else panic("the standard error is a terminal"),
+    to: screen.stream,
+  })
 
-// What shows its standard error on the screen that it was started with.
-pub fn Worker.relay_to(self, screen: Screen) -> Relay {
-  terminal = Exec.stream(@child, :error) else panic("it was started with a screen")
-  Relay { from: terminal, to: screen.stream }
+  Worker { child, input, output, stderr_relay }
 }
 
 // Returns how many of the bytes the pipe had room for, or none if the worker has closed its input.
@@ -115,22 +117,24 @@ pub fn Worker.wait(self, limit: Duration, wants_room: Bool) {
   )
 }
 
+// `taken` is how many bytes of `rest` the pipe took.
+pub data Finished { ending: Ending, taken: Int }
+
 // Writes `rest` and closes the worker's input. If it hasn't ended `grace` after this call began, it
-// gets SIGTERM, and after `grace` again SIGKILL. This goes the same way in a canceled task. Also
-// returns how much of `rest` the pipe took.
-pub fn Worker.finish(edit self, rest: [u8], grace: Duration) -> (Ending, Int) {
-  claim 0 <= result.1 <= rest.size and @written == old @written + rest[..result.1]
+// gets SIGTERM, and after `grace` again SIGKILL. This goes the same way in a canceled task.
+pub fn Worker.finish(edit self, rest: [u8], grace: Duration) -> Finished {
+  claim 0 <= result.taken <= rest.size and @written == old @written + rest[..result.taken]
   claim @output_read == old @output_read
   claim before Worker.write(to, bytes) {
     to.written + bytes == old @written + rest and Net.close never called
   }
 
-  claim result.1 == rest.size or result.0.was_cut_off or went_away_first()
-  claim if result.0.was_cut_off { result.1 < rest.size }
+  claim result.taken == rest.size or result.ending.was_cut_off or went_away_first()
+  claim if result.ending.was_cut_off { result.taken < rest.size }
 
   output = @output
   tasks.uncanceled(forever, () => {
-    tasks.cancel_when(() => @wait_or_stop(rest, grace), () => discard(output))
+    tasks.cancel_when(() => @let_end_or_stop(rest, grace), () => discard(output))
   })
 }
 
@@ -145,28 +149,38 @@ pub spec fn went_away_first() -> Bool {
 // short wait.
 const least_grace = 10ms
 
-fn Worker.wait_or_stop(edit self, rest: [u8], grace: Duration) -> (Ending, Int) {
-  child = @child.id()
-  var size = 0, was_cut_off = false
-  var result = tasks.limit_waits(max(grace, least_grace), () => {
-    // A worker's input can outlast it, so a failed write isn't the only sign that it has gone.
-    (written, early) = tasks.race(() => @write_all(rest), () => exec.wait_for_end(child))
-    Net.close(@input)
-    size = written.size
-    was_cut_off = written.was_canceled and early is :timed_out
-    if early is :timed_out { exec.wait_for_end(child) } else { early }
-  })
+fn Worker.let_end_or_stop(edit self, rest: [u8], grace: Duration) -> Finished {
+  in_grace = tasks.limit_waits(max(grace, least_grace), () => @let_end(rest))
+  has_run_out = in_grace.end is :timed_out
+  was_stopped = has_run_out and not @has_exited()
+  end = if has_run_out { exec.stop(@child.id(), :term, grace) } else { in_grace.end }
+  ending = Ending { status: status_of(end), was_stopped, was_cut_off: in_grace.was_cut_off }
+  Finished { ending, taken: in_grace.taken }
+}
 
-  was_stopped = result is :timed_out and not @has_exited()
-  if result is :timed_out { result = exec.stop(child, :term, grace) }
-  status: Status = match result {
+// What came of a worker's grace. `end` is `timed_out` if that ran out.
+data InGrace { taken: Int, was_cut_off: Bool, end: StopResult }
+
+// Writes `rest`, closes the worker's input and waits for it to end, as far as the time allows.
+fn Worker.let_end(edit self, rest: [u8]) -> InGrace {
+  // A worker's input can outlast it, so a failed write isn't the only sign that it has gone.
+  child = @child.id()
+  (written, early_end) = tasks.race(() => @write_all(rest), () => exec.wait_for_end(child))
+  Net.close(@input)
+
+  is_running = early_end is :timed_out
+  end = if is_running { exec.wait_for_end(child) } else { early_end }
+  InGrace { taken: written.size, was_cut_off: written.was_canceled and is_running, end }
+}
+
+// Names the outcome of the last wait for a worker, after any SIGKILL.
+fn status_of(end: StopResult) -> Status {
+  match end {
     :exited(code) => :exited(code)
     :killed(signal) => :killed(signal)
     :timed_out => :unkillable
     :gone => panic("nothing else waits for the worker")
   }
-
-  (Ending { status, was_stopped, was_cut_off }, size)
 }
 
 // A wait also lasts until the worker's helpers are gone, and a large one is slow to die. This asks

@@ -7,7 +7,7 @@ with Exec, Scripts = FakeExec.new(), Net = FakeStreams.new(), Machine = WorkersM
 fn ending_of(script: Script) -> Ending {
   Exec.register("worker", script)
   var worker = Worker.start("worker")
-  worker.finish("", 1s).0
+  worker.finish("", 1s).ending
 }
 
 test "a worker that ends with its input isn't signaled" {
@@ -28,7 +28,7 @@ test "a worker that's gone before its grace is up ended by itself" (
   Exec.register("worker", Script { steps: [:sleep(life * 1ms)], code: 3 })
   var worker = Worker.start("worker")
   _ = tasks.sleep(trial * 1ms)
-  (ending, _) = worker.finish("", grace * 1ms)
+  ending = worker.finish("", grace * 1ms).ending
   if life < trial + grace {
     expect ending == Ending { status: :exited(3), was_stopped: false } and Exec.signals.is_empty()
   }
@@ -73,10 +73,10 @@ test "the rest of a request is written within the grace, and doesn't put off a s
   Exec.register("worker", Script { steps })
   var worker = Worker.start("worker")
   start = Clock.monotonic()
-  (ending, written) = worker.finish(rest, grace * 1ms)
+  Finished { ending, taken } = worker.finish(rest, grace * 1ms)
   allowed = max(grace, 10)
   expect Clock.monotonic() - start == allowed * 1ms and ending.was_stopped
-  expect Exec.stdin_of(0) == rest[..written] and ending.was_cut_off == (written < rest.size)
+  expect Exec.stdin_of(0) == rest[..taken] and ending.was_cut_off == (taken < rest.size)
   if pause != allowed { expect ending.was_cut_off == (pause > allowed) }
 }
 
@@ -105,7 +105,7 @@ fn ending_with(closes_after: Duration, script: Script) -> Ending {
   Exec.register("worker", script)
   var worker = Worker.start("worker")
   with Net = FullInput { closes_at: Clock.monotonic() + closes_after } {
-    worker.finish("x\n", 1s).0
+    worker.finish("x\n", 1s).ending
   }
 }
 
