@@ -170,6 +170,23 @@ test "a trial is judged even if we only see that it has ended after the signal" 
   })
 }
 
+// Breakrate is suspended from 1.5s to 2.5s. The deadline is at 1.6s, and the worker dies at 2.41s.
+test "a deadline outranks a signal and a closed output, and the row still has the hang-up" {
+  options = "--from 11 --duration 1s --percentile 90 --drain 0s"
+  with_workers(() => {
+    run = disturbed("{options} pauses-at 11 1s crashes-at 11", at: 1500ms, process => {
+      process.signal(:stop)
+      _ = tasks.sleep(1s)
+      process.signal(:term)
+      process.signal(:cont)
+    })
+
+    expect run.exit_code == 143
+    expect run.verdicts()
+      == ["11 FAIL 10 (replies missing, hung up early, breakrate itself fell 900ms behind)"]
+  })
+}
+
 // The worker dies 1.1s in.
 test "a worker that dies with the signal is interrupted, and one that died before it has failed" {
   (at, expected) = each((1100ms, "-"), (1102ms, "FAIL"))
