@@ -1,12 +1,12 @@
 // Feeds a worker on one timetable, and passes what comes back to a meter.
 import net { Net }
-import tasks
 import ./lag { Lag }
 import ./lines {
   Inbox, Message, Outbox, ends_mid_line, found_in_output, has_reply_to, is_reading_of,
   readings_join, requests,
 }
 import ./meter { Meter, count_for }
+import ./signals
 import ./stopwatch { Stopwatch }
 import ./timetable { Pause, Timetable }
 import ./verdict { Target }
@@ -166,10 +166,10 @@ pub fn Feeder.feed(edit self, edit worker: Worker) {
   // It doesn't give up early.
   claim @is_over() or Worker.read returned false or @was_interrupted
   claim if @was_interrupted {
-    (may_go_on returned false or is_canceled_soon returned true) and not @is_over()
+    (signals.may_go_on returned false or signals.sleep_and_check returned true) and not @is_over()
   }
 
-  claim before is_canceled_soon() { last Worker.read returned false }
+  claim before signals.sleep_and_check() { last Worker.read returned false }
   claim never uses Net.write except [Worker.write]
   claim never uses Net.read except [Worker.read]
   claim never uses Stopwatch.new
@@ -179,22 +179,12 @@ pub fn Feeder.feed(edit self, edit worker: Worker) {
   loop {
     invariant not @hung_up or old @hung_up or Worker.write returned none
 
-    // It reads even after a cancel, since the last reply or the deadline may have come first.
-    is_canceled = not may_go_on()
+    // It reads even after a signal, since the last reply or the deadline may have come first.
+    is_canceled = not signals.may_go_on()
     is_open = @receive(edit worker, edit chunk)
-    now = @stopwatch.latest
-    if @meter.ledger.is_all_answered() { return }
+    if @reason_to_end(is_canceled, is_open) is some(end) { return @record_end(end, is_open) }
 
-    if now < @meter.deadline and (is_canceled or (not is_open and is_canceled_soon())) {
-      @was_interrupted = true
-      return
-    }
-
-    if not is_open { @hung_up = true }
-    if @next_due() is some(due) { @lag.record_next(due, now) }
-    @lag.record_deadline(@meter.deadline, now)
-    if not is_open or now >= @meter.deadline { return }
-
+    @record_lag()
     sending = @send_due(edit worker)
     if not chunk.is_empty() { continue }  // There may be more to read.
     wake_at = match sending {
@@ -206,6 +196,39 @@ pub fn Feeder.feed(edit self, edit worker: Worker) {
     limit = wake_at - @stopwatch.read()
     if limit > 0s { worker.wait(limit, wants_room: sending is :pipe_full) }
   }
+}
+
+type End = all_answered | deadline | signal | output_closed
+
+// Why the feeding ends with the latest read, or none if it goes on. If there are several reasons,
+// the first one here wins.
+fn Feeder.reason_to_end(self, is_canceled: Bool, is_open: Bool) -> End? {
+  if @meter.ledger.is_all_answered() { return :all_answered }
+  if @stopwatch.latest >= @meter.deadline { return :deadline }
+  if is_canceled { return :signal }
+  if is_open { return none }
+
+  // A signal that's sent to the worker too can end its output just before it reaches us, and
+  // mustn't be taken for the worker's own failure.
+  if signals.sleep_and_check() { :signal } else { :output_closed }
+}
+
+fn Feeder.record_end(edit self, end: End, is_open: Bool) {
+  match end {
+    :all_answered => {}
+    :deadline => {
+      if not is_open { @hung_up = true }
+      @record_lag()
+      @lag.record_deadline(@meter.deadline, @stopwatch.latest)
+    }
+    :signal => @was_interrupted = true
+    :output_closed => @hung_up = true
+  }
+}
+
+// Records how late we are for the next request, if there's one to send.
+fn Feeder.record_lag(edit self) {
+  if @next_due() is some(due) { @lag.record_next(due, @stopwatch.latest) }
 }
 
 // Ends the worker, after giving it the rest of any request that it has only part of. What it prints
@@ -231,13 +254,6 @@ pub fn Feeder.finish(edit self, edit worker: Worker, grace: Duration) -> Ending 
   @meter.record_sent(@outbox.remove_written(finished.taken))
   finished.ending
 }
-
-// Lets other tasks run, and returns false if this one has been canceled.
-pub fn may_go_on() -> Bool { tasks.yield_now() }
-
-// A signal that's sent to the worker too can end its output just before this task is canceled, and
-// mustn't be taken for the worker's own failure.
-pub fn is_canceled_soon() -> Bool { tasks.sleep(1ms) is :canceled }
 
 // Reads into `chunk` and records its lines. Returns false at the end of the output.
 fn Feeder.receive(edit self, edit worker: Worker, edit chunk: List<u8>) -> Bool {

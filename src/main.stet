@@ -5,11 +5,11 @@ import io
 import sockets
 import system
 import tasks
-import ./feeder { may_go_on }
 import ./meter { meets_target }
 import ./relay { Screen }
 import ./report
 import ./search { Headroom, Outcome, Precision, Settings, Search, leaves_headroom }
+import ./signals { may_go_on }
 import ./timetable { Length, Pause, Rate, Timetable }
 import ./trial { Interrupted, Plan }
 import ./verdict { Percentile, Target }

@@ -7,6 +7,7 @@ import ./ledger { Counts }
 import ./lines { Message, ends_mid_line, has_reply_to }
 import ./meter { Measurements, Meter, Reply, count_within, ends_on_time, meets_target, times_of }
 import ./relay { Screen }
+import ./signals
 import ./timetable { Length, Pause, Rate, Timetable }
 import ./verdict { Target, Verdict, judge }
 import ./warmup { Warmup, WarmupResult }
@@ -215,10 +216,10 @@ fn measure(edit worker: Worker, plan: Plan, rate: Rate) -> Trial {
   claim never uses Timer except [Worker.wait]
   claim never uses tasks.Tasks.sleep except [
     Worker.finish,
-    feeder.may_go_on,
-    feeder.is_canceled_soon,
+    signals.may_go_on,
+    signals.sleep_and_check,
   ]
-  claim never uses feeder.is_canceled_soon except [Feeder.feed]
+  claim never uses signals.sleep_and_check except [Feeder.feed]
 
   // The requests that count as sent are those whose newline the pipe took.
   claim if succeeds {
