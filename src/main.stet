@@ -5,7 +5,6 @@ import io
 import sockets
 import system
 import tasks
-import ./meter { meets_target }
 import ./relay { Screen }
 import ./report
 import ./search { Headroom, Outcome, Precision, Settings, Search, leaves_headroom }
@@ -64,7 +63,7 @@ claim before report.summary(search, _) {
       timetable = Timetable { rate, length: options.duration }
       target = Target { percentile: options.percentile, max_delay: options.max_delay }
       any trial.run(_, _, tried) returned done {
-        tried == rate and done.verdict.passes() and meets_target(done.replies, timetable, target)
+        tried == rate and done.passes() and done.meets(timetable, target)
       }
     }
   }
@@ -75,7 +74,7 @@ claim before report.summary(search, _) {
   any cli.read<Options> returned options {
     if search.recommended() is some(rate) {
       any trial.run(_, _, tried) returned done {
-        done.verdict.passes() and leaves_headroom(rate, tried, options.headroom)
+        done.passes() and leaves_headroom(rate, tried, options.headroom)
       }
     }
   }
@@ -146,23 +145,23 @@ fn find_limit(command: Command, plan: Plan, edit search: Search) {
 
   // The recommended rate was really tried, and that trial passed.
   claim if search.recommended() is some(rate) {
-    any trial.run(_, _, tried) returned done { tried == rate and done.verdict.passes() }
+    any trial.run(_, _, tried) returned done { tried == rate and done.passes() }
   }
 
   claim every trial.run(_, _, tried) returned done {
-    if done.verdict.passes() {
-      meets_target(done.replies, Timetable { rate: tried, length: plan.length }, plan.target)
+    if done.passes() {
+      done.meets(Timetable { rate: tried, length: plan.length }, plan.target)
     }
   }
 
   // Nobody is told to run at or above a rate that was seen to fail.
   claim if search.recommended() is some(rate) {
-    every trial.run(_, _, tried) returned done { done.verdict.passes() or tried > rate }
+    every trial.run(_, _, tried) returned done { done.passes() or tried > rate }
   }
 
   // The headroom is measured from a trial that really passed.
   claim if search.fastest_pass is some(rate) {
-    any trial.run(_, _, tried) returned done { tried == rate and done.verdict.passes() }
+    any trial.run(_, _, tried) returned done { tried == rate and done.passes() }
   }
 
   // The search ends, and never tries a rate above --max.
@@ -183,12 +182,12 @@ fn find_limit(command: Command, plan: Plan, edit search: Search) {
   while search.next_rate() is some(rate) {
     invariant trial.run.calls.size == search.outcomes.size and search.settings == settings
     invariant every trial.run(_, _, tried) returned done {
-      search.outcomes.has(Outcome { rate: tried, passed: done.verdict.passes() })
+      search.outcomes.has(Outcome { rate: tried, passed: done.passes() })
     }
 
     invariant every outcome in search.outcomes {
       any trial.run(_, _, tried) returned done {
-        tried == outcome.rate and done.verdict.passes() == outcome.passed
+        tried == outcome.rate and done.passes() == outcome.passed
       }
     }
 
@@ -200,7 +199,7 @@ fn find_limit(command: Command, plan: Plan, edit search: Search) {
     }
 
     print(heading + report.rows(done))
-    search.record(Outcome { rate, passed: done.verdict.passes() })
+    search.record(Outcome { rate, passed: done.passes() })
     if not may_go_on() { break }
   }
 }

@@ -3,7 +3,7 @@ import unix
 import ./ledger { Counts }
 import ./meter { Measurements }
 import ./search { Search }
-import ./trial { Interrupted, Trial }
+import ./trial { Assessment, Interrupted, Trial }
 import ./verdict { Target }
 import ./warmup { Warmup, WarmupResult }
 import ./worker { Ending }
@@ -32,11 +32,13 @@ fn warmup_row(warmup: WarmupResult, delays: [Text]) -> Text {
 }
 
 fn row(trial: Trial) -> Text {
-  measured = trial.measurements
-  result = if trial.verdict.passes() { "pass" } else { "FAIL" }
-  figures = leading_figures(trial.rate, result, measured.evidence.counts)
-    + if trial.has_begun() { delay_figures(measured) + [backlog_text(measured)] } else { blanks(4) }
+  result = if trial.passes() { "pass" } else { "FAIL" }
+  rest = match trial.finding {
+    :measured(found) => delay_figures(found.measurements) + [backlog_text(found.measurements)]
+    :warmup_unfinished(_) => blanks(4)
+  }
 
+  figures = leading_figures(trial.rate, result, trial.counts()) + rest
   line(figures, last_column(trial.ending, remarks(trial)))
 }
 
@@ -79,24 +81,28 @@ fn delay_text(delay: Duration?) -> Text {
   if delay is some(time) { "{time}" } else { "never" }
 }
 
-fn faults(trial: Trial) -> List<Text> {
-  if not trial.has_begun() { return ["warm-up unfinished"] }
+fn faults(found: Assessment) -> List<Text> {
   var notes = List<Text>()
-  if trial.verdict.has_missing { notes.push("replies missing") }
-  if trial.verdict.is_slow { notes.push("slow") }
-  if trial.was_late_only_at_first { notes.push("late only at first") }
-  if trial.verdict.is_growing { notes.push("backlog growing") }
+  if found.verdict.has_missing { notes.push("replies missing") }
+  if found.verdict.is_slow { notes.push("slow") }
+  if found.was_late_only_at_first { notes.push("late only at first") }
+  if found.verdict.is_growing { notes.push("backlog growing") }
   notes
 }
 
 fn remarks(trial: Trial) -> List<Text> {
-  var notes = faults(trial)
+  var notes: List<Text> = match trial.finding {
+    :measured(found) => faults(found)
+    :warmup_unfinished(_) => ["warm-up unfinished"]
+  }
+
   if trial.hung_up { notes.push("hung up early") }
   if trial.own_lag is some(lag) {
     notes.push("breakrate itself fell {lag.round_up(1ms)} behind")
   }
 
-  strays = trial.measurements.strays + (trial.warmup?.measurements.strays else 0)
+  own_strays = if trial.finding is :measured(found) { found.measurements.strays } else { 0 }
+  strays = own_strays + (trial.warmup?.measurements.strays else 0)
   if strays > 0 { notes.push(strays.with_noun("stray line")) }
   notes
 }

@@ -6,9 +6,7 @@ import ./worker { Status }
 fn failed_trial() -> Trial {
   counts = Counts { answered: 9950, unanswered: 30, unsent: 20 }
   backlog = Levels { early_average: 12, late_lowest: 5 }
-  Trial {
-    rate: 2000,
-    warmup: none,
+  found = Assessment {
     measurements: Measurements {
       evidence: Evidence { counts, on_time: 9000, backlog },
       median: 1ms,
@@ -18,10 +16,16 @@ fn failed_trial() -> Trial {
     },
     verdict: Verdict { has_missing: true, is_slow: true, is_growing: false },
     was_late_only_at_first: false,
+    replies: proof_only([]),
+  }
+
+  Trial {
+    rate: 2000,
+    warmup: none,
+    finding: :measured(found),
     hung_up: true,
     own_lag: 60_001us,
     ending: Ending { status: :exited(4), was_stopped: true, was_cut_off: true },
-    replies: proof_only([]),
   }
 }
 
@@ -51,10 +55,16 @@ test "a warm-up's row ends with its delays, and its strays go on the trial's" {
 
 test "an unfinished warm-up stands in for the trial's faults, delays and backlog" {
   (unanswered, unsent) = each((7, 0), (0, 8))
-  expect squeezed(rows(Trial { ..failed_trial(), warmup: warmup_with(unanswered, unsent) })) == [
+  trial = Trial {
+    ..failed_trial(),
+    warmup: warmup_with(unanswered, unsent),
+    finding: :warmup_unfinished(Counts { answered: 0, unanswered: 0, unsent: 10_000 }),
+  }
+
+  expect squeezed(rows(trial)) == [
     "3,000 warmup 1,200 {unanswered} {unsent} 2ms 3ms 4s",
-    "2,000 FAIL 9,950 30 20 - - - - stopped: exit 4 (warm-up unfinished, hung up early, "
-      + "breakrate itself fell 61ms behind, 6 stray lines, last request cut off)",
+    "2,000 FAIL 0 0 10,000 - - - - stopped: exit 4 (warm-up unfinished, hung up early, "
+      + "breakrate itself fell 61ms behind, 5 stray lines, last request cut off)",
   ]
 }
 

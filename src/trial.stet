@@ -46,19 +46,34 @@ spec fn Plan.warmup_total(self, rate: Rate) -> Int {
 pub data Trial {
   rate: Rate,
   warmup: WarmupResult?,
-  measurements: Measurements,
-  verdict: Verdict,
-  was_late_only_at_first: Bool,
+  finding: Finding,
   hung_up: Bool,
   own_lag: Duration?,
   ending: Ending,
+}
+
+// After an unfinished warm-up the timetable never begins, so it has counts and nothing to assess.
+pub type Finding = measured(Assessment) | warmup_unfinished(Counts)
+
+pub data Assessment {
+  measurements: Measurements,
+  verdict: Verdict,
+  was_late_only_at_first: Bool,
   replies: ProofOnly<List<Reply>>,
 }
 
-// Whether its timetable began, as it does unless its warm-up is unfinished.
-pub fn Trial.has_begun(self) -> Bool {
-  warmup = @warmup else return true
-  warmup.is_finished()
+pub fn Trial.passes(self) -> Bool { @finding is :measured(found) and found.verdict.passes() }
+
+pub fn Trial.counts(self) -> Counts {
+  match @finding {
+    :measured(found) => found.measurements.evidence.counts
+    :warmup_unfinished(counts) => counts
+  }
+}
+
+// Every request of the timetable had its one reply, and enough of them were on time.
+pub spec fn Trial.meets(self, timetable: Timetable, target: Target) -> Bool {
+  @finding is :measured(found) and meets_target(found.replies, timetable, target)
 }
 
 // The task was canceled before the trial had ended, so it says nothing about its rate. Its worker
@@ -66,8 +81,8 @@ pub fn Trial.has_begun(self) -> Bool {
 pub data Interrupted { rate: Rate, warmup: WarmupResult?, counts: Counts, ending: Ending }
 
 pub fn run(command: Command, plan: Plan, rate: Rate) -> Trial {
-  claim if succeeds and result.verdict.passes() {
-    meets_target(result.replies, Timetable { rate, length: plan.length }, plan.target)
+  claim if succeeds and result.passes() {
+    result.meets(Timetable { rate, length: plan.length }, plan.target)
   }
 
   // Each trial starts one worker of its own, and is whatever `measure` makes of that.
@@ -89,45 +104,43 @@ fn measure(edit worker: Worker, plan: Plan, rate: Rate) -> Trial {
 
   claim if succeeds { result.rate == rate }
   claim if succeeds {
-    counts = result.measurements.evidence.counts
+    counts = result.counts()
     counts.answered + counts.unanswered + counts.unsent
       == Timetable { rate, length: plan.length }.total()
   }
 
-  claim if succeeds {
-    result.verdict == judge(result.measurements.evidence, plan.target.percentile)
+  claim if succeeds and result.finding is :measured(found) {
+    found.verdict == judge(found.measurements.evidence, plan.target.percentile)
   }
 
   // The count of replies on time goes by the plan's limit, and by when each request was due.
   spec timetable = Timetable { rate, length: plan.length }
-  claim if succeeds {
-    evidence = result.measurements.evidence
-    evidence.counts.answered == result.replies.size
-      and evidence.on_time == count_within(result.replies, timetable, plan.target.max_delay)
+  claim if succeeds and result.finding is :measured(found) {
+    evidence = found.measurements.evidence
+    evidence.counts.answered == found.replies.size
+      and evidence.on_time == count_within(found.replies, timetable, plan.target.max_delay)
   }
 
-  claim if succeeds and result.verdict.passes() {
-    meets_target(result.replies, timetable, plan.target)
-  }
+  claim if succeeds and result.passes() { result.meets(timetable, plan.target) }
 
   // A cold worker is only blamed if nothing else was wrong, and the second half was on time.
-  claim if succeeds {
-    result.was_late_only_at_first
-      == (result.verdict == Verdict { has_missing: false, is_slow: true, is_growing: false }
-        and ends_on_time(result.replies, timetable, plan.target.max_delay))
+  claim if succeeds and result.finding is :measured(found) {
+    found.was_late_only_at_first
+      == (found.verdict == Verdict { has_missing: false, is_slow: true, is_growing: false }
+        and ends_on_time(found.replies, timetable, plan.target.max_delay))
   }
 
   // However late we wake, the worker gets no more time than the plan allows.
-  claim if succeeds {
-    every reply in result.replies {
+  claim if succeeds and result.finding is :measured(found) {
+    every reply in found.replies {
       reply.read_at <= plan.length + plan.target.max_delay + plan.drain
     }
   }
 
   // Nothing that's read after the feeding ends can count.
-  claim if succeeds and result.has_begun() {
+  claim if succeeds and result.finding is :measured(found) {
     any Feeder.feed(feeder, _) returned _ {
-      feeder.meter.earlier == plan.warmup_total(rate) and result.replies == feeder.meter.replies
+      feeder.meter.earlier == plan.warmup_total(rate) and found.replies == feeder.meter.replies
     }
   }
 
@@ -137,7 +150,7 @@ fn measure(edit worker: Worker, plan: Plan, rate: Rate) -> Trial {
       and if result.warmup is some(warmup) {
         counts = warmup.measurements.evidence.counts
         counts.answered + counts.unanswered + counts.unsent == plan.warmup_total(rate)
-          and result.has_begun() == (counts.answered == plan.warmup_total(rate))
+          and (result.finding is :measured(_)) == (counts.answered == plan.warmup_total(rate))
       }
   }
 
@@ -148,10 +161,10 @@ fn measure(edit worker: Worker, plan: Plan, rate: Rate) -> Trial {
     }
   }
 
-  claim if succeeds and not result.has_begun() {
-    result.measurements.evidence.counts.unsent == timetable.total()
-      and result.replies.is_empty()
-      and not result.verdict.passes()
+  claim if succeeds and result.finding is :warmup_unfinished(counts) {
+    result.warmup is not none
+      and counts == Counts { answered: 0, unanswered: 0, unsent: timetable.total() }
+      and not result.passes()
       and Feeder.feed.calls.size == 1
   }
 
@@ -175,8 +188,8 @@ fn measure(edit worker: Worker, plan: Plan, rate: Rate) -> Trial {
   }
 
   // The backlog is measured from all of the replies that counted, and from nothing else.
-  claim if succeeds {
-    result.measurements.evidence.backlog.are_true(timetable, times_of(result.replies))
+  claim if succeeds and result.finding is :measured(found) {
+    found.measurements.evidence.backlog.are_true(timetable, times_of(found.replies))
   }
 
   // A trial that reached its last reply or its deadline is judged, whenever a signal comes. So is
@@ -226,7 +239,7 @@ fn measure(edit worker: Worker, plan: Plan, rate: Rate) -> Trial {
     any Worker.finish(finished, _, _) returned _ {
       lines = finished.written.count_of('\n')
       earlier = plan.warmup_total(rate)
-      result.measurements.evidence.counts.unsent == timetable.total() - max(lines - earlier, 0)
+      result.counts().unsent == timetable.total() - max(lines - earlier, 0)
         and if result.warmup is some(warmup) {
           warmup.measurements.evidence.counts.unsent == max(earlier - lines, 0)
         }
@@ -235,9 +248,9 @@ fn measure(edit worker: Worker, plan: Plan, rate: Rate) -> Trial {
 
   // Each reply that counted was a whole line of the worker's output, with a number that's past the
   // warm-up's, and wasn't an echo of its request.
-  claim if succeeds {
+  claim if succeeds and result.finding is :measured(found) {
     any Worker.finish(finished, _, _) returned _ {
-      every reply in result.replies {
+      every reply in found.replies {
         reply.number >= 1
           and has_reply_to(
             finished.output_read,
@@ -248,77 +261,73 @@ fn measure(edit worker: Worker, plan: Plan, rate: Rate) -> Trial {
     }
   }
 
-  var warmer = warm_up(edit worker, plan, rate)
-  if edit warmer is some(cold) and not cold.meter.ledger.is_all_answered() {
-    ending = cold.finish(edit worker, plan.grace)
-
-    // The timetable never begins, so the rate fails with all of its requests unsent.
-    unused = Meter(plan.timetable(rate), plan.target, plan.deadline())
-    return conclude(plan, result_of(cold), unused, cold, ending)
+  warmup = plan.warmup else {
+    feeder = plan.first_feeder(plan.timetable(rate), plan.deadline())
+    return feed_and_assess(edit worker, plan, feeder, warmup: none)
   }
 
-  var feeder = if warmer is some(warm) {
-    proof nothing_is_left_over(warm, worker)
-    warm.followed_by(plan.timetable(rate), plan.deadline())
-  } else {
-    Feeder(plan.timetable(rate), plan.target, plan.message, plan.startup, plan.deadline())
+  var warmer = plan.first_feeder(warmup.timetable(rate), warmup.deadline())
+  warmer.feed(edit worker)
+  if not warmer.meter.ledger.is_all_answered() {
+    return end_in_warmup(edit worker, plan, rate, warmer)
   }
 
+  proof nothing_is_left_over(warmer, worker)
+  warmed = warmup_result(warmer)
+  feeder = warmer.followed_by(plan.timetable(rate), plan.deadline())
+  feed_and_assess(edit worker, plan, feeder, warmed)
+}
+
+// A worker's first timetable begins after its startup.
+fn Plan.first_feeder(self, timetable: Timetable, deadline: Duration) -> Feeder {
+  Feeder(timetable, @target, @message, @startup, deadline)
+}
+
+// Feeds the trial's own timetable, and ends the worker.
+fn feed_and_assess(
+  edit worker: Worker,
+  plan: Plan,
+  take feeder: Feeder,
+  warmup: WarmupResult?,
+) -> Trial {
   feeder.feed(edit worker)
   proof replies_are_in_output(feeder, worker)
   ending = feeder.finish(edit worker, plan.grace)
-  conclude(plan, warmer.map(warm => result_of(warm)), feeder.meter, feeder, ending)
+  rate = feeder.meter.ledger.timetable.rate
+  if feeder.was_interrupted {
+    fail Interrupted { rate, warmup, counts: feeder.meter.ledger.counts(), ending }
+  }
+
+  finding = Finding.measured(assess(feeder.meter))
+  Trial { rate, warmup, finding, hung_up: feeder.hung_up, own_lag: own_lag(feeder), ending }
 }
 
-// Feeds the worker the plan's warm-up, if there is one, and returns its feeder.
-fn warm_up(edit worker: Worker, plan: Plan, rate: Rate) -> Feeder? {
-  proved require worker.written.is_empty() and worker.output_read.is_empty()
+// Ends a worker whose warm-up is unfinished, with all of the trial's own requests unsent.
+fn end_in_warmup(edit worker: Worker, plan: Plan, rate: Rate, take warmer: Feeder) -> Trial {
+  ending = warmer.finish(edit worker, plan.grace)
+  warmup = warmup_result(warmer)
+  counts = Counts { answered: 0, unanswered: 0, unsent: plan.timetable(rate).total() }
+  if warmer.was_interrupted { fail Interrupted { rate, warmup, counts, ending } }
 
-  warmup = try plan.warmup
-  var feeder = Feeder(
-    warmup.timetable(rate),
-    plan.target,
-    plan.message,
-    plan.startup,
-    deadline: warmup.length + warmup.settle,
-  )
-
-  feeder.feed(edit worker)
-  feeder
+  finding = Finding.warmup_unfinished(counts)
+  Trial { rate, warmup, finding, hung_up: warmer.hung_up, own_lag: own_lag(warmer), ending }
 }
 
-fn result_of(warmer: Feeder) -> WarmupResult {
+fn assess(meter: Meter) -> Assessment {
+  measurements = meter.measurements()
+  verdict = judge(measurements.evidence, meter.target.percentile)
+  was_late_only_at_first = verdict.is_only_slow() and meter.ended_on_time()
+  Assessment { measurements, verdict, was_late_only_at_first, replies: meter.replies }
+}
+
+fn warmup_result(warmer: Feeder) -> WarmupResult {
   WarmupResult {
     rate: warmer.meter.ledger.timetable.rate,
     measurements: warmer.meter.measurements(),
   }
 }
 
-// Judges the trial's `meter`. `last_feeder` is the warm-up's if that's unfinished.
-fn conclude(
-  plan: Plan,
-  warmup: WarmupResult?,
-  meter: Meter,
-  last_feeder: Feeder,
-  ending: Ending,
-) -> Trial {
-  rate = meter.ledger.timetable.rate
-  if last_feeder.was_interrupted {
-    fail Interrupted { rate, warmup, counts: meter.ledger.counts(), ending }
-  }
-
-  measurements = meter.measurements()
-  verdict = judge(measurements.evidence, plan.target.percentile)
-  lag = last_feeder.lag.worst
-  Trial {
-    rate,
-    warmup,
-    measurements,
-    verdict,
-    was_late_only_at_first: verdict.is_only_slow() and meter.ended_on_time(),
-    hung_up: last_feeder.hung_up,
-    own_lag: if lag > plan.target.max_delay / 2 { some(lag) } else { none },
-    ending,
-    replies: meter.replies,
-  }
+fn own_lag(feeder: Feeder) -> Duration? {
+  lag = feeder.lag.worst
+  if lag > feeder.meter.target.max_delay / 2 { lag } else { none }
 }

@@ -25,16 +25,21 @@ fn trial_of(worker: Str, rate: Rate, plan: Plan = plain) -> Trial {
   }
 }
 
-fn Trial.counts(self) -> Counts { @measurements.evidence.counts }
+fn Trial.found(self) -> Assessment {
+  :measured(found) = @finding else panic("its timetable never began")
+  found
+}
+
+fn Trial.measured(self) -> Measurements { @found().measurements }
 
 test "a worker that keeps up passes, and the trial ends with its last reply" with scenarios {
   with_workers(() => {
     start = Clock.monotonic()
     trial = trial_of("takes 10ms", 50)
     expect Clock.monotonic() - start == 500ms + 1980ms + 10ms
-    expect trial.verdict.passes() and not trial.hung_up
+    expect trial.passes() and not trial.hung_up
     expect trial.counts() == Counts { answered: 100, unanswered: 0, unsent: 0 }
-    expect trial.measurements.median == 10ms and trial.measurements.slowest == 10ms
+    expect trial.measured().median == 10ms and trial.measured().slowest == 10ms
     expect trial.ending == Ending { status: :exited(0), was_stopped: false }
   })
 }
@@ -44,10 +49,10 @@ test "a worker that keeps up passes, and the trial ends with its last reply" wit
 test "time spent behind a full pipe counts as delay" with scenarios {
   with_workers(() => {
     trial = trial_of("pauses-at 11 1s", 100, each(plain, bulky))
-    expect trial.measurements.evidence.on_time == 200 - 90
-    expect trial.measurements.slowest == 1s and trial.measurements.tail == 980ms
+    expect trial.measured().evidence.on_time == 200 - 90
+    expect trial.measured().slowest == 1s and trial.measured().tail == 980ms
     expect trial.own_lag is none
-    expect trial.verdict == Verdict { has_missing: false, is_slow: true, is_growing: false }
+    expect trial.found().verdict == Verdict { has_missing: false, is_slow: true, is_growing: false }
   })
 }
 
@@ -55,7 +60,7 @@ test "sending resumes when the pipe has room, even if no reply says so" with sce
   with_workers(() => {
     trial = trial_of("pauses-at 1 1s answers-in-batches 100", 50, bulky)
     expect trial.counts() == Counts { answered: 100, unanswered: 0, unsent: 0 }
-    expect trial.measurements.slowest == 1980ms
+    expect trial.measured().slowest == 1980ms
   })
 }
 
@@ -63,13 +68,13 @@ test "sending resumes when the pipe has room, even if no reply says so" with sce
 test "requests that take several writes go without a wait between them" with scenarios {
   with_workers(() => {
     trial = trial_of("instant", 5000, Plan { ..bulky, length: 20ms })
-    expect trial.verdict.passes() and trial.measurements.slowest == 800us
+    expect trial.passes() and trial.measured().slowest == 800us
   })
 }
 
 test "a worker that's slightly too slow fails on its backlog alone" with scenarios {
   with_workers(() => {
-    expect trial_of("takes 10ms", 103).verdict
+    expect trial_of("takes 10ms", 103).found().verdict
       == Verdict { has_missing: false, is_slow: false, is_growing: true }
   })
 }
@@ -78,7 +83,7 @@ test "a dropped request is unanswered" with scenarios {
   with_workers(() => {
     trial = trial_of("drops 7", 100)
     expect trial.counts() == Counts { answered: 199, unanswered: 1, unsent: 0 }
-    expect trial.verdict == Verdict { has_missing: true, is_slow: false, is_growing: false }
+    expect trial.found().verdict == Verdict { has_missing: true, is_slow: false, is_growing: false }
   })
 }
 
@@ -107,7 +112,7 @@ test "repeated replies and chatter are counted apart" with scenarios {
   with_workers(() => {
     trial = trial_of("stutters", 10)
     expect trial.counts() == Counts { answered: 20, unanswered: 0, unsent: 0 }
-    expect trial.verdict.passes() and trial.measurements.strays == 40
+    expect trial.passes() and trial.measured().strays == 40
   })
 }
 
@@ -138,13 +143,13 @@ fn trial_after_log(log: Str, load: Duration) -> Trial {
 
 test "a worker that logs more than a pipe holds is ready after the startup" {
   trial = trial_after_log("loading a template\n".repeat(10_000), load: 400ms)
-  expect trial.measurements.slowest == 10ms and trial.verdict.passes()
-  expect trial.measurements.strays == 10_000
+  expect trial.measured().slowest == 10ms and trial.passes()
+  expect trial.measured().strays == 10_000
 }
 
 test "a line that's logged during the startup answers nothing" {
   trial = trial_after_log("loading a template\n".repeat(10_000) + "1 was skipped\n", load: 0s)
-  expect trial.measurements.slowest == 10ms and trial.measurements.strays == 10_001
+  expect trial.measured().slowest == 10ms and trial.measured().strays == 10_001
 }
 
 type LogLines = Int where 0 <= it <= 3000
@@ -156,8 +161,8 @@ test "what a worker does in the startup changes only the count of strays" (
   load: LoadMs,
 ) {
   log = List.filled_by(lines, index => "{lines - index} to go".pad_end(99) + "\n").join("")
-  quiet = trial_after_log("", load: 0s).measurements
-  expect trial_after_log(log, load * 1ms).measurements == Measurements { ..quiet, strays: lines }
+  quiet = trial_after_log("", load: 0s).measured()
+  expect trial_after_log(log, load * 1ms).measured() == Measurements { ..quiet, strays: lines }
 }
 
 // Its 50 requests are due in the first 500ms, and its deadline is at 1.5s.
@@ -173,7 +178,7 @@ test "a cold worker's delays stay in its warm-up, and the timetable waits for it
     expect Clock.monotonic() - start == 500ms + 1s + 1900ms
     expect trial.warmed().evidence.counts == Counts { answered: 50, unanswered: 0, unsent: 0 }
     expect trial.warmed().slowest == 810ms
-    expect trial.measurements == trial_of("instant", 10).measurements and trial.verdict.passes()
+    expect trial.measured() == trial_of("instant", 10).measured() and trial.passes()
   })
 }
 
@@ -185,7 +190,7 @@ test "a reply that's missing after the settling fails the rate, with nothing mor
     expect Clock.monotonic() - start == 500ms + 500ms + 1s
     expect trial.warmed().evidence.counts == Counts { answered: 49, unanswered: 1, unsent: 0 }
     expect trial.counts() == Counts { answered: 0, unanswered: 0, unsent: 20 }
-    expect not trial.verdict.passes() and Exec.stdin_of(Exec.calls.size - 1).count("\n") == 50
+    expect not trial.passes() and Exec.stdin_of(Exec.calls.size - 1).count("\n") == 50
   })
 }
 
@@ -196,7 +201,7 @@ test "overdue requests are sent while the worker settles, up to the deadline" wi
     plan = Plan { ..bulky, warmup: Warmup { length: 500ms, rate: 100, settle } }
     trial = trial_of("pauses-at 11 1s", 10, plan)
     expect trial.warmed().evidence.counts.answered == if settle == 601ms { 50 } else { 10 }
-    expect trial.verdict.passes() == (settle == 601ms)
+    expect trial.passes() == (settle == 601ms)
   })
 }
 
@@ -216,11 +221,11 @@ test "a trial agrees with a model of a queue" (rate: ModestRate, is_bulky: Bool)
   with_workers(() => {
     plan = Plan { ..if is_bulky { bulky } else { plain }, length: 1s, drain: 1005ms }
     trial = trial_of("takes 10ms", rate, plan)
-    expect trial.counts().answered == answered and trial.measurements.evidence.on_time == on_time
+    expect trial.counts().answered == answered and trial.measured().evidence.on_time == on_time
     expect trial.counts().unanswered + trial.counts().unsent == rate - answered
     expect trial.own_lag is none
-    if rate <= 100 { expect trial.verdict.passes() }
-    if rate >= 105 { expect not trial.verdict.passes() }
+    if rate <= 100 { expect trial.passes() }
+    if rate >= 105 { expect not trial.passes() }
   })
 }
 
@@ -250,11 +255,12 @@ test "a warm-up agrees with that model, and leaves no trace in its trial" (
     took = Clock.monotonic() - start
     counts = trial.warmed().evidence.counts
     expect counts.answered == answered and counts.unanswered + counts.unsent == total - answered
-    expect trial.has_begun() == (answered == total) and trial.verdict.passes() == trial.has_begun()
+    has_begun = trial.finding is :measured(_)
+    expect has_begun == (answered == total) and trial.passes() == has_begun
     expect trial.own_lag is none and not trial.hung_up
-    if trial.has_begun() {
+    if has_begun {
       expect took == 500ms + max(warmup.length, free_at * 1us) + 190ms
-      expect trial.measurements == trial_of("takes 10ms", 50, cold).measurements
+      expect trial.measured() == trial_of("takes 10ms", 50, cold).measured()
     } else {
       expect trial.counts() == Counts { answered: 0, unanswered: 0, unsent: 10 }
     }

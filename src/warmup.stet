@@ -9,10 +9,7 @@ pub fn Warmup.timetable(self, trial_rate: Rate) -> Timetable {
   Timetable { rate: @rate else trial_rate, length: @length }
 }
 
+pub fn Warmup.deadline(self) -> Duration { @length + @settle }
+
 // What became of one trial's warm-up.
 pub data WarmupResult { rate: Rate, measurements: Measurements }
-
-pub fn WarmupResult.is_finished(self) -> Bool {
-  counts = @measurements.evidence.counts
-  counts.unanswered == 0 and counts.unsent == 0
-}
