@@ -165,8 +165,9 @@ pub fn Feeder.feed(edit self, edit worker: Worker) {
 
   // It doesn't give up early.
   claim @is_over() or Worker.read returned false or @was_interrupted
+  claim if @was_interrupted { not @is_over() }
   claim if @was_interrupted {
-    (signals.may_go_on returned false or signals.sleep_and_check returned true) and not @is_over()
+    signals.may_go_on returned false or signals.sleep_and_check returned true
   }
 
   claim before signals.sleep_and_check() { last Worker.read returned false }
@@ -178,6 +179,9 @@ pub fn Feeder.feed(edit self, edit worker: Worker) {
   var chunk = List<u8>()
   loop {
     invariant not @hung_up or old @hung_up or Worker.write returned none
+    invariant every Feeder.receive(feeder, _, _) returned _ {
+      feeder.stopwatch.latest < old @meter.deadline
+    }
 
     // It reads even after a signal, since the last reply or the deadline may have come first.
     is_canceled = not signals.may_go_on()
@@ -237,6 +241,7 @@ pub fn Feeder.finish(edit self, edit worker: Worker, grace: Duration) -> Ending 
   proved require @agrees_with(worker)
 
   claim @agrees_with(worker) and @meter.replies == old @meter.replies
+  claim @was_interrupted == old @was_interrupted
   claim before Worker.write(to, bytes) {
     (old self).are_due(to.written + bytes, old @stopwatch.latest)
   }

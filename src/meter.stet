@@ -134,10 +134,11 @@ pub fn Meter.record_line(edit self, number: Int?, now: Duration) {
     == old @on_time + Int(is_reply and now - @ledger.timetable.due_at(named) <= @target.max_delay)
   claim @ledger.sent == old @ledger.sent and @lines == old @lines + [number]
 
+  own_number = @own_number(number)
   @lines = proof_only(@lines + [number])
   if now > @deadline {
     @lines_past_deadline = proof_only(@lines_past_deadline + [number])
-  } else if @own_number(number) is some(own) and @ledger.record_reply(own, now) is some(delay) {
+  } else if own_number is some(own) and @ledger.record_reply(own, now) is some(delay) {
     if delay <= @target.max_delay {
       @on_time += 1
     } else if @ledger.timetable.is_in_second_half(now - delay) {

@@ -13,6 +13,8 @@ import ./verdict { Target, Verdict, judge }
 import ./warmup { Warmup, WarmupResult }
 import ./worker { Ending, Worker }
 
+part claims/trial
+
 // What all the trials have in common. `startup` comes before the first request, and `drain` after
 // the last reply would be late. `grace` is for `Worker.finish`.
 pub data Plan {
@@ -30,15 +32,6 @@ pub data Plan {
 fn Plan.timetable(self, rate: Rate) -> Timetable { Timetable { rate, length: @length } }
 
 fn Plan.deadline(self) -> Duration { @length + @target.max_delay + @drain }
-
-// How many requests come before the trial's own.
-spec fn Plan.warmup_total(self, rate: Rate) -> Int {
-  if @warmup is some(warmup) {
-    Timetable { rate: warmup.rate else rate, length: warmup.length }.total()
-  } else {
-    0
-  }
-}
 
 // `hung_up` means that the worker closed one of its pipes while it still had requests to answer.
 // `own_lag` is how far we fell behind the timetable ourselves, or behind the warm-up if that's
@@ -99,133 +92,89 @@ pub fn run(command: Command, plan: Plan, rate: Rate) -> Trial {
   relay.copy_during(stderr_relay, () => measure(edit worker, plan, rate))
 }
 
+// Feeds the worker its warm-up, if there is one, and then the trial's own timetable, and ends it.
+// claims/trial.stet defines the terms that the claims use.
 fn measure(edit worker: Worker, plan: Plan, rate: Rate) -> Trial {
   proved require worker.written.is_empty() and worker.output_read.is_empty()
 
-  claim if succeeds { result.rate == rate }
+  spec timetable = plan.own_timetable(rate)
+  spec earlier = plan.warmup_total(rate)
+
+  // The timetables: after the startup comes the warm-up's, if there is one, and then the trial's.
   claim if succeeds {
-    counts = result.counts()
-    counts.answered + counts.unanswered + counts.unsent
-      == Timetable { rate, length: plan.length }.total()
+    result.rate == rate and (result.warmup is none) == (plan.warmup is none)
+  }
+
+  claim Feeder.new.calls.size <= 1
+  claim before Feeder.new(_, _, _, startup, _) { startup == plan.startup }
+  claim Feeder.feed.calls.size <= if plan.warmup is none { 1 } else { 2 }
+  claim before Feeder.feed(feeder, _) {
+    if plan.warmup is some(warmup) and Feeder.feed never called {
+      is_set_for_warmup(feeder.meter, warmup, rate)
+    } else {
+      is_set_for_trial(feeder.meter, plan, rate)
+    }
+  }
+
+  // The warm-up: the trial begins afresh once that's all answered, or else fails with nothing sent.
+  claim before Feeder.feed(feeder, fed) {
+    feeder.meter.ledger.sent == 0
+      and has_no_work_left(fed, plan.message)
+      and every Feeder.feed(warmer, _) returned _ { starts_after(feeder, warmer, earlier) }
+  }
+
+  claim if succeeds and result.warmup is some(warmup) {
+    (result.finding is :measured(_)) == (warmup.measurements.evidence.counts.answered == earlier)
+  }
+
+  claim if succeeds and result.finding is :warmup_unfinished(counts) {
+    result.warmup is not none
+      and not result.passes()
+      and counts == Counts { answered: 0, unanswered: 0, unsent: timetable.total() }
+      and Feeder.feed.calls.size == 1
+  }
+
+  // The counts: each request is counted once, in its own row.
+  claim if succeeds { total_of(result.counts()) == timetable.total() }
+  claim if succeeds and result.warmup is some(warmup) { is_counted_right(warmup, earlier) }
+  claim if succeeds {
+    has_sent_what_was_written(result, worker, timetable.total(), earlier)
+  }
+
+  // The replies: each is the worker's own, and came in the time allowed, however late we woke.
+  claim if succeeds and result.finding is :measured(found) {
+    came_from(worker, found.replies, earlier, plan.message)
+      and were_read_while_feeding(found.replies, earlier)
+      and every reply in found.replies { reply.read_at <= plan.latest_reply() }
+  }
+
+  // The verdict: it follows from those replies and the plan's target.
+  claim if succeeds and result.passes() { result.meets(timetable, plan.target) }
+  claim if succeeds and result.finding is :measured(found) {
+    has_true_figures(found, timetable, plan.target)
+      and found.was_late_only_at_first == is_late_only_at_first(found, timetable, plan.target)
   }
 
   claim if succeeds and result.finding is :measured(found) {
     found.verdict == judge(found.measurements.evidence, plan.target.percentile)
   }
 
-  // The count of replies on time goes by the plan's limit, and by when each request was due.
-  spec timetable = Timetable { rate, length: plan.length }
-  claim if succeeds and result.finding is :measured(found) {
-    evidence = found.measurements.evidence
-    evidence.counts.answered == found.replies.size
-      and evidence.on_time == count_within(found.replies, timetable, plan.target.max_delay)
-  }
-
-  claim if succeeds and result.passes() { result.meets(timetable, plan.target) }
-
-  // A cold worker is only blamed if nothing else was wrong, and the second half was on time.
-  claim if succeeds and result.finding is :measured(found) {
-    found.was_late_only_at_first
-      == (found.verdict == Verdict { has_missing: false, is_slow: true, is_growing: false }
-        and ends_on_time(found.replies, timetable, plan.target.max_delay))
-  }
-
-  // However late we wake, the worker gets no more time than the plan allows.
-  claim if succeeds and result.finding is :measured(found) {
-    every reply in found.replies {
-      reply.read_at <= plan.length + plan.target.max_delay + plan.drain
-    }
-  }
-
-  // Nothing that's read after the feeding ends can count.
-  claim if succeeds and result.finding is :measured(found) {
-    any Feeder.feed(feeder, _) returned _ {
-      feeder.meter.earlier == plan.warmup_total(rate) and found.replies == feeder.meter.replies
-    }
-  }
-
-  // A warm-up's requests add up too, and if any has no reply, the rate fails with nothing sent.
-  claim if succeeds {
-    (result.warmup is none) == (plan.warmup is none)
-      and if result.warmup is some(warmup) {
-        counts = warmup.measurements.evidence.counts
-        counts.answered + counts.unanswered + counts.unsent == plan.warmup_total(rate)
-          and (result.finding is :measured(_)) == (counts.answered == plan.warmup_total(rate))
-      }
-  }
-
-  claim if succeeds and result.warmup is some(warmup) {
-    any Feeder.feed(warm, _) returned _ {
-      warm.meter.earlier == 0
-        and warmup.measurements.evidence.counts.answered == warm.meter.replies.size
-    }
-  }
-
-  claim if succeeds and result.finding is :warmup_unfinished(counts) {
-    result.warmup is not none
-      and counts == Counts { answered: 0, unanswered: 0, unsent: timetable.total() }
-      and not result.passes()
-      and Feeder.feed.calls.size == 1
-  }
-
-  // The timetable begins after the warm-up's time and its last reply, with nothing measured yet.
-  claim before Feeder.feed(feeder, _) {
-    feeder.meter.ledger.sent == 0
-      and every Feeder.feed(warm, _) returned _ {
-        warm.meter.ledger.counts().answered == plan.warmup_total(rate)
-          and feeder.stopwatch.start >= warm.stopwatch.start + warm.meter.ledger.timetable.length
-          and every reply in warm.meter.replies {
-            feeder.stopwatch.start >= warm.stopwatch.start + reply.read_at
-          }
-      }
-  }
-
-  // The worker has no work left over by then, since its output has a reply to all that it was sent.
-  claim before Feeder.feed(_, fed) {
-    not ends_mid_line(fed.written) and every number in 1..=fed.written.count_of('\n') {
-      has_reply_to(fed.output_read, number, plan.message)
-    }
-  }
-
-  // The backlog is measured from all of the replies that counted, and from nothing else.
-  claim if succeeds and result.finding is :measured(found) {
-    found.measurements.evidence.backlog.are_true(timetable, times_of(found.replies))
-  }
-
-  // A trial that reached its last reply or its deadline is judged, whenever a signal comes. So is
-  // one whose warm-up ran out of time. One whose feeding was interrupted isn't.
+  // Signals: a trial is judged if its last feeding reached its last reply or its deadline, and not
+  // if that was interrupted. The worker is finished either way.
   claim if fails Interrupted(_) { last Feeder.feed(fed, _) returned _ and not fed.is_over() }
   claim if succeeds {
     last Feeder.feed(fed, _) returned _ and not fed.was_interrupted
   }
 
-  // The worker is finished even if the trial is interrupted.
   claim Worker.finish called
 
-  // The worker is only written to by its feeders, with the plan's message. That's on the warm-up's
-  // timetable if there is one, and then on this trial's.
-  claim before Feeder.feed(feeder, _) {
-    feeder.outbox.message == plan.message
-      and if plan.warmup is some(warmup) and Feeder.feed never called {
-        feeder.meter.ledger.timetable
-            == Timetable { rate: warmup.rate else rate, length: warmup.length }
-          and feeder.meter.deadline == warmup.length + warmup.settle
-          and feeder.meter.earlier == 0
-      } else {
-        feeder.meter.ledger.timetable == timetable
-          and feeder.meter.deadline == plan.length + plan.target.max_delay + plan.drain
-          and feeder.meter.earlier == plan.warmup_total(rate)
-      }
-  }
-
-  claim Feeder.feed.calls.size <= if plan.warmup is none { 1 } else { 2 }
-
-  claim Feeder.new.calls.size <= 1
-  claim before Feeder.new(_, _, _, startup, _) { startup == plan.startup }
+  // Writing: no other worker starts, and this one gets only its feeders' lines, with the message.
+  claim Worker.start never called
   claim never uses Net.write except [Feeder.feed, Feeder.finish]
+  claim before Feeder.feed(feeder, _) { feeder.outbox.message == plan.message }
 
-  // It only sleeps where it's watching the worker's output, or once that has ended, so the worker
-  // is never stuck on it.
+  // Sleeping: it only sleeps where it's watching the worker's output, or once that has ended, so
+  // the worker is never stuck on it.
   claim never uses Timer except [Worker.wait]
   claim never uses tasks.Tasks.sleep except [
     Worker.finish,
@@ -233,33 +182,6 @@ fn measure(edit worker: Worker, plan: Plan, rate: Rate) -> Trial {
     signals.sleep_and_check,
   ]
   claim never uses signals.sleep_and_check except [Feeder.feed]
-
-  // The requests that count as sent are those whose newline the pipe took.
-  claim if succeeds {
-    any Worker.finish(finished, _, _) returned _ {
-      lines = finished.written.count_of('\n')
-      earlier = plan.warmup_total(rate)
-      result.counts().unsent == timetable.total() - max(lines - earlier, 0)
-        and if result.warmup is some(warmup) {
-          warmup.measurements.evidence.counts.unsent == max(earlier - lines, 0)
-        }
-    }
-  }
-
-  // Each reply that counted was a whole line of the worker's output, with a number that's past the
-  // warm-up's, and wasn't an echo of its request.
-  claim if succeeds and result.finding is :measured(found) {
-    any Worker.finish(finished, _, _) returned _ {
-      every reply in found.replies {
-        reply.number >= 1
-          and has_reply_to(
-            finished.output_read,
-            plan.warmup_total(rate) + reply.number,
-            plan.message,
-          )
-      }
-    }
-  }
 
   warmup = plan.warmup else {
     feeder = plan.first_feeder(plan.timetable(rate), plan.deadline())
@@ -290,6 +212,13 @@ fn feed_and_assess(
   take feeder: Feeder,
   warmup: WarmupResult?,
 ) -> Trial {
+  proved require feeder.agrees_with(worker) and not feeder.was_interrupted
+  proved require feeder.meter.deadline >= feeder.meter.ledger.timetable.length
+
+  claim if succeeds and result.finding is :measured(found) {
+    came_from(worker, found.replies, old feeder.meter.earlier, old feeder.outbox.message)
+  }
+
   feeder.feed(edit worker)
   proof replies_are_in_output(feeder, worker)
   ending = feeder.finish(edit worker, plan.grace)
@@ -304,6 +233,8 @@ fn feed_and_assess(
 
 // Ends a worker whose warm-up is unfinished, with all of the trial's own requests unsent.
 fn end_in_warmup(edit worker: Worker, plan: Plan, rate: Rate, take warmer: Feeder) -> Trial {
+  proved require warmer.agrees_with(worker)
+
   ending = warmer.finish(edit worker, plan.grace)
   warmup = warmup_result(warmer)
   counts = Counts { answered: 0, unanswered: 0, unsent: plan.timetable(rate).total() }
@@ -314,6 +245,13 @@ fn end_in_warmup(edit worker: Worker, plan: Plan, rate: Rate, take warmer: Feede
 }
 
 fn assess(meter: Meter) -> Assessment {
+  spec timetable = meter.ledger.timetable
+  claim result.replies == meter.replies and has_true_figures(result, timetable, meter.target)
+  claim result.measurements.evidence.counts == meter.ledger.counts()
+  claim result.verdict == judge(result.measurements.evidence, meter.target.percentile)
+  claim if result.verdict.passes() { meets_target(result.replies, timetable, meter.target) }
+  claim result.was_late_only_at_first == is_late_only_at_first(result, timetable, meter.target)
+
   measurements = meter.measurements()
   verdict = judge(measurements.evidence, meter.target.percentile)
   was_late_only_at_first = verdict.is_only_slow() and meter.ended_on_time()
@@ -321,6 +259,8 @@ fn assess(meter: Meter) -> Assessment {
 }
 
 fn warmup_result(warmer: Feeder) -> WarmupResult {
+  claim result.measurements.evidence.counts == warmer.meter.ledger.counts()
+
   WarmupResult {
     rate: warmer.meter.ledger.timetable.rate,
     measurements: warmer.meter.measurements(),
