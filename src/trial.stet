@@ -55,9 +55,17 @@ pub data Assessment {
   replies: ProofOnly<List<Reply>>,
 }
 
-pub fn Trial.passes(self) -> Bool { @finding is :measured(found) and found.verdict.passes() }
+pub fn Trial.passes(self) -> Bool {
+  claim result
+    == (@finding is :measured(found)
+      and found.verdict == Verdict { has_missing: false, is_slow: false, is_growing: false })
+
+  @finding is :measured(found) and found.verdict.passes()
+}
 
 pub fn Trial.counts(self) -> Counts {
+  claim if @finding is :measured(found) { result == found.measurements.evidence.counts }
+
   match @finding {
     :measured(found) => found.measurements.evidence.counts
     :warmup_unfinished(counts) => counts
